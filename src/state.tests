@@ -1,0 +1,36 @@
+// These tests break each rule in `State.rules` on purpose. The routes never do, so nothing else
+// would notice if a rule were weakened or removed.
+import ./scene { roof_terms }
+
+const closes_at = Moment.epoch() + 24h
+const just_before = closes_at - 1ms
+
+fn with_open_tender() -> State {
+  var state = State {}
+  state.tenders.insert("roof", Tender { terms: roof_terms(closes_at) })
+  state
+}
+
+// Returns the name of the rule that this edit breaks, or "" if it's allowed. The user "chair" is
+// the administrator.
+fn broken_rule(before: State, user: Str, now: Moment, make_edit: fn(edit State)) -> Text {
+  var after = copy before
+  var tx = saved_state.fake_tx(user, now, role: if user == "chair" { admin_role } else { 0 })
+  make_edit(edit after)
+  saved_state.run_rules(before, after, edit tx)
+  if tx.broken_rule is some(e) { "{e.text()}" } else { "" }
+}
+
+test "only the administrator publishes a tender" {
+  tender = Tender { terms: roof_terms(closes_at) }
+  expect broken_rule(State {}, "chair", just_before, s => s.tenders.insert("roof", tender)) == ""
+  expect broken_rule(State {}, "ann", just_before, s => s.tenders.insert("roof", tender))
+    == "only the administrator publishes a tender"
+}
+
+test "a published tender keeps its terms" {
+  (state, rule) = (with_open_tender(), "a published tender keeps its terms")
+  sooner = Tender { terms: roof_terms(just_before) }
+  expect broken_rule(state, "chair", just_before, s => s.tenders.put("roof", sooner)) == rule
+  expect broken_rule(state, "chair", just_before, s => s.tenders.remove("roof")) == rule
+}

@@ -1,0 +1,35 @@
+import server/scenarios { anonymous, day }
+import ./scene { log_in, roof_terms, sign_up, with_server }
+
+with scenarios
+
+test "only the administrator publishes a tender" {
+  with_server(() => {
+    body = json.encode(roof_terms(Clock.now() + day))
+    expect anonymous().post("/tenders", body).status() == 401
+    expect sign_up("ann").post("/tenders", body).status() == 403
+
+    published = log_in("chair").post("/tenders", body)
+    expect published.status() == 201
+    expect published.int_at("estimate") == 1_000_000
+  })
+}
+
+test "terms that make no sense are refused" {
+  with_server(() => {
+    admin = log_in("chair")
+    expect admin.post("/tenders", json.encode(roof_terms(Clock.now()))).status() == 400
+
+    body = json.encode(roof_terms(Clock.now() + day))
+    for good, bad in Map.of_pairs([
+      (`"title":"A new roof"`, `"title":" "`),
+      (`"estimate":1000000`, `"estimate":9999`),
+      (`"spread_percent":2`, `"spread_percent":0`),
+      (`"floor_percent":88`, `"floor_percent":101`),
+      (`"min_capacity":800`, `"min_capacity":-1`),
+      (`"description":""`, `"prices":[1000000]`),
+    ]) {
+      expect admin.post("/tenders", body.replace(good, bad)).status() == 400
+    }
+  })
+}
