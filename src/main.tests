@@ -1,19 +1,21 @@
 // Tests of the whole server, which find each route by themselves.
-import json
 import server/access_test { Customer }
 import server/request_search
 import server/scenarios { day }
-import ./scene { log_in, roof_terms, sign_up, with_server }
+import ./scene { log_in, publish, roof_terms, sign_up, with_server }
 
 fn set_up_customer(name: Str) -> Customer {
   (admin, owner) = (log_in("chair"), sign_up(name))
-  _ = admin.post("/tenders", json.encode(roof_terms(Clock.now() + day)))
+  _ = publish(admin)
   Customer { people: [owner], staff: [admin], staff_only: ["POST /tenders"] }
 }
 
 test "each route keeps firms apart" with scenarios {
   set_time_limit(5m)
-  access_test.run(with_server, set_up_customer)
+  access_test.run(with_server, set_up_customer, [
+    :shared("GET /tenders"),
+    :shared("GET /tenders/:id"),
+  ])
 }
 
 // This sends thousands of generated requests, and fails if one breaks a rule in state.stet, causes

@@ -1,4 +1,5 @@
 // Helpers for the tests that run the real server on a simulated network, disk and clock.
+import json
 import server/scenarios { Reply, TestClient, anonymous, as_user, day }
 import ./main
 import ./terms { Terms }
@@ -26,4 +27,10 @@ pub fn roof_terms(closes_at: Moment) -> Terms {
     min_capacity: 800,
     closes_at,
   }
+}
+
+// Publishes a tender for a roof, and returns its path.
+pub fn publish(admin: TestClient, open_for: Duration = day) -> Text {
+  id = admin.post("/tenders", json.encode(roof_terms(Clock.now() + open_for))).text_at("id")
+  "/tenders/{id}"
 }

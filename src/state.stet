@@ -8,7 +8,16 @@ pub const admin_role = 1
 
 pub data Tender { terms: Terms }
 
-pub type State { pub tenders: store.Table<Text, Tender> = store.Table() }
+pub data TenderIndexes { closes_at: store.Index<Moment> }
+
+pub TenderIndexes is store.Indexes<Text, Tender> {
+  fn add_keys(edit self, _id: Text, tender: Tender) { @closes_at.add(tender.terms.closes_at) }
+}
+
+pub type State {
+  pub tenders: store.Table<Text, Tender, store.InMemory, TenderIndexes> = store.Table(),
+}
+
 pub State is store.Tables
 
 pub const database = saved_state.Database<State>.new()

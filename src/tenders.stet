@@ -2,22 +2,46 @@
 import error
 import format
 import json { Json }
-import server/http { Created, Reply, Request, Response, Staff }
+import server/http { Anyone, Created, Reply, Request, Response, Staff }
 import server/verbs { Verbs }
+import ./paging { WantedPage }
 import ./state { database, new_id, Tender }
 import ./terms { Terms }
 
-pub fn add_routes(edit router: http.Router<Text>) { router.write("POST /tenders", publish) }
+pub fn add_routes(edit router: http.Router<Text>) {
+  router.write("POST /tenders", publish)
+  router.read("GET /tenders", list)
+  router.read("GET /tenders/:id", show)
+}
 
 data TenderView is Json { id: Text, terms: format.Flat<Terms> }
+
+fn view(id: Str, tender: Tender) -> TenderView {
+  TenderView { id, terms: format.Flat(tender.terms) }
+}
 
 fn publish(admin: Staff<Text>, request: Request, asked: Terms) -> Response {
   // A change's time is in whole milliseconds, so a finer deadline couldn't be kept exactly.
   terms = Terms { ..asked, closes_at: Moment.from_ms(asked.closes_at.ms()) }
   database.write(request, admin, (state, tx) => {
     error.check(tx.now < terms.closes_at, "closes_at must be in the future", code: "in_the_past")
-    id = new_id()
-    state.tenders.insert(id, Tender { terms })
-    Created(TenderView { id, terms: format.Flat(terms) }).respond()
+    (id, tender) = (new_id(), Tender { terms })
+    state.tenders.insert(id, tender)
+    Created(view(id, tender)).respond()
   })
+}
+
+data TenderPage { tenders: List<TenderView>, next: Text? }
+TenderPage is Json { writes_null = true }
+
+fn list(_: Anyone, request: Request, wanted: WantedPage) -> TenderPage {
+  database.read(request, state => {
+    latest_first = state.tenders.all_by(it => it.closes_at).reversed()
+    page = latest_first.page(wanted.from, wanted.limit, (id, tender) => view(id, tender))
+    TenderPage { tenders: page.items, next: page.next }
+  })
+}
+
+fn show(_: Anyone, request: Request, id: Str) -> TenderView {
+  database.read(request, state => view(id, error.found(state.tenders.get(id))))
 }

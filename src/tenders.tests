@@ -33,3 +33,22 @@ test "terms that make no sense are refused" {
     }
   })
 }
+
+test "anyone can read the tenders, and the last to close comes first" {
+  with_server(() => {
+    admin = log_in("chair")
+    paths = [2, 3, 1].map(days => scene.publish(admin, day * days))
+    expect anonymous().get(paths[0]).text_at("title") == "A new roof"
+    expect anonymous().get("/tenders/nothing").status() == 404
+
+    first = anonymous().get("/tenders?limit=2")
+    last = anonymous().get("/tenders?limit=2&from={first.text_at("next")}")
+    ids = [
+      first.text_at("tenders.0.id"),
+      first.text_at("tenders.1.id"),
+      last.text_at("tenders.0.id"),
+    ]
+    expect ids.map(id => "/tenders/{id}") == [paths[1], paths[0], paths[2]]
+    expect last.json_at("next") == "null"
+  })
+}
