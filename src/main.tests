@@ -2,17 +2,24 @@
 import server/access_test { Customer }
 import server/request_search
 import server/scenarios { day }
-import ./scene { log_in, publish, roof_terms, sign_up, with_server }
+import ./scene { enroll, log_in, publish_roof, with_server }
 
 fn set_up_customer(name: Str) -> Customer {
-  (admin, owner) = (log_in("chair"), sign_up(name))
-  _ = publish(admin)
-  Customer { people: [owner], staff: [admin], staff_only: ["POST /tenders"] }
+  admin = log_in("chair")
+  firm = enroll(admin, name)
+  _ = publish_roof(admin)
+  Customer {
+    people: [firm.client],
+    staff: [admin],
+    staff_only: ["POST /tenders", "PUT /firms/:id"],
+  }
 }
 
 test "each route keeps firms apart" with scenarios {
   set_time_limit(5m)
   access_test.run(with_server, set_up_customer, [
+    :shared("GET /firms"),
+    :shared("GET /firms/:id"),
     :shared("GET /tenders"),
     :shared("GET /tenders/:id"),
   ])

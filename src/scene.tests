@@ -13,8 +13,28 @@ pub fn log_in(name: Str) -> TestClient {
     .with_login(anonymous().post("/login", "name={name}&password={name}+password", :form))
 }
 
-pub fn sign_up(name: Str) -> TestClient {
-  as_user(name).with_login(anonymous().post("/join", "name={name}&password={name}+password", :form))
+pub data Account { id: Text, client: TestClient }
+
+pub fn sign_up(name: Str) -> Account {
+  joined = anonymous().post("/join", "name={name}&password={name}+password", :form)
+  Account { id: joined.text_at("id"), client: as_user(name).with_login(joined) }
+}
+
+// By default, a firm has just what the roof asks for.
+pub fn firm_record(name: Str, experience: Int = 500, capacity: Int = 800) -> Text {
+  json.object()
+    .put("name", name)
+    .put("registration", name.upper_ascii())
+    .put("experience", experience)
+    .put("capacity", capacity)
+    .finish()
+}
+
+// Signs a firm up, and has the administrator record it.
+pub fn enroll(admin: TestClient, name: Str, experience: Int = 500, capacity: Int = 800) -> Account {
+  account = sign_up(name)
+  expect admin.put("/firms/{account.id}", firm_record(name, experience, capacity)).status() == 200
+  account
 }
 
 // With these terms, every target is from 980,000 to 1,020,000, and every floor is from 862,400 to
@@ -30,7 +50,7 @@ pub fn roof_terms(closes_at: Moment) -> Terms {
 }
 
 // Publishes a tender for a roof, and returns its path.
-pub fn publish(admin: TestClient, open_for: Duration = day) -> Text {
+pub fn publish_roof(admin: TestClient, open_for: Duration = day) -> Text {
   id = admin.post("/tenders", json.encode(roof_terms(Clock.now() + open_for))).text_at("id")
   "/tenders/{id}"
 }

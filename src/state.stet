@@ -1,10 +1,31 @@
 // The stored data, and the rules that every change to it has to pass.
 import codec
+import json { Json }
 import server/saved_state { Tx }
 import server/store
-import ./terms { Terms }
+import ./terms { Cents, Name, Terms }
 
 pub const admin_role = 1
+
+// A firm's number in the official register of companies. It has just one spelling, so that a firm
+// can't be recorded twice.
+type Registration = Text
+  where 1 <= it.size <= 40 and it.bytes.all(c => c is 'A'..='Z' | '0'..='9'),
+    "must be 1 to 40 capital letters and digits"
+
+// What the administrator has verified about a firm. All of it is public.
+pub data Firm is Json {
+  name: Name,
+  registration: Registration,
+  experience: Cents,  // the value of the work that it has completed
+  capacity: Cents,    // the value of the work that it can take on
+}
+
+pub data FirmIndexes { registration: store.Index<Text> }
+
+pub FirmIndexes is store.Indexes<Text, Firm> {
+  fn add_keys(edit self, _id: Text, firm: Firm) { @registration.add_unique(firm.registration) }
+}
 
 pub data Tender { terms: Terms }
 
@@ -15,6 +36,7 @@ pub TenderIndexes is store.Indexes<Text, Tender> {
 }
 
 pub type State {
+  pub firms: store.Table<Text, Firm, store.InMemory, FirmIndexes> = store.Table(),
   pub tenders: store.Table<Text, Tender, store.InMemory, TenderIndexes> = store.Table(),
 }
 
@@ -29,13 +51,16 @@ pub State is saved_state.Stored {
   keeps_members = true
 
   fn rules(before: State, after: State, edit tx: Tx) {
-    State { tenders } = after  // A new table won't compile until it's listed here.
+    State { firms, tenders } = after  // A new table won't compile until it's listed here.
 
-    by_admin = tenders.all_changes(before.tenders, (_, was, _) => {
+    recorded_by_admin = firms.all_changes(before.firms, (_, _, _) => tx.role >= admin_role)
+    tx.guard_rule("only the administrator records a firm", recorded_by_admin)
+
+    published_by_admin = tenders.all_changes(before.tenders, (_, was, _) => {
       was is not none or tx.role >= admin_role
     })
 
-    tx.guard_rule("only the administrator publishes a tender", by_admin)
+    tx.guard_rule("only the administrator publishes a tender", published_by_admin)
 
     terms_fixed = tenders.all_changes(before.tenders, (_, was, now) => {
       was is none or now?.terms == was?.terms

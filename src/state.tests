@@ -21,6 +21,13 @@ fn broken_rule(before: State, user: Str, now: Moment, make_edit: fn(edit State))
   if tx.broken_rule is some(e) { "{e.text()}" } else { "" }
 }
 
+test "only the administrator records a firm" {
+  firm = Firm { name: "Ann's", registration: "A1", experience: 1, capacity: 1 }
+  expect broken_rule(State {}, "chair", just_before, s => s.firms.put("ann", firm)) == ""
+  expect broken_rule(State {}, "ann", just_before, s => s.firms.put("ann", firm))
+    == "only the administrator records a firm"
+}
+
 test "only the administrator publishes a tender" {
   tender = Tender { terms: roof_terms(closes_at) }
   expect broken_rule(State {}, "chair", just_before, s => s.tenders.insert("roof", tender)) == ""

@@ -1,5 +1,5 @@
 import server/scenarios { anonymous, day }
-import ./scene { log_in, roof_terms, sign_up, with_server }
+import ./scene { log_in, publish_roof, roof_terms, sign_up, with_server }
 
 with scenarios
 
@@ -7,7 +7,7 @@ test "only the administrator publishes a tender" {
   with_server(() => {
     body = json.encode(roof_terms(Clock.now() + day))
     expect anonymous().post("/tenders", body).status() == 401
-    expect sign_up("ann").post("/tenders", body).status() == 403
+    expect sign_up("ann").client.post("/tenders", body).status() == 403
 
     published = log_in("chair").post("/tenders", body)
     expect published.status() == 201
@@ -37,7 +37,7 @@ test "terms that make no sense are refused" {
 test "anyone can read the tenders, and the last to close comes first" {
   with_server(() => {
     admin = log_in("chair")
-    paths = [2, 3, 1].map(days => scene.publish(admin, day * days))
+    paths = [2, 3, 1].map(days => publish_roof(admin, day * days))
     expect anonymous().get(paths[0]).text_at("title") == "A new roof"
     expect anonymous().get("/tenders/nothing").status() == 404
 

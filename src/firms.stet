@@ -1,0 +1,58 @@
+// The register of firms. Anyone can open an account, but it can't bid until the administrator has
+// recorded which firm it is. Otherwise one firm could bid, and pick, under many names.
+import error
+import format
+import json { Json }
+import server/http { Anyone, Request, Response, Staff }
+import server/verbs { Verbs }
+import ./paging { WantedPage }
+import ./state { admin_role, database, Firm }
+
+// This bounds the bids on a tender too, all of which are examined in one change.
+const max_firms = 1_000
+
+pub fn add_routes(edit router: http.Router<Text>) {
+  // allow(mass-assignment): a Firm is exactly what the administrator vouches for.
+  router.write("PUT /firms/:id", record)
+  router.read("GET /firms", list)
+  router.read("GET /firms/:id", show)
+}
+
+// A firm's id is that of its account.
+data FirmView is Json { id: Text, firm: format.Flat<Firm> }
+
+fn view(id: Str, firm: Firm) -> FirmView { FirmView { id, firm: format.Flat(firm) } }
+
+fn record(admin: Staff<Text>, request: Request, id: Str, firm: Firm) -> Response {
+  database.write(request, admin, (state, tx) => {
+    account = error.found(tx.members.get(id))
+    if account.role >= admin_role {
+      fail error.conflict("an administrator can't be a firm", code: "is_administrator")
+    }
+
+    if state.firms.has_conflict(id, firm) {
+      fail error.conflict("another account has that registration", code: "registration_taken")
+    }
+
+    if not state.firms.has(id) and state.firms.size() >= max_firms {
+      fail error.conflict("the register is full", code: "too_many_firms")
+    }
+
+    state.firms.put(id, firm)
+    http.json_of(200, view(id, firm))
+  })
+}
+
+data FirmPage { firms: List<FirmView>, next: Text? }
+FirmPage is Json { writes_null = true }
+
+fn list(_: Anyone, request: Request, wanted: WantedPage) -> FirmPage {
+  database.read(request, state => {
+    page = state.firms.all().page(wanted.from, wanted.limit, (id, firm) => view(id, firm))
+    FirmPage { firms: page.items, next: page.next }
+  })
+}
+
+fn show(_: Anyone, request: Request, id: Str) -> FirmView {
+  database.read(request, state => view(id, error.found(state.firms.get(id))))
+}
