@@ -1,0 +1,188 @@
+// Who wins a tender, given its prices and its opened bids.
+import json { Json }
+import ./target { Band, Picks, Prices }
+import ./terms { Cents, Name, Percent, Terms }
+
+// A firm in a bid, with its record as it stood at closing. A firm that bids alone has a share
+// of 100.
+pub data Party is Json {
+  firm: Text,
+  name: Name,
+  share: Percent,
+  experience: Cents,
+  capacity: Cents,
+}
+
+pub data OpenedBid is Json {
+  id: Text,
+  amount: Cents,
+  picks: Picks,
+  sealed_at: Moment,
+  parties: List<Party>,
+}
+
+pub type Verdict =
+  | excluded  // one of its firms is in another bid too
+  | below_floor
+  | above_ceiling
+  | lacks_experience
+  | lacks_capacity
+  | won
+  | not_examined  // a bid before it had already won
+
+pub data JudgedBid { bid: OpenedBid, verdict: Verdict }
+
+// The fields are readonly, so that only `decide` can make one.
+pub type Outcome {
+  pub readonly prices: Prices,
+  pub readonly band: Band,
+  pub readonly bids: List<JudgedBid>,  // from the cheapest up
+}
+
+pub Outcome is Equal
+
+spec fn includes(bid: OpenedBid, firm: Str) -> Bool {
+  any party in bid.parties { party.firm == firm }
+}
+
+spec fn shares_a_firm(bid: OpenedBid, bids: [OpenedBid]) -> Bool {
+  any party in bid.parties { bids.count(each => includes(each, party.firm)) > 1 }
+}
+
+spec fn qualifies(bid: OpenedBid, terms: Terms) -> Bool {
+  bid.parties.sum(party => party.experience) >= terms.min_experience
+    and every party in bid.parties { 100 * party.capacity >= party.share * terms.min_capacity }
+}
+
+spec fn could_win(bid: OpenedBid, bids: [OpenedBid], band: Band, terms: Terms) -> Bool {
+  not shares_a_firm(bid, bids) and band.floor <= bid.amount <= band.target and qualifies(bid, terms)
+}
+
+pub fn decide(terms: Terms, prices: Prices, bids: [OpenedBid]) -> Outcome {
+  // The outcome has the prices, and every bid just as it was made.
+  claim result.prices == prices
+  claim is_permutation(result.bids.map(row => row.bid), bids)
+
+  // The target and the floor follow from nothing but what the outcome itself shows.
+  claim result.band.follows_from(
+    result.prices,
+    result.bids.filter(row => row.verdict != :excluded).map(row => row.bid.picks),
+    terms.floor_percent,
+  )
+
+  claim every row in result.bids { (row.verdict == :excluded) == shares_a_firm(row.bid, bids) }
+
+  // There's one winner if any bid could win, and otherwise none.
+  claim result.bids.count(row => row.verdict == :won)
+    == if bids.any(bid => could_win(bid, bids, result.band, terms)) { 1 } else { 0 }
+
+  claim every row in result.bids {
+    if row.verdict == :won {
+      could_win(row.bid, bids, result.band, terms) and every rival in bids {
+        if could_win(rival, bids, result.band, terms) {
+          row.bid.amount < rival.amount
+            or (row.bid.amount == rival.amount and row.bid.sealed_at <= rival.sealed_at)
+        }
+      }
+    }
+  }
+
+  repeated = firms_in_several_bids(bids)
+  cheapest_first = bids.sorted_by(bid => (bid.amount, bid.sealed_at, bid.id[..]))
+  counted = cheapest_first.filter(bid => not bid.has_any(repeated))
+  band = target.band(prices, counted.map(bid => bid.picks), terms.floor_percent)
+  judged = examine(cheapest_first, repeated, band, terms)
+
+  prove every bid in bids { bid.has_any(repeated) == shares_a_firm(bid, bids) }
+  prove every bid in bids {
+    passes(bid, repeated, band, terms) == could_win(bid, bids, band, terms)
+  }
+
+  Outcome { prices, band, bids: judged }
+}
+
+fn OpenedBid.has_any(self, firms: Set<Text>) -> Bool {
+  @parties.any(party => firms.has(party.firm))
+}
+
+fn firms_in_several_bids(bids: [OpenedBid]) -> Set<Text> {
+  claim every firm: Text {
+    result.has(firm) == (bids.count(bid => includes(bid, firm)) > 1)
+  }
+
+  var seen = Set<Text>(), repeated = Set<Text>()
+  for at, bid in bids {
+    invariant every firm: Text {
+      seen.has(firm) == (bids[..at].count(each => includes(each, firm)) > 0)
+    }
+
+    invariant every firm: Text {
+      repeated.has(firm) == (bids[..at].count(each => includes(each, firm)) > 1)
+    }
+
+    firms = Set.of(bid.parties.map(party => party.firm))
+    repeated.add_all(firms.intersection(seen))
+    seen.add_all(firms)
+  }
+
+  repeated
+}
+
+// Takes the bids in the order in which they're to be examined.
+fn examine(bids: [OpenedBid], repeated: Set<Text>, band: Band, terms: Terms) -> List<JudgedBid> {
+  claim result.map(row => row.bid) == bids
+  claim every row in result { (row.verdict == :excluded) == row.bid.has_any(repeated) }
+  claim result.filter(row => row.verdict != :excluded).map(row => row.bid.picks)
+    == bids.filter(bid => not bid.has_any(repeated)).map(bid => bid.picks)
+  claim every at, row in result {
+    (row.verdict == :won)
+      == (passes(bids[at], repeated, band, terms)
+        and every earlier in 0..at { not passes(bids[earlier], repeated, band, terms) })
+  }
+
+  claim result.count(row => row.verdict == :won)
+    == if bids.any(bid => passes(bid, repeated, band, terms)) { 1 } else { 0 }
+
+  var judged = List<JudgedBid>(), has_winner = false
+  for done, bid in bids {
+    invariant judged.map(row => row.bid) == bids[..done]
+    invariant judged.filter(row => row.verdict != :excluded).map(row => row.bid.picks)
+      == bids[..done].filter(each => not each.has_any(repeated)).map(each => each.picks)
+    invariant has_winner == any at in 0..done { passes(bids[at], repeated, band, terms) }
+    invariant judged.count(row => row.verdict == :won) == if has_winner { 1 } else { 0 }
+
+    verdict = judge(bid, repeated, band, terms, has_winner)
+    if verdict is :won { has_winner = true }
+    judged.push(JudgedBid { bid, verdict })
+  }
+
+  judged
+}
+
+spec fn passes(bid: OpenedBid, repeated: Set<Text>, band: Band, terms: Terms) -> Bool {
+  not bid.has_any(repeated) and band.floor <= bid.amount <= band.target and qualifies(bid, terms)
+}
+
+fn judge(
+  bid: OpenedBid,
+  repeated: Set<Text>,
+  band: Band,
+  terms: Terms,
+  has_winner: Bool,
+) -> Verdict {
+  claim (result == :excluded) == bid.has_any(repeated)
+  claim (result == :won) == (not has_winner and passes(bid, repeated, band, terms))
+
+  if bid.has_any(repeated) { return :excluded }
+  if bid.amount < band.floor { return :below_floor }
+  if bid.amount > band.target { return :above_ceiling }
+  if has_winner { return :not_examined }
+
+  // Partners pool their experience, but each has to be able to do its own share of the work.
+  if bid.parties.sum(party => party.experience) < terms.min_experience { return :lacks_experience }
+  if bid.parties.any(party => 100 * party.capacity < party.share * terms.min_capacity) {
+    return :lacks_capacity
+  }
+
+  :won
+}

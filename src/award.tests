@@ -1,0 +1,75 @@
+import ./scene { roof_terms }
+import ./target { Price }
+
+fn party(firm: Str, share: Percent = 100, experience: Cents = 500, capacity: Cents = 800) -> Party {
+  Party { firm, name: "A firm", share, experience, capacity }
+}
+
+fn offer(amount: Cents, parties: List<Party>, picks: Picks = [1, 2]) -> OpenedBid {
+  OpenedBid { id: "{amount}", amount, picks, sealed_at: Moment.epoch(), parties }
+}
+
+// Every price is 1,000, so that's the ceiling, and the floor is 880. The roof asks for experience
+// of 500 and capacity of 800.
+fn outcome_of(bids: [OpenedBid]) -> Outcome {
+  decide(roof_terms(Moment.epoch()), List.filled(15, Price(1_000)), bids)
+}
+
+// The verdicts are in order of amount.
+fn verdicts(bids: [OpenedBid]) -> List<Verdict> { outcome_of(bids).bids.map(row => row.verdict) }
+
+test "a bid may equal the floor or the ceiling, but not pass it by a cent" {
+  expect verdicts([offer(879, [party("a")])]) == [:below_floor]
+  expect verdicts([offer(880, [party("a")])]) == [:won]
+  expect verdicts([offer(1_000, [party("a")])]) == [:won]
+  expect verdicts([offer(1_001, [party("a")])]) == [:above_ceiling]
+  expect verdicts([]) == []
+}
+
+test "bids are examined from the cheapest up, until one qualifies" {
+  expect verdicts([
+    offer(950, [party("a", experience: 0)]),
+    offer(1_200, [party("b")]),
+    offer(910, [party("c", capacity: 799)]),
+    offer(920, [party("d")]),
+    offer(500, [party("e")]),
+    offer(900, [party("f", experience: 499)]),
+  ]) == [:below_floor, :lacks_experience, :lacks_capacity, :won, :not_examined, :above_ceiling]
+}
+
+test "of two equal bids, the one that was sealed first wins" {
+  early = OpenedBid { ..offer(900, [party("a")]), id: "z" }
+  late = OpenedBid { ..offer(900, [party("b")]), sealed_at: Moment.epoch() + 1ms }
+  expect outcome_of(each([early, late], [late, early])).bids[0]
+    == JudgedBid { bid: early, verdict: :won }
+}
+
+test "partners pool their experience, and each needs the capacity for its share" {
+  large = party("a", 75, experience: 300, capacity: 600)
+  expect verdicts([offer(900, [large, party("b", 25, 200, 200)])]) == [:won]
+  expect verdicts([offer(900, [large, party("b", 25, 199, 200)])]) == [:lacks_experience]
+  expect verdicts([offer(900, [party("a", 75, 300, 9_000), party("b", 25, 200, 199)])])
+    == [:lacks_capacity]
+}
+
+test "a firm in two bids has both excluded, even if one of them couldn't have won" {
+  together = offer(900, [party("a", 50), party("b", 50)])
+  other = offer(
+    each(1, 890, 910, 5_000),
+    each([party("a")], [party("b")], [party("c", 50), party("b", 50)]),
+  )
+  for row in outcome_of([together, other, offer(990, [party("z")])]).bids {
+    expect row.verdict == if row.bid.amount == 990 { :won } else { :excluded }
+  }
+}
+
+test "an excluded bid's picks don't count, but those of a bid that's out of range do" {
+  bids = [
+    offer(900, [party("a")], [5, 6]),
+    offer(910, [party("a", 50), party("b", 50)], [5, 6]),
+    offer(1, [party("c")], [7, 8]),
+    offer(5_000, [party("d")], [9, 10]),
+  ]
+
+  expect outcome_of(bids).band.chosen_slots == [7, 8, 9, 10]
+}
