@@ -8,14 +8,21 @@ import server/auth
 import server/config
 import server/http
 import server/members
+import server/private_rows
 import server/saved_state
+import ./access
 import ./accounts
+import ./bids
 import ./firms
 import ./state { admin_role, database }
 import ./tenders
 
+// These are the only ways to look inside a stored bid.
+claim never uses private_rows.read_as except [access.read_bid]
+
 fn add_routes(edit router: http.Router<Text>) {
   accounts.add_routes(edit router)
+  bids.add_routes(edit router)
   firms.add_routes(edit router)
   tenders.add_routes(edit router)
   router.health("/healthz", () => true)

@@ -2,16 +2,19 @@
 import server/access_test { Customer }
 import server/request_search
 import server/scenarios { day }
-import ./scene { enroll, log_in, publish_roof, with_server }
+import ./scene { bid_alone, enroll, log_in, publish_roof, with_server }
 
 fn set_up_customer(name: Str) -> Customer {
   admin = log_in("chair")
   firm = enroll(admin, name)
+  _ = bid_alone(firm, publish_roof(admin), 900_000)
   _ = publish_roof(admin)
+  spare = log_in(name)
   Customer {
     people: [firm.client],
     staff: [admin],
     staff_only: ["POST /tenders", "PUT /firms/:id"],
+    leavers: [(spare, spare.new_request("POST", "/logout", ""))],
   }
 }
 
@@ -22,6 +25,7 @@ test "each route keeps firms apart" with scenarios {
     :shared("GET /firms/:id"),
     :shared("GET /tenders"),
     :shared("GET /tenders/:id"),
+    :shared_input("/tenders/:tender/*", "tender"),  // Tenders are open to all, but bids aren't.
   ])
 }
 

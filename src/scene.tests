@@ -54,3 +54,10 @@ pub fn publish_roof(admin: TestClient, open_for: Duration = day) -> Text {
   id = admin.post("/tenders", json.encode(roof_terms(Clock.now() + open_for))).text_at("id")
   "/tenders/{id}"
 }
+
+pub fn bid_alone(firm: Account, tender: Str, amount: Int, picks: [Int] = [1, 2]) -> Reply {
+  firm.client.post(
+    "{tender}/bids",
+    json.object().put("amount", amount).put("picks", picks).finish(),
+  )
+}

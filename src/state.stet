@@ -1,8 +1,10 @@
 // The stored data, and the rules that every change to it has to pass.
 import codec
 import json { Json }
+import server/private_rows { Private }
 import server/saved_state { Tx }
 import server/store
+import ./target { Picks }
 import ./terms { Cents, Name, Terms }
 
 pub const admin_role = 1
@@ -29,13 +31,32 @@ pub FirmIndexes is store.Indexes<Text, Firm> {
 
 pub data Tender { terms: Terms }
 
+pub fn Tender.takes_bids(self, now: Moment) -> Bool { now < @terms.closes_at }
+
 pub data TenderIndexes { closes_at: store.Index<Moment> }
 
 pub TenderIndexes is store.Indexes<Text, Tender> {
   fn add_keys(edit self, _id: Text, tender: Tender) { @closes_at.add(tender.terms.closes_at) }
 }
 
+pub type Amount = Cents where it > 0
+
+// It's stored as a `Private` row, whose owner is the firm that sealed it.
+pub data Bid { amount: Amount, picks: Picks, sealed_at: Moment }
+
+// The tender's id, and then the bid's or the firm's.
+pub type InTender = (Text, Text)
+
+pub data BidIndexes { alone: store.Index<InTender> }
+
+pub BidIndexes is store.Indexes<InTender, Private<Bid>> {
+  fn add_keys(edit self, key: InTender, stored: Private<Bid>) {
+    @alone.add_unique((key.0, stored.owner))
+  }
+}
+
 pub type State {
+  pub bids: store.Table<InTender, Private<Bid>, store.InMemory, BidIndexes> = store.Table(),
   pub firms: store.Table<Text, Firm, store.InMemory, FirmIndexes> = store.Table(),
   pub tenders: store.Table<Text, Tender, store.InMemory, TenderIndexes> = store.Table(),
 }
@@ -47,11 +68,19 @@ pub const database = saved_state.Database<State>.new()
 // `tx.new_id()` begins with a counter, which would show how busy the bidders have been.
 pub fn new_id() -> Text { codec.hex(Random.bytes(16)) }
 
+// A firm may seal a bid of its own, or withdraw it.
+fn is_own_doing(was: Private<Bid>?, now: Private<Bid>?, firm: Str) -> Bool {
+  match (was, now) {
+    (none, some(bid)) | (some(bid), none) => bid.owner == firm
+    else => was == now
+  }
+}
+
 pub State is saved_state.Stored {
   keeps_members = true
 
   fn rules(before: State, after: State, edit tx: Tx) {
-    State { firms, tenders } = after  // A new table won't compile until it's listed here.
+    State { bids, firms, tenders } = after  // A new table won't compile until it's listed here.
 
     recorded_by_admin = firms.all_changes(before.firms, (_, _, _) => tx.role >= admin_role)
     tx.guard_rule("only the administrator records a firm", recorded_by_admin)
@@ -67,5 +96,14 @@ pub State is saved_state.Stored {
     })
 
     tx.guard_rule("a published tender keeps its terms", terms_fixed)
+
+    in_time = bids.all_changes(before.bids, ((id, _), _, _) => {
+      before.tenders.get(id) is some(tender) and tender.takes_bids(tx.now)
+    })
+
+    tx.guard_rule("bids change only while their tender is open", in_time)
+
+    own_doing = bids.all_changes(before.bids, (_, was, now) => is_own_doing(was, now, tx.user_id))
+    tx.guard_rule("a firm acts only for itself", own_doing)
   }
 }

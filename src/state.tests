@@ -41,3 +41,31 @@ test "a published tender keeps its terms" {
   expect broken_rule(state, "chair", just_before, s => s.tenders.put("roof", sooner)) == rule
   expect broken_rule(state, "chair", just_before, s => s.tenders.remove("roof")) == rule
 }
+
+const key: InTender = ("roof", "1")
+
+fn anns_bid(amount: Amount = 900_000) -> Private<Bid> {
+  Private("ann", Bid { amount, picks: [1, 2], sealed_at: just_before })
+}
+
+fn with_bid(bid: Private<Bid>) -> State {
+  var state = with_open_tender()
+  state.bids.insert(key, bid)
+  state
+}
+
+test "bids change only while their tender is open" {
+  rule = "bids change only while their tender is open"
+  expect broken_rule(with_open_tender(), "ann", just_before, s => s.bids.put(key, anns_bid())) == ""
+  expect broken_rule(with_open_tender(), "ann", closes_at, s => s.bids.put(key, anns_bid())) == rule
+  expect broken_rule(with_bid(anns_bid()), "ann", closes_at, s => s.bids.remove(key)) == rule
+  expect broken_rule(State {}, "ann", just_before, s => s.bids.put(key, anns_bid())) == rule
+}
+
+test "nobody seals or withdraws another firm's bid" {
+  (other, rule) = (each("bo", "chair", ""), "a firm acts only for itself")
+  expect broken_rule(with_bid(anns_bid()), "ann", just_before, s => s.bids.remove(key)) == ""
+  expect broken_rule(with_bid(anns_bid()), other, just_before, s => s.bids.remove(key)) == rule
+  expect broken_rule(with_open_tender(), other, just_before, s => s.bids.put(key, anns_bid()))
+    == rule
+}

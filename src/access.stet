@@ -1,0 +1,34 @@
+// Who may look inside a sealed bid. No role gives that right.
+import error
+import server/http
+import server/private_rows { Private }
+import server/saved_state { Tx }
+import ./state { Bid, State }
+
+// Who is asking. Only this module can make one, so a handler can't ask as someone else.
+pub check Viewer { firm: Text }
+
+pub fn viewer_for(caller: http.SignedIn<Text>) -> Viewer {
+  claim result.firm == caller.id
+
+  Viewer { firm: caller.id }
+}
+
+// Who a change is for, which a handler can't set.
+pub fn writer_for(tx: Tx) -> Viewer {
+  claim result.firm == tx.user_id
+
+  Viewer { firm: tx.user_id }
+}
+
+// Returns none unless the viewer is one of the bid's firms.
+pub fn read_bid(viewer: Viewer, stored: Private<Bid>) -> Bid? {
+  claim if result is not none { stored.owner == viewer.firm }
+
+  stored.read(private_rows.read_as(viewer.firm))
+}
+
+// Someone else's bid gets 404, as if it didn't exist.
+pub fn own_bid(state: State, viewer: Viewer, tender: Str, id: Str) -> Bid {
+  error.found(read_bid(viewer, error.found(state.bids.get((tender, id)))))
+}

@@ -1,0 +1,76 @@
+// The routes for sealing, reading and withdrawing a firm's own bids.
+import error
+import json { Json }
+import server/http { Created, Reply, Request, Response, SignedIn }
+import server/private_rows { Private }
+import server/verbs { Verbs }
+import ./access
+import ./paging { WantedPage }
+import ./state { Amount, Bid, database, new_id, State }
+import ./target { Picks }
+
+pub fn add_routes(edit router: http.Router<Text>) {
+  router.write("POST /tenders/:tender/bids", seal)
+  router.read("GET /tenders/:tender/bids", list_own)
+  router.write("DELETE /tenders/:tender/bids/:id", withdraw)
+}
+
+data BidView is Json { id: Text, amount: Amount, picks: Picks, sealed_at: Moment }
+
+fn view(id: Str, bid: Bid) -> BidView {
+  BidView { id, amount: bid.amount, picks: bid.picks, sealed_at: bid.sealed_at }
+}
+
+fn check_open(state: State, tender: Str, now: Moment) {
+  if not error.found(state.tenders.get(tender)).takes_bids(now) {
+    fail error.conflict("bidding has ended", code: "closed")
+  }
+}
+
+data NewBid is Json { amount: Amount, picks: Picks }
+
+// No amount is refused for being too high or too low, since nobody knows yet what that would be.
+fn seal(caller: SignedIn<Text>, request: Request, tender: Str, new: NewBid) -> Response {
+  database.write(request, caller, (state, tx) => {
+    check_open(state, tender, tx.now)
+    if not state.firms.has(tx.user_id) {
+      fail error.forbidden("the administrator hasn't recorded your firm", code: "not_a_firm")
+    }
+
+    id = new_id()
+    bid = Bid { amount: new.amount, picks: new.picks, sealed_at: tx.now }
+    stored = Private(tx.user_id, bid)
+    if state.bids.has_conflict((tender, id), stored) {
+      fail error.conflict("withdraw your earlier bid first", code: "already_bid")
+    }
+
+    state.bids.insert((tender, id), stored)
+    Created(view(id, bid)).respond()
+  })
+}
+
+data BidPage { bids: List<BidView>, next: Text? }
+BidPage is Json { writes_null = true }
+
+fn list_own(caller: SignedIn<Text>, request: Request, tender: Str, wanted: WantedPage) -> BidPage {
+  database.read(request, state => {
+    if not state.tenders.has(tender) { fail error.not_found() }
+    viewer = access.viewer_for(caller)
+    own = state.bids.all_with_key(it => it.alone, (tender, caller.id))
+    page = own.page(
+      wanted.from,
+      wanted.limit,
+      ((_, id), stored) => view(id, try access.read_bid(viewer, stored)),
+    )
+    BidPage { bids: page.items, next: page.next }
+  })
+}
+
+fn withdraw(caller: SignedIn<Text>, request: Request, tender: Str, id: Str) -> Response {
+  database.write(request, caller, (state, tx) => {
+    _ = access.own_bid(state, access.writer_for(tx), tender, id)
+    check_open(state, tender, tx.now)
+    state.bids.remove((tender, id))
+    http.empty(204)
+  })
+}
