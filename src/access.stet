@@ -3,7 +3,8 @@ import error
 import server/http
 import server/private_rows { Private }
 import server/saved_state { Tx }
-import ./state { Bid, State }
+import ./bid { Bid }
+import ./state { State }
 
 // Who is asking. Only this module can make one, so a handler can't ask as someone else.
 pub check Viewer { firm: Text }
@@ -23,9 +24,12 @@ pub fn writer_for(tx: Tx) -> Viewer {
 
 // Returns none unless the viewer is one of the bid's firms.
 pub fn read_bid(viewer: Viewer, stored: Private<Bid>) -> Bid? {
-  claim if result is not none { stored.owner == viewer.firm }
+  claim if result is some(bid) {
+    any stake in bid.stakes { stake.firm == viewer.firm }
+  }
 
-  stored.read(private_rows.read_as(viewer.firm))
+  bid = try stored.read(private_rows.read_as(stored.owner))
+  if bid.names(viewer.firm) { bid } else { none }
 }
 
 // Someone else's bid gets 404, as if it didn't exist.

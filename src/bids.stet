@@ -1,24 +1,40 @@
-// The routes for sealing, reading and withdrawing a firm's own bids.
+// The routes for sealing, reading, agreeing to and withdrawing a firm's own bids.
 import error
 import json { Json }
 import server/http { Created, Reply, Request, Response, SignedIn }
 import server/private_rows { Private }
 import server/verbs { Verbs }
 import ./access
+import ./bid { Amount, Bid, Partners, Stake, stakes_for }
 import ./paging { WantedPage }
-import ./state { Amount, Bid, database, new_id, State }
+import ./state { database, new_id, State }
 import ./target { Picks }
 
 pub fn add_routes(edit router: http.Router<Text>) {
   router.write("POST /tenders/:tender/bids", seal)
   router.read("GET /tenders/:tender/bids", list_own)
+  router.write("PUT /tenders/:tender/bids/:id/agreement", agree)
   router.write("DELETE /tenders/:tender/bids/:id", withdraw)
 }
 
-data BidView is Json { id: Text, amount: Amount, picks: Picks, sealed_at: Moment }
+data BidView is Json {
+  id: Text,
+  amount: Amount,
+  picks: Picks,
+  sealed_at: Moment,
+  stakes: List<Stake>,
+  is_agreed: Bool,
+}
 
 fn view(id: Str, bid: Bid) -> BidView {
-  BidView { id, amount: bid.amount, picks: bid.picks, sealed_at: bid.sealed_at }
+  BidView {
+    id,
+    amount: bid.amount,
+    picks: bid.picks,
+    sealed_at: bid.sealed_at,
+    stakes: bid.stakes,
+    is_agreed: bid.is_agreed(),
+  }
 }
 
 fn check_open(state: State, tender: Str, now: Moment) {
@@ -27,9 +43,10 @@ fn check_open(state: State, tender: Str, now: Moment) {
   }
 }
 
-data NewBid is Json { amount: Amount, picks: Picks }
+data NewBid is Json { amount: Amount, picks: Picks, partners: Partners = [] }
 
 // No amount is refused for being too high or too low, since nobody knows yet what that would be.
+// Nor is a partner that's in another bid, since the refusal would give that bid away.
 fn seal(caller: SignedIn<Text>, request: Request, tender: Str, new: NewBid) -> Response {
   database.write(request, caller, (state, tx) => {
     check_open(state, tender, tx.now)
@@ -37,8 +54,21 @@ fn seal(caller: SignedIn<Text>, request: Request, tender: Str, new: NewBid) -> R
       fail error.forbidden("the administrator hasn't recorded your firm", code: "not_a_firm")
     }
 
+    if not new.partners.all(partner => state.firms.has(partner.firm)) {
+      fail error.bad_request("each partner must be a recorded firm", code: "unknown_partner")
+    }
+
+    stakes = stakes_for(tx.user_id, new.partners) catch e {
+      fail match e {
+        :no_share_left =>
+          error.bad_request("the partners' shares must leave you one", code: "no_share_left")
+        :firm_repeated =>
+          error.bad_request("a firm can be in a bid only once", code: "firm_repeated")
+      }
+    }
+
     id = new_id()
-    bid = Bid { amount: new.amount, picks: new.picks, sealed_at: tx.now }
+    bid = Bid { amount: new.amount, picks: new.picks, sealed_at: tx.now, stakes }
     stored = Private(tx.user_id, bid)
     if state.bids.has_conflict((tender, id), stored) {
       fail error.conflict("withdraw your earlier bid first", code: "already_bid")
@@ -56,7 +86,7 @@ fn list_own(caller: SignedIn<Text>, request: Request, tender: Str, wanted: Wante
   database.read(request, state => {
     if not state.tenders.has(tender) { fail error.not_found() }
     viewer = access.viewer_for(caller)
-    own = state.bids.all_with_key(it => it.alone, (tender, caller.id))
+    own = state.bids.all_with_key(it => it.named, (tender, caller.id))
     page = own.page(
       wanted.from,
       wanted.limit,
@@ -66,6 +96,16 @@ fn list_own(caller: SignedIn<Text>, request: Request, tender: Str, wanted: Wante
   })
 }
 
+fn agree(caller: SignedIn<Text>, request: Request, tender: Str, id: Str) -> Response {
+  database.write(request, caller, (state, tx) => {
+    agreed = access.own_bid(state, access.writer_for(tx), tender, id).agreed_by(tx.user_id)
+    check_open(state, tender, tx.now)
+    _ = state.bids.update((tender, id), stored => { stored = Private(stored.owner, agreed) })
+    http.json_of(200, view(id, agreed))
+  })
+}
+
+// Any of a bid's firms may withdraw it, which is also how a partner declines.
 fn withdraw(caller: SignedIn<Text>, request: Request, tender: Str, id: Str) -> Response {
   database.write(request, caller, (state, tx) => {
     _ = access.own_bid(state, access.writer_for(tx), tender, id)

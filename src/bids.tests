@@ -1,6 +1,6 @@
 import tasks
 import server/scenarios { anonymous, day, wait }
-import ./scene { bid_alone, enroll, log_in, publish_roof, sign_up, with_server }
+import ./scene { agree_to, bid_alone, enroll, log_in, propose, publish_roof, sign_up, with_server }
 
 with scenarios
 
@@ -58,5 +58,64 @@ test "of two bids that a firm sends at once, only one is taken" {
     statuses =
       simulate(only: [], () => tasks.map_index(2, i => bid_alone(ann, roof, 900_000 + i).status()))
     expect statuses.sorted() == [201, 409]
+  })
+}
+
+test "a partnership's bid is agreed once every partner has agreed, and any of them can withdraw it" {
+  with_server(() => {
+    admin = log_in("chair")
+    (ann, bo, cy) = (enroll(admin, "ann"), enroll(admin, "bo"), enroll(admin, "cy"))
+    roof = publish_roof(admin)
+    proposal = propose(ann, roof, 900_000, [(bo, 30), (cy, 20)])
+    expect proposal.int_at("stakes.0.share") == 50
+    expect cy.client.get("{roof}/bids").int_at("bids.0.amount") == 900_000
+    expect agree_to(enroll(admin, "di"), roof, proposal).status() == 404
+    for firm in [ann, bo, bo] {
+      expect agree_to(firm, roof, proposal).json_at("is_agreed") == "false"
+    }
+
+    expect agree_to(cy, roof, proposal).json_at("is_agreed") == "true"
+
+    expect propose(ann, roof, 910_000, [(bo, 30)]).text_at("error") == "already_bid"
+    expect cy.client.delete("{roof}/bids/{proposal.text_at("id")}").status() == 204
+    expect ann.client.get("{roof}/bids").int_at("bids.size") == 0
+
+    // An agreement isn't carried over to the next proposal, and can't be given late.
+    second = propose(ann, roof, 910_000, [(bo, 30)])
+    expect second.json_at("is_agreed") == "false"
+    wait(day)
+    expect agree_to(bo, roof, second).text_at("error") == "closed"
+  })
+}
+
+test "partners are different recorded firms, and leave the lead a share" {
+  with_server(() => {
+    admin = log_in("chair")
+    (ann, bo, cy) = (enroll(admin, "ann"), enroll(admin, "bo"), enroll(admin, "cy"))
+    roof = publish_roof(admin)
+    expect propose(ann, roof, 1, [(sign_up("stranger"), 10)]).text_at("error") == "unknown_partner"
+    expect propose(ann, roof, 1, [(ann, 10)]).text_at("error") == "firm_repeated"
+    expect propose(ann, roof, 1, [(bo, 10), (bo, 20)]).text_at("error") == "firm_repeated"
+    expect propose(ann, roof, 1, [(bo, 50), (cy, 50)]).text_at("error") == "no_share_left"
+    expect propose(ann, roof, 1, [(bo, 0)]).status() == 400
+
+    ten = List.filled_by(10, i => (enroll(admin, "firm{i}"), 11))
+    expect propose(ann, roof, 1, ten).status() == 400
+    expect propose(ann, roof, 1, ten[..9]).int_at("stakes.0.share") == 1
+  })
+}
+
+test "when partners agree at the same time, neither agreement is lost" {
+  with_server(() => {
+    admin = log_in("chair")
+    (ann, roof) = (enroll(admin, "ann"), publish_roof(admin))
+    partners = [enroll(admin, "bo"), enroll(admin, "cy")]
+    proposal = propose(ann, roof, 900_000, partners.map(partner => (partner, 25)))
+    statuses = simulate(
+      only: [],
+      () => tasks.map_index(2, i => agree_to(partners[i], roof, proposal).status()),
+    )
+    expect statuses == [200, 200]
+    expect ann.client.get("{roof}/bids").json_at("bids.0.is_agreed") == "true"
   })
 }

@@ -18,7 +18,7 @@ import ./state { admin_role, database }
 import ./tenders
 
 // These are the only ways to look inside a stored bid.
-claim never uses private_rows.read_as except [access.read_bid]
+claim never uses private_rows.read_as except [access.read_bid, state.State.rules]
 
 fn add_routes(edit router: http.Router<Text>) {
   accounts.add_routes(edit router)

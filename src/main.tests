@@ -2,16 +2,19 @@
 import server/access_test { Customer }
 import server/request_search
 import server/scenarios { day }
-import ./scene { bid_alone, enroll, log_in, publish_roof, with_server }
+import ./scene { bid_alone, enroll, log_in, propose, publish_roof, with_server }
 
 fn set_up_customer(name: Str) -> Customer {
   admin = log_in("chair")
   firm = enroll(admin, name)
-  _ = bid_alone(firm, publish_roof(admin), 900_000)
+  partner = enroll(admin, "{name}2")
+  roof = publish_roof(admin)
+  _ = bid_alone(firm, roof, 900_000)
+  _ = propose(partner, roof, 910_000, [(firm, 40)])
   _ = publish_roof(admin)
   spare = log_in(name)
   Customer {
-    people: [firm.client],
+    people: [firm.client, partner.client],
     staff: [admin],
     staff_only: ["POST /tenders", "PUT /firms/:id"],
     leavers: [(spare, spare.new_request("POST", "/logout", ""))],

@@ -61,3 +61,22 @@ pub fn bid_alone(firm: Account, tender: Str, amount: Int, picks: [Int] = [1, 2])
     json.object().put("amount", amount).put("picks", picks).finish(),
   )
 }
+
+// Each partner comes with its share.
+pub fn propose(
+  lead: Account,
+  tender: Str,
+  amount: Int,
+  partners: [(Account, Int)],
+  picks: [Int] = [1, 2],
+) -> Reply {
+  listed = partners.map(((partner, share)) => NewPartner { firm: partner.id, share })
+  body = json.object().put("amount", amount).put("picks", picks).put("partners", listed)
+  lead.client.post("{tender}/bids", body.finish())
+}
+
+data NewPartner is json.Json { firm: Text, share: Int }
+
+pub fn agree_to(partner: Account, tender: Str, proposal: Reply) -> Reply {
+  partner.client.put("{tender}/bids/{proposal.text_at("id")}/agreement", "")
+}

@@ -4,7 +4,7 @@ import json { Json }
 import server/private_rows { Private }
 import server/saved_state { Tx }
 import server/store
-import ./target { Picks }
+import ./bid { Bid }
 import ./terms { Cents, Name, Terms }
 
 pub const admin_role = 1
@@ -39,23 +39,32 @@ pub TenderIndexes is store.Indexes<Text, Tender> {
   fn add_keys(edit self, _id: Text, tender: Tender) { @closes_at.add(tender.terms.closes_at) }
 }
 
-pub type Amount = Cents where it > 0
-
-// It's stored as a `Private` row, whose owner is the firm that sealed it.
-pub data Bid { amount: Amount, picks: Picks, sealed_at: Moment }
-
 // The tender's id, and then the bid's or the firm's.
 pub type InTender = (Text, Text)
 
-pub data BidIndexes { alone: store.Index<InTender> }
+// A firm may lead one bid alone and one in a partnership, and be named in any number of others.
+pub data BidIndexes {
+  alone: store.Index<InTender>,
+  leading: store.Index<InTender>,
+  named: store.Index<InTender>,
+}
 
 pub BidIndexes is store.Indexes<InTender, Private<Bid>> {
   fn add_keys(edit self, key: InTender, stored: Private<Bid>) {
-    @alone.add_unique((key.0, stored.owner))
+    (tender, lead) = (key.0, stored.owner)
+    stakes = stored.read_for_index(@named).stakes
+    if stakes.size == 1 {
+      @alone.add_unique((tender, lead))
+    } else {
+      @leading.add_unique((tender, lead))
+    }
+
+    for stake in stakes { @named.add((tender, stake.firm)) }
   }
 }
 
 pub type State {
+  // A bid's owner is the firm that sealed it. access.stet says who may look inside.
   pub bids: store.Table<InTender, Private<Bid>, store.InMemory, BidIndexes> = store.Table(),
   pub firms: store.Table<Text, Firm, store.InMemory, FirmIndexes> = store.Table(),
   pub tenders: store.Table<Text, Tender, store.InMemory, TenderIndexes> = store.Table(),
@@ -68,11 +77,14 @@ pub const database = saved_state.Database<State>.new()
 // `tx.new_id()` begins with a counter, which would show how busy the bidders have been.
 pub fn new_id() -> Text { codec.hex(Random.bytes(16)) }
 
-// A firm may seal a bid of its own, or withdraw it.
-fn is_own_doing(was: Private<Bid>?, now: Private<Bid>?, firm: Str) -> Bool {
+// A firm may propose a bid, add its own agreement to one, or withdraw one that names it.
+fn is_own_doing(was: Bid?, now: Bid?, firm: Str) -> Bool {
   match (was, now) {
-    (none, some(bid)) | (some(bid), none) => bid.owner == firm
-    else => was == now
+    (none, some(bid)) =>
+      bid.stakes.all(stake => stake.has_agreed == (stake.firm == firm)) and bid.names(firm)
+    (some(bid), some(agreed)) => agreed == bid.agreed_by(firm)
+    (some(bid), none) => bid.names(firm)
+    (none, none) => true
   }
 }
 
@@ -103,7 +115,13 @@ pub State is saved_state.Stored {
 
     tx.guard_rule("bids change only while their tender is open", in_time)
 
-    own_doing = bids.all_changes(before.bids, (_, was, now) => is_own_doing(was, now, tx.user_id))
+    own_doing = bids.all_changes(before.bids, (_, was, now) => {
+      owner = was?.owner else tx.user_id
+      reader = private_rows.read_as(owner)
+      (now is none or now?.owner == owner)
+        and is_own_doing(was?.read(reader), now?.read(reader), tx.user_id)
+    })
+
     tx.guard_rule("a firm acts only for itself", own_doing)
   }
 }

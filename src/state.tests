@@ -1,5 +1,6 @@
 // These tests break each rule in `State.rules` on purpose. The routes never do, so nothing else
 // would notice if a rule were weakened or removed.
+import ./bid { Amount, Stake }
 import ./scene { roof_terms }
 
 const closes_at = Moment.epoch() + 24h
@@ -44,8 +45,18 @@ test "a published tender keeps its terms" {
 
 const key: InTender = ("roof", "1")
 
-fn anns_bid(amount: Amount = 900_000) -> Private<Bid> {
-  Private("ann", Bid { amount, picks: [1, 2], sealed_at: just_before })
+fn anns_bid() -> Private<Bid> {
+  stakes: List<Stake> = [Stake { firm: "ann", share: 100, has_agreed: true }]
+  Private("ann", Bid { amount: 900_000, picks: [1, 2], sealed_at: just_before, stakes })
+}
+
+fn joint_bid(bo_agrees: Bool, amount: Amount = 900_000, owner: Str = "ann") -> Private<Bid> {
+  stakes: List<Stake> = [
+    Stake { firm: "ann", share: 60, has_agreed: true },
+    Stake { firm: "bo", share: 40, has_agreed: bo_agrees },
+  ]
+
+  Private(owner, Bid { amount, picks: [1, 2], sealed_at: just_before, stakes })
 }
 
 fn with_bid(bid: Private<Bid>) -> State {
@@ -68,4 +79,20 @@ test "nobody seals or withdraws another firm's bid" {
   expect broken_rule(with_bid(anns_bid()), other, just_before, s => s.bids.remove(key)) == rule
   expect broken_rule(with_open_tender(), other, just_before, s => s.bids.put(key, anns_bid()))
     == rule
+}
+
+test "only a partner gives its own agreement, and only to the bid as it was proposed" {
+  (proposed, rule) = (with_bid(joint_bid(false)), "a firm acts only for itself")
+  expect broken_rule(proposed, "bo", just_before, s => s.bids.put(key, joint_bid(true))) == ""
+  expect broken_rule(proposed, "ann", just_before, s => s.bids.put(key, joint_bid(true))) == rule
+  expect broken_rule(with_open_tender(), "ann", just_before, s => s.bids.put(key, joint_bid(true)))
+    == rule
+
+  edited = each(joint_bid(true, amount: 1), joint_bid(true, owner: "bo"))
+  expect broken_rule(
+    with_bid(joint_bid(true)),
+    each("ann", "bo"),
+    just_before,
+    s => s.bids.put(key, edited),
+  ) == rule
 }

@@ -1,0 +1,53 @@
+// A bid while it's sealed, and the firms in it.
+import json { Json }
+import ./target { Picks }
+import ./terms { Cents, Percent }
+
+pub const max_parties = 10
+
+pub type Amount = Cents where it > 0
+
+pub data Stake is Json { firm: Text, share: Percent, has_agreed: Bool }
+
+// A firm that bids alone has the only stake. Nothing in a bid is ever edited except `has_agreed`,
+// so a partner knows exactly what it's agreeing to.
+pub data Bid { amount: Amount, picks: Picks, sealed_at: Moment, stakes: List<Stake> }
+
+pub fn Bid.names(self, firm: Str) -> Bool { @stakes.any(stake => stake.firm == firm) }
+
+// Until then it's only a proposal, which can't win, pick or get another bid excluded.
+pub fn Bid.is_agreed(self) -> Bool { @stakes.all(stake => stake.has_agreed) }
+
+pub fn Bid.agreed_by(self, firm: Str) -> Bid {
+  claim result == Bid { ..self, stakes: result.stakes } and result.stakes.size == @stakes.size
+  claim every at, stake in @stakes {
+    result.stakes[at]
+      == if stake.firm == firm { Stake { ..stake, has_agreed: true } } else { stake }
+  }
+
+  stakes =
+    @stakes.map(stake => Stake { ..stake, has_agreed: stake.has_agreed or stake.firm == firm })
+  Bid { ..self, stakes }
+}
+
+pub data Partner is Json { firm: Text, share: Percent }
+pub type Partners = List<Partner> where it.size < max_parties
+
+pub type BadPartners = no_share_left | firm_repeated
+
+// The lead takes the share that its partners leave, and has agreed by sending the bid.
+pub fn stakes_for(lead: Str, partners: Partners) -> List<Stake> {
+  claim if succeeds {
+    result.sum(stake => stake.share) == 100
+      and every stake in result { stake.has_agreed == (stake.firm == lead) }
+  }
+
+  share =
+    Percent.of(100 - partners.sum(partner => partner.share)) else fail BadPartners.no_share_left
+  firms = Set.of(partners.map(partner => partner.firm))
+  if firms.size < partners.size or firms.has(lead) { fail BadPartners.firm_repeated }
+
+  invited =
+    partners.map(partner => Stake { firm: partner.firm, share: partner.share, has_agreed: false })
+  [Stake { firm: lead, share, has_agreed: true }] + invited
+}
