@@ -36,3 +36,21 @@ pub fn read_bid(viewer: Viewer, stored: Private<Bid>) -> Bid? {
 pub fn own_bid(state: State, viewer: Viewer, tender: Str, id: Str) -> Bid {
   error.found(read_bid(viewer, error.found(state.bids.get((tender, id)))))
 }
+
+// Opens a tender's bids for closing, and returns each with its id. A proposal that some partner
+// hasn't agreed to stays sealed for good.
+pub fn unseal_agreed_bids(state: State, tx: Tx, tender: Str) -> List<(Text, Bid)> {
+  proved require state.tenders.row(tender) is some(due) and tx.now >= due.terms.closes_at
+  claim every _, found in result {
+    every stake in found.1.stakes { stake.has_agreed }
+  }
+
+  var agreed = List<(Text, Bid)>()
+  for row in state.bids.all().under(tender) {
+    stored = row.value()
+    bid = stored.read(private_rows.read_as(stored.owner)) else panic("it's read as its owner")
+    if bid.is_agreed() { agreed.push((row.key().1, bid)) }
+  }
+
+  agreed
+}

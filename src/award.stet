@@ -1,5 +1,6 @@
 // Who wins a tender, given its prices and its opened bids.
 import json { Json }
+import server/store
 import ./target { Band, Picks, Prices }
 import ./terms { Cents, Name, Percent, Terms }
 
@@ -39,7 +40,7 @@ pub type Outcome {
   pub readonly bids: List<JudgedBid>,  // from the cheapest up
 }
 
-pub Outcome is Equal
+pub Outcome is Equal, store.Row
 
 spec fn includes(bid: OpenedBid, firm: Str) -> Bool {
   any party in bid.parties { party.firm == firm }

@@ -13,16 +13,26 @@ import server/saved_state
 import ./access
 import ./accounts
 import ./bids
+import ./closing
 import ./firms
 import ./state { admin_role, database }
+import ./target
 import ./tenders
 
 // These are the only ways to look inside a stored bid.
-claim never uses private_rows.read_as except [access.read_bid, state.State.rules]
+claim never uses private_rows.read_as except [
+  access.read_bid,
+  access.unseal_agreed_bids,
+  state.State.rules,
+]
+
+// Prices come from nowhere else.
+claim never uses target.draw_prices except [closing.close]
 
 fn add_routes(edit router: http.Router<Text>) {
   accounts.add_routes(edit router)
   bids.add_routes(edit router)
+  closing.add_routes(edit router)
   firms.add_routes(edit router)
   tenders.add_routes(edit router)
   router.health("/healthz", () => true)

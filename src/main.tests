@@ -2,7 +2,7 @@
 import server/access_test { Customer }
 import server/request_search
 import server/scenarios { day }
-import ./scene { bid_alone, enroll, log_in, propose, publish_roof, with_server }
+import ./scene { bid_alone, enroll, log_in, propose, publish_roof, result_of, with_server }
 
 fn set_up_customer(name: Str) -> Customer {
   admin = log_in("chair")
@@ -12,6 +12,7 @@ fn set_up_customer(name: Str) -> Customer {
   _ = bid_alone(firm, roof, 900_000)
   _ = propose(partner, roof, 910_000, [(firm, 40)])
   _ = publish_roof(admin)
+  _ = result_of(publish_roof(admin, open_for: 1s))
   spare = log_in(name)
   Customer {
     people: [firm.client, partner.client],
@@ -28,7 +29,10 @@ test "each route keeps firms apart" with scenarios {
     :shared("GET /firms/:id"),
     :shared("GET /tenders"),
     :shared("GET /tenders/:id"),
+    :shared("GET /tenders/:tender/result"),
+    :outlives_removal("GET /tenders/:tender/result"),  // It needs no sign-in.
     :shared_input("/tenders/:tender/*", "tender"),  // Tenders are open to all, but bids aren't.
+    :shared_input("POST /tenders/:tender/bids", "firm"),  // Any firm may be asked to be a partner.
   ])
 }
 

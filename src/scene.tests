@@ -80,3 +80,9 @@ data NewPartner is json.Json { firm: Text, share: Int }
 pub fn agree_to(partner: Account, tender: Str, proposal: Reply) -> Reply {
   partner.client.put("{tender}/bids/{proposal.text_at("id")}/agreement", "")
 }
+
+// Gives the server a moment to close a tender whose time has come.
+pub fn result_of(tender: Str) -> Reply {
+  expect scenarios.becomes_true(2s, () => anonymous().get("{tender}/result").status() == 200)
+  anonymous().get("{tender}/result")
+}

@@ -4,6 +4,7 @@ import json { Json }
 import server/private_rows { Private }
 import server/saved_state { Tx }
 import server/store
+import ./award { Outcome }
 import ./bid { Bid }
 import ./terms { Cents, Name, Terms }
 
@@ -29,14 +30,18 @@ pub FirmIndexes is store.Indexes<Text, Firm> {
   fn add_keys(edit self, _id: Text, firm: Firm) { @registration.add_unique(firm.registration) }
 }
 
-pub data Tender { terms: Terms }
+pub data Tender { terms: Terms, is_closed: Bool = false }
 
-pub fn Tender.takes_bids(self, now: Moment) -> Bool { now < @terms.closes_at }
+// The time alone isn't enough, since the clock could be set back after the prices are published.
+pub fn Tender.takes_bids(self, now: Moment) -> Bool { not @is_closed and now < @terms.closes_at }
 
-pub data TenderIndexes { closes_at: store.Index<Moment> }
+pub data TenderIndexes { closes_at: store.Index<Moment>, due: store.Due }
 
 pub TenderIndexes is store.Indexes<Text, Tender> {
-  fn add_keys(edit self, _id: Text, tender: Tender) { @closes_at.add(tender.terms.closes_at) }
+  fn add_keys(edit self, _id: Text, tender: Tender) {
+    @closes_at.add(tender.terms.closes_at)
+    if not tender.is_closed { @due.add(tender.terms.closes_at) }
+  }
 }
 
 // The tender's id, and then the bid's or the firm's.
@@ -67,6 +72,7 @@ pub type State {
   // A bid's owner is the firm that sealed it. access.stet says who may look inside.
   pub bids: store.Table<InTender, Private<Bid>, store.InMemory, BidIndexes> = store.Table(),
   pub firms: store.Table<Text, Firm, store.InMemory, FirmIndexes> = store.Table(),
+  pub outcomes: store.Table<Text, Outcome> = store.Table(),  // by the tender's id
   pub tenders: store.Table<Text, Tender, store.InMemory, TenderIndexes> = store.Table(),
 }
 
@@ -92,7 +98,8 @@ pub State is saved_state.Stored {
   keeps_members = true
 
   fn rules(before: State, after: State, edit tx: Tx) {
-    State { bids, firms, tenders } = after  // A new table won't compile until it's listed here.
+    // A new table won't compile until it's listed here.
+    State { bids, firms, outcomes, tenders } = after
 
     recorded_by_admin = firms.all_changes(before.firms, (_, _, _) => tx.role >= admin_role)
     tx.guard_rule("only the administrator records a firm", recorded_by_admin)
@@ -108,6 +115,19 @@ pub State is saved_state.Stored {
     })
 
     tx.guard_rule("a published tender keeps its terms", terms_fixed)
+
+    saved_at_closing = outcomes.all_changes(before.outcomes, (id, was, _) => {
+      was is none
+        and tenders.get(id) is some(tender)
+        and tender.is_closed
+        and tx.now >= tender.terms.closes_at
+    })
+
+    tx.guard_rule("an outcome is saved once, when its tender closes", saved_at_closing)
+
+    closed_by_outcome =
+      tenders.all_changes(before.tenders, (id, _, now) => now?.is_closed == some(outcomes.has(id)))
+    tx.guard_rule("a tender is closed just if it has an outcome", closed_by_outcome)
 
     in_time = bids.all_changes(before.bids, ((id, _), _, _) => {
       before.tenders.get(id) is some(tender) and tender.takes_bids(tx.now)

@@ -1,7 +1,9 @@
 // These tests break each rule in `State.rules` on purpose. The routes never do, so nothing else
 // would notice if a rule were weakened or removed.
+import ./award
 import ./bid { Amount, Stake }
 import ./scene { roof_terms }
+import ./target
 
 const closes_at = Moment.epoch() + 24h
 const just_before = closes_at - 1ms
@@ -95,4 +97,34 @@ test "only a partner gives its own agreement, and only to the bid as it was prop
     just_before,
     s => s.bids.put(key, edited),
   ) == rule
+}
+
+fn close_roof(edit state: State, price: target.Price = 1_000_000) {
+  terms = roof_terms(closes_at)
+  state.tenders.put("roof", Tender { terms, is_closed: true })
+  state.outcomes.put("roof", award.decide(terms, List.filled(15, price), []))
+}
+
+test "prices are saved only at closing, and only once" {
+  rule = "an outcome is saved once, when its tender closes"
+  expect broken_rule(with_open_tender(), "", closes_at, s => close_roof(edit s)) == ""
+  expect broken_rule(with_open_tender(), "chair", just_before, s => close_roof(edit s)) == rule
+
+  var closed = with_open_tender()
+  close_roof(edit closed)
+  expect broken_rule(closed, "chair", closes_at, s => close_roof(edit s, 999_999)) == rule
+  expect broken_rule(closed, "chair", closes_at, s => s.outcomes.remove("roof")) == rule
+}
+
+test "a tender is closed just if it has an outcome" {
+  rule = "a tender is closed just if it has an outcome"
+  (open, terms) = (with_open_tender(), roof_terms(closes_at))
+  expect broken_rule(open, "", closes_at, s => s.tenders.put("roof", Tender {
+    terms,
+    is_closed: true,
+  })) == rule
+
+  var closed = copy open
+  close_roof(edit closed)
+  expect broken_rule(closed, "", closes_at, s => s.tenders.put("roof", Tender { terms })) == rule
 }

@@ -14,10 +14,21 @@ pub fn add_routes(edit router: http.Router<Text>) {
   router.read("GET /tenders/:id", show)
 }
 
-data TenderView is Json { id: Text, terms: format.Flat<Terms> }
+// A tender is `closing` for the moment between its deadline and its result.
+type Status = open | closing | closed
 
-fn view(id: Str, tender: Tender) -> TenderView {
-  TenderView { id, terms: format.Flat(tender.terms) }
+data TenderView is Json { id: Text, status: Status, terms: format.Flat<Terms> }
+
+fn view(id: Str, tender: Tender, now: Moment) -> TenderView {
+  status = if tender.is_closed {
+    Status.closed
+  } else if tender.takes_bids(now) {
+    :open
+  } else {
+    :closing
+  }
+
+  TenderView { id, status, terms: format.Flat(tender.terms) }
 }
 
 fn publish(admin: Staff<Text>, request: Request, asked: Terms) -> Response {
@@ -27,7 +38,7 @@ fn publish(admin: Staff<Text>, request: Request, asked: Terms) -> Response {
     error.check(tx.now < terms.closes_at, "closes_at must be in the future", code: "in_the_past")
     (id, tender) = (new_id(), Tender { terms })
     state.tenders.insert(id, tender)
-    Created(view(id, tender)).respond()
+    Created(view(id, tender, tx.now)).respond()
   })
 }
 
@@ -35,13 +46,15 @@ data TenderPage { tenders: List<TenderView>, next: Text? }
 TenderPage is Json { writes_null = true }
 
 fn list(_: Anyone, request: Request, wanted: WantedPage) -> TenderPage {
+  now = Clock.now()
   database.read(request, state => {
     latest_first = state.tenders.all_by(it => it.closes_at).reversed()
-    page = latest_first.page(wanted.from, wanted.limit, (id, tender) => view(id, tender))
+    page = latest_first.page(wanted.from, wanted.limit, (id, tender) => view(id, tender, now))
     TenderPage { tenders: page.items, next: page.next }
   })
 }
 
 fn show(_: Anyone, request: Request, id: Str) -> TenderView {
-  database.read(request, state => view(id, error.found(state.tenders.get(id))))
+  now = Clock.now()
+  database.read(request, state => view(id, error.found(state.tenders.get(id)), now))
 }

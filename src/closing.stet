@@ -1,0 +1,86 @@
+// Closing a tender when its time comes, and publishing the result. No route can close one.
+import error
+import format
+import json { Json }
+import server/http { Anyone, Request }
+import server/jobs
+import server/saved_state { Tx }
+import server/verbs { Verbs }
+import ./access
+import ./award { OpenedBid, Party, Verdict }
+import ./bid { Bid }
+import ./state { database, State, Tender }
+import ./target { Price, Prices, Slot }
+import ./terms { Terms }
+
+pub fn add_routes(edit router: http.Router<Text>) {
+  router.background(
+    () => jobs.when_due(database, state => state.tenders.times(it => it.due), close)
+  )
+  router.read("GET /tenders/:tender/result", show_result)
+}
+
+// The prices are drawn here, in the change that ends the bidding and publishes them. So until then,
+// they aren't in memory, on the disk or in a backup for anyone to read.
+pub fn close(edit state: State, edit tx: Tx, id: Str) {
+  claim before target.draw_prices(terms) { (old tx).now >= terms.closes_at }
+
+  tender = state.tenders.get(id) else panic("a tender that's due is there")
+  if tender.is_closed or tx.now < tender.terms.closes_at {
+    fail error.other("the tender isn't due")
+  }
+
+  bids = access.unseal_agreed_bids(state, tx, id).map(((bid_id, bid)) => opened(state, bid_id, bid))
+  state.outcomes.insert(id, award.decide(tender.terms, target.draw_prices(tender.terms), bids))
+  state.tenders.put(id, Tender { ..tender, is_closed: true })
+}
+
+// Copies the firms' records into the bid, so that a later edit to the register changes no result.
+fn opened(state: State, id: Str, bid: Bid) -> OpenedBid {
+  parties = bid.stakes.map(stake => {
+    firm = state.firms.get(stake.firm) else panic("a firm is never removed from the register")
+    Party {
+      firm: stake.firm,
+      name: firm.name,
+      share: stake.share,
+      experience: firm.experience,
+      capacity: firm.capacity,
+    }
+  })
+
+  OpenedBid { id, amount: bid.amount, picks: bid.picks, sealed_at: bid.sealed_at, parties }
+}
+
+data BidResult is Json { bid: format.Flat<OpenedBid>, verdict: Verdict }
+
+// This has all that's needed to work the result out again.
+data TenderResult {
+  terms: Terms,
+  prices: Prices,
+  chosen_slots: List<Slot>,
+  target: Price,
+  ceiling: Price,
+  floor: Price,
+  winner: Text?,  // the winning bid's id
+  bids: List<BidResult>,
+}
+
+TenderResult is Json { writes_null = true }
+
+fn show_result(_: Anyone, request: Request, tender: Str) -> TenderResult {
+  database.read(request, state => {
+    terms = error.found(state.tenders.get(tender)).terms
+    outcome = state.outcomes.get(tender)
+      else fail error.conflict("the tender hasn't closed yet", code: "not_closed")
+    TenderResult {
+      terms,
+      prices: outcome.prices,
+      chosen_slots: outcome.band.chosen_slots,
+      target: outcome.band.target,
+      ceiling: outcome.band.target,
+      floor: outcome.band.floor,
+      winner: outcome.bids.first_where(row => row.verdict is :won)?.bid.id,
+      bids: outcome.bids.map(row => BidResult { bid: format.Flat(row.bid), verdict: row.verdict }),
+    }
+  })
+}

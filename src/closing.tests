@@ -1,0 +1,87 @@
+import server/scenarios { anonymous, day, wait }
+import ./scene {
+  agree_to, bid_alone, enroll, firm_record, log_in, propose, publish_roof, result_of, with_server,
+}
+
+with scenarios
+
+fn verdicts(tender: Str) -> List<Text> {
+  result = result_of(tender)
+  List.filled_by(result.int_at("bids.size"), i => result.text_at("bids.{i}.verdict"))
+}
+
+test "there's no result before closing, even for the administrator" {
+  with_server(() => {
+    admin = log_in("chair")
+    roof = publish_roof(admin)
+    wait(day - 1s)
+    expect admin.get("{roof}/result").text_at("error") == "not_closed"
+    expect admin.get(roof).text_at("status") == "open"
+    expect admin.get("/tenders/nothing/result").status() == 404
+
+    wait(1s)
+    expect result_of(roof).int_at("prices.size") == 15
+    expect result_of(roof).json_at("winner") == "null"
+    expect admin.get(roof).text_at("status") == "closed"
+  })
+}
+
+test "two small firms win together, after cheaper bids have failed" {
+  with_server(() => {
+    admin = log_in("chair")
+    roof = publish_roof(admin)
+    _ = bid_alone(enroll(admin, "dumper"), roof, 800_000)
+    _ = bid_alone(enroll(admin, "novice", experience: 499), roof, 900_000)
+    _ = bid_alone(enroll(admin, "busy", capacity: 799), roof, 910_000)
+    (ann, bo) = (enroll(admin, "ann", 250, 400), enroll(admin, "bo", 250, 400))
+    together = propose(ann, roof, 920_000, [(bo, 50)])
+    _ = agree_to(bo, roof, together)
+    _ = bid_alone(enroll(admin, "large"), roof, 930_000)
+    _ = bid_alone(enroll(admin, "greedy"), roof, 1_100_000)
+
+    wait(day)
+    expect verdicts(roof) == [
+      "below_floor", "lacks_experience", "lacks_capacity", "won", "not_examined", "above_ceiling",
+    ]
+    result = result_of(roof)
+    expect result.text_at("winner") == together.text_at("id")
+
+    // Neither the register nor another tender changes it afterward.
+    expect admin.put("/firms/{bo.id}", firm_record("bo", 0, 0)).status() == 200
+    next = publish_roof(admin)
+    wait(day)
+    expect verdicts(next) == []
+    expect result_of(roof).body == result.body
+  })
+}
+
+test "a firm that bids alone and in a partnership loses both, but only if it agreed" {
+  with_server(() => {
+    admin = log_in("chair")
+    (ann, bo, roof) = (enroll(admin, "ann"), enroll(admin, "bo"), publish_roof(admin))
+    _ = bid_alone(ann, roof, 910_000)
+    _ = bid_alone(enroll(admin, "cy"), roof, 950_000)
+    proposal = propose(bo, roof, 900_000, [(ann, 50)])
+    agrees = each(true, false)
+    if agrees { expect agree_to(ann, roof, proposal).status() == 200 }
+
+    wait(day)
+    expect verdicts(roof)
+      == if agrees { ["excluded", "excluded", "won"] } else { ["won", "not_examined"] }
+    expect result_of(roof).contains(proposal.text_at("id")) == agrees
+  })
+}
+
+test "a withdrawn bid, or one on another tender, excludes nothing" {
+  with_server(() => {
+    admin = log_in("chair")
+    (ann, bo) = (enroll(admin, "ann"), enroll(admin, "bo"))
+    (roof, other) = (publish_roof(admin), publish_roof(admin))
+    _ = bid_alone(ann, other, 910_000)
+    _ = ann.client.delete("{roof}/bids/{bid_alone(ann, roof, 910_000).text_at("id")}")
+    _ = agree_to(bo, roof, propose(ann, roof, 900_000, [(bo, 50)]))
+
+    wait(day)
+    expect verdicts(roof) == ["won"] and verdicts(other) == ["won"]
+  })
+}
