@@ -85,11 +85,12 @@ pub fn new_id() -> Text { codec.hex(Random.bytes(16)) }
 
 // A firm may propose a bid, add its own agreement to one, or withdraw one that names it.
 fn is_own_doing(was: Bid?, now: Bid?, firm: Str) -> Bool {
+  is_named = (was else now)?.stakes.any(stake => stake.firm == firm) == true
   match (was, now) {
     (none, some(bid)) =>
-      bid.stakes.all(stake => stake.has_agreed == (stake.firm == firm)) and bid.names(firm)
+      bid.stakes.all(stake => stake.has_agreed == (stake.firm == firm)) and is_named
     (some(bid), some(agreed)) => agreed == bid.agreed_by(firm)
-    (some(bid), none) => bid.names(firm)
+    (some(_), none) => is_named
     (none, none) => true
   }
 }
@@ -102,19 +103,24 @@ pub State is saved_state.Stored {
     State { bids, firms, outcomes, tenders } = after
 
     recorded_by_admin = firms.all_changes(before.firms, (_, _, _) => tx.role >= admin_role)
-    tx.guard_rule("only the administrator records a firm", recorded_by_admin)
+    kept_recorded_by_admin =
+      tx.keeps_rule("only the administrator records a firm", recorded_by_admin)
+    proved require kept_recorded_by_admin
 
     published_by_admin = tenders.all_changes(before.tenders, (_, was, _) => {
       was is not none or tx.role >= admin_role
     })
 
-    tx.guard_rule("only the administrator publishes a tender", published_by_admin)
+    kept_published_by_admin =
+      tx.keeps_rule("only the administrator publishes a tender", published_by_admin)
+    proved require kept_published_by_admin
 
     terms_fixed = tenders.all_changes(before.tenders, (_, was, now) => {
       was is none or now?.terms == was?.terms
     })
 
-    tx.guard_rule("a published tender keeps its terms", terms_fixed)
+    kept_terms_fixed = tx.keeps_rule("a published tender keeps its terms", terms_fixed)
+    proved require kept_terms_fixed
 
     saved_at_closing = outcomes.all_changes(before.outcomes, (id, was, _) => {
       was is none
@@ -123,17 +129,27 @@ pub State is saved_state.Stored {
         and tx.now >= tender.terms.closes_at
     })
 
-    tx.guard_rule("an outcome is saved once, when its tender closes", saved_at_closing)
+    kept_saved_at_closing =
+      tx.keeps_rule("an outcome is saved once, when its tender closes", saved_at_closing)
+    proved require kept_saved_at_closing
 
-    closed_by_outcome =
-      tenders.all_changes(before.tenders, (id, _, now) => now?.is_closed == some(outcomes.has(id)))
-    tx.guard_rule("a tender is closed just if it has an outcome", closed_by_outcome)
-
-    in_time = bids.all_changes(before.bids, ((id, _), _, _) => {
-      before.tenders.get(id) is some(tender) and tender.takes_bids(tx.now)
+    closed_for_good = tenders.all_changes(before.tenders, (id, was, now) => {
+      if now?.is_closed == true { outcomes.has(id) } else { was?.is_closed != true }
     })
 
-    tx.guard_rule("bids change only while their tender is open", in_time)
+    kept_closed_for_good =
+      tx.keeps_rule("a tender closes with an outcome, and for good", closed_for_good)
+    proved require kept_closed_for_good
+
+    // This doesn't call `takes_bids`, so that a slip there can't change the rule too.
+    in_time = bids.all_changes(before.bids, ((id, _), _, _) => {
+      before.tenders.get(id) is some(tender)
+        and not tender.is_closed
+        and tx.now < tender.terms.closes_at
+    })
+
+    kept_in_time = tx.keeps_rule("bids change only while their tender is open", in_time)
+    proved require kept_in_time
 
     own_doing = bids.all_changes(before.bids, (_, was, now) => {
       owner = was?.owner else tx.user_id
@@ -142,6 +158,7 @@ pub State is saved_state.Stored {
         and is_own_doing(was?.read(reader), now?.read(reader), tx.user_id)
     })
 
-    tx.guard_rule("a firm acts only for itself", own_doing)
+    kept_own_doing = tx.keeps_rule("a firm acts only for itself", own_doing)
+    proved require kept_own_doing
   }
 }

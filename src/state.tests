@@ -116,8 +116,8 @@ test "prices are saved only at closing, and only once" {
   expect broken_rule(closed, "chair", closes_at, s => s.outcomes.remove("roof")) == rule
 }
 
-test "a tender is closed just if it has an outcome" {
-  rule = "a tender is closed just if it has an outcome"
+test "a tender closes with an outcome, and for good" {
+  rule = "a tender closes with an outcome, and for good"
   (open, terms) = (with_open_tender(), roof_terms(closes_at))
   expect broken_rule(open, "", closes_at, s => s.tenders.put("roof", Tender {
     terms,
