@@ -1,4 +1,5 @@
-import server/scenarios { anonymous, day, wait }
+import tasks
+import server/scenarios { anonymous, day, hour, kill, move_clock, power_loss, start, wait }
 import ./scene {
   agree_to, bid_alone, enroll, firm_record, log_in, propose, publish_roof, result_of, with_server,
 }
@@ -83,5 +84,75 @@ test "a withdrawn bid, or one on another tender, excludes nothing" {
 
     wait(day)
     expect verdicts(roof) == ["won"] and verdicts(other) == ["won"]
+  })
+}
+
+test "setting the clock back doesn't reopen a tender whose prices are out" {
+  with_server(() => {
+    admin = log_in("chair")
+    (ann, roof) = (enroll(admin, "ann"), publish_roof(admin))
+    wait(day)
+    result = result_of(roof)
+    move_clock(0s - hour)
+    expect bid_alone(ann, roof, result.int_at("floor")).text_at("error") == "closed"
+
+    move_clock(2h)
+    wait(hour)
+    expect result_of(roof).body == result.body
+  })
+}
+
+test "a tender whose time came while the server was down closes when it's back" {
+  with_server(() => {
+    admin = log_in("chair")
+    (ann, bo, roof) = (enroll(admin, "ann"), enroll(admin, "bo"), publish_roof(admin))
+    _ = bid_alone(ann, roof, 910_000)
+    kill()
+    wait(day * 2)
+    start([])
+    expect bid_alone(bo, roof, 900_000).text_at("error") == "closed"
+    expect verdicts(roof) == ["won"]
+  })
+}
+
+test "bids that race the deadline are in the result just if they were taken" {
+  with_server(() => {
+    admin = log_in("chair")
+    firms = List.filled_by(4, i => enroll(admin, "firm{i}"))
+    roof = publish_roof(admin, open_for: 1s)
+    wait(980ms)
+    replies = simulate(only: [], () => tasks.map_index(4, i => {
+      wait(8ms * i)
+      bid_alone(firms[i], roof, 900_000 + i)
+    }))
+
+    expect replies[3].status() == 409
+    result = result_of(roof)
+    for i, reply in replies {
+      expect reply.status() == if result.contains(firms[i].id) { 201 } else { 409 }
+    }
+  })
+}
+
+// This runs many times, each with a different crash, power loss, full disk or failed sync.
+test "whatever fails, an acknowledged bid is judged, and a result that was shown never changes" {
+  with_server(() => {
+    admin = log_in("chair")
+    firms = [enroll(admin, "ann"), enroll(admin, "bo")]
+    roof = publish_roof(admin, open_for: 10m)
+    (replies, shown) = simulate(() => {
+      sent = tasks.map_index(2, i => bid_alone(firms[i], roof, 900_000 + i))
+      wait(10m)
+      (sent, anonymous().get("{roof}/result"))
+    })
+
+    wait(2m)  // A closing that failed is tried again within a minute.
+    power_loss()
+    start([])
+    result = result_of(roof)
+    if shown.end is :status(200) { expect shown.body == result.body }
+    for reply in replies {
+      if reply.end is :status(201) { expect result.contains(reply.text_at("id")) }
+    }
   })
 }

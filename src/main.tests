@@ -1,8 +1,11 @@
 // Tests of the whole server, which find each route by themselves.
 import server/access_test { Customer }
 import server/request_search
-import server/scenarios { day }
-import ./scene { bid_alone, enroll, log_in, propose, publish_roof, result_of, with_server }
+import server/scenarios { anonymous }
+import server/two_worlds
+import ./scene {
+  agree_to, bid_alone, enroll, log_in, propose, publish_roof, result_of, with_server,
+}
 
 fn set_up_customer(name: Str) -> Customer {
   admin = log_in("chair")
@@ -40,4 +43,38 @@ test "each route keeps firms apart" with scenarios {
 // a panic or gets a 500.
 test "no sequence of requests breaks a rule" (seed: request_search.Seed) with scenarios {
   request_search.run(with_server, seed, set_up_customer)
+}
+
+// Each of the next tests runs in two worlds that differ only in a secret. The administrator, a
+// rival and a guest then try every route, and it fails if they're sent anything different.
+test "before closing, nobody else can tell whether a firm has bid" with scenarios {
+  two_worlds.run(with_server, worlds => {
+    admin = log_in("chair")
+    (ann, bo, roof) = (enroll(admin, "ann"), enroll(admin, "bo"), publish_roof(admin))
+    _ = worlds.secretly(
+      owner: ann.client,
+      outsiders: [admin, bo.client, anonymous()],
+      () => bid_alone(ann, roof, 900_000),
+    )
+
+    // Nor does it show in the answer to a proposal, or in a later id.
+    _ = propose(bo, roof, 910_000, [(ann, 50)])
+    _ = enroll(admin, "cy")
+  })
+}
+
+test "before closing, nobody else can tell a partnership's amount or picks" with scenarios {
+  two_worlds.run(with_server, worlds => {
+    admin = log_in("chair")
+    (ann, bo, cy) = (enroll(admin, "ann"), enroll(admin, "bo"), enroll(admin, "cy"))
+    roof = publish_roof(admin)
+    proposal = worlds.secretly_either(
+      owner: ann.client,
+      outsiders: [admin, cy.client, anonymous()],
+      () => propose(ann, roof, 900_000, [(bo, 50)], picks: [1, 2]),
+      () => propose(ann, roof, 1_500_000, [(bo, 50)], picks: [14, 15]),
+    )
+
+    _ = agree_to(bo, roof, proposal)
+  })
 }
