@@ -1,0 +1,165 @@
+#!/usr/bin/env python3
+"""Runs the built server with a full register, kills it while the bids are sealed, and then works
+each result out again from what's published, as an outsider would."""
+import http.client
+import json
+import os
+import random
+import subprocess
+import threading
+import time
+from collections import Counter
+from concurrent.futures import ThreadPoolExecutor
+from datetime import datetime, timezone
+
+MAX_FIRMS = 1000
+MAX_PARTIES = 10
+ESTIMATE = 10**13
+ADMIN = {"name": "chair", "password": "a long password"}
+
+local = threading.local()
+rng = random.Random(1)
+
+
+def start():
+    env = dict(os.environ, ADMIN_NAME=ADMIN["name"], ADMIN_PASSWORD=ADMIN["password"])
+    with open("server.log", "a") as log:
+        server = subprocess.Popen([env["PROGRAM"]], env=env, stdout=subprocess.PIPE, stderr=log)
+    assert server.stdout.readline(), open("server.log").read()
+    return server
+
+
+def connect(source="127.0.0.1"):
+    return http.client.HTTPConnection("127.0.0.1", os.environ["PORT"], source_address=(source, 0))
+
+
+def call(status, method, path, body=None, token=None, connection=None):
+    connection = connection or getattr(local, "connection", None) or connect()
+    headers = {"content-type": "application/json"} if body else {}
+    if token:
+        headers["authorization"] = f"Bearer {token}"
+    connection.request(method, path, body and json.dumps(body), headers)
+    response = connection.getresponse()
+    text = response.read()
+    assert response.status == status, (method, path, response.status, text[:300])
+    return json.loads(text)
+
+
+def for_each_firm(action):
+    def keep_a_connection():
+        local.connection = connect()
+
+    with ThreadPoolExecutor(8, initializer=keep_a_connection) as pool:
+        return list(pool.map(action, range(MAX_FIRMS)))
+
+
+def join(i):
+    # One address may only sign up 600 times an hour.
+    login = {"name": f"firm{i}", "password": "a long password"}
+    return call(200, "POST", "/join", login, connection=connect(f"127.0.0.{2 + i % 4}"))
+
+
+def check_result(result):
+    """Follows README.md's account of closing, and returns how many bids got each verdict."""
+    terms, prices, bids = result["terms"], result["prices"], result["bids"]
+    assert len(prices) == 15
+    assert all(100 * abs(p - ESTIMATE) <= ESTIMATE * terms["spread_percent"] for p in prices)
+
+    times_in = Counter(party["firm"] for bid in bids for party in bid["parties"])
+    counted = [bid for bid in bids if all(times_in[p["firm"]] == 1 for p in bid["parties"])]
+    votes = Counter(slot for bid in counted for slot in bid["picks"])
+    chosen = sorted(range(1, 16), key=lambda slot: (-votes[slot], slot))[:4]
+    target = sum(prices[slot - 1] for slot in chosen) // 4
+    floor = (target * terms["floor_percent"] + 99) // 100
+    assert result["chosen_slots"] == chosen
+    assert (result["target"], result["ceiling"], result["floor"]) == (target, target, floor)
+
+    winner, verdicts = None, {}
+    counted.sort(key=lambda b: (b["amount"], datetime.fromisoformat(b["sealed_at"]), b["id"]))
+    for bid in counted:
+        parties = bid["parties"]
+        if bid["amount"] < floor:
+            verdicts[bid["id"]] = "below_floor"
+        elif bid["amount"] > target:
+            verdicts[bid["id"]] = "above_ceiling"
+        elif winner:
+            verdicts[bid["id"]] = "not_examined"
+        elif sum(p["experience"] for p in parties) < terms["min_experience"]:
+            verdicts[bid["id"]] = "lacks_experience"
+        elif any(100 * p["capacity"] < p["share"] * terms["min_capacity"] for p in parties):
+            verdicts[bid["id"]] = "lacks_capacity"
+        else:
+            winner, verdicts[bid["id"]] = bid["id"], "won"
+    assert result["winner"] == winner
+    assert all(bid["verdict"] == verdicts.get(bid["id"], "excluded") for bid in bids)
+    return Counter(bid["verdict"] for bid in bids)
+
+
+server = start()
+try:
+    admin = call(200, "POST", "/login", ADMIN)["token"]
+    firms = for_each_firm(join)
+
+    # Each byte of this name takes six in JSON.
+    records = [
+        {"name": "\x01" * 200, "registration": f"R{i}",
+         "experience": rng.randrange(10**14), "capacity": rng.randrange(10**14)}
+        for i in range(MAX_FIRMS + 1)
+    ]
+    began = time.time()
+    for_each_firm(lambda i: call(200, "PUT", f"/firms/{firms[i]['id']}", records[i], admin))
+    seconds_per_write = (time.time() - began) / MAX_FIRMS
+    refusal = call(409, "PUT", f"/firms/{join(MAX_FIRMS)['id']}", records[MAX_FIRMS], admin)
+    assert refusal["error"] == "too_many_firms"
+    call(200, "PUT", f"/firms/{firms[0]['id']}", records[0], admin)
+
+    # The bids take about 12,500 writes. This allows them three times as long as this machine needs.
+    closes_at = time.time() + 10 + 3 * 12_500 * seconds_per_write
+    terms = {
+        "title": "t" * 200, "description": "d" * 20_000, "estimate": ESTIMATE,
+        "min_experience": 8 * 10**13, "min_capacity": 8 * 10**13,
+        "closes_at": datetime.fromtimestamp(closes_at, timezone.utc).isoformat(),
+    }
+    crowded, mixed = (f"/tenders/{call(201, 'POST', '/tenders', terms, admin)['id']}" for _ in "ab")
+
+    # The amounts are round, so that many of them tie.
+    offers = [
+        {"amount": rng.randrange(80, 106) * ESTIMATE // 100, "picks": rng.sample(range(1, 16), 2)}
+        for _ in firms
+    ]
+
+    def bid(tender, lead, partner_count):
+        partners = [firms[(lead + 1 + n) % MAX_FIRMS] for n in range(partner_count)]
+        body = dict(offers[lead], partners=[{"firm": p["id"], "share": 10} for p in partners])
+        bid_id = call(201, "POST", f"{tender}/bids", body, firms[lead]["token"])["id"]
+        for partner in partners:
+            call(200, "PUT", f"{tender}/bids/{bid_id}/agreement", token=partner["token"])
+        return bid_id, offers[lead]["amount"], offers[lead]["picks"]
+
+    sent = {
+        crowded: for_each_firm(lambda i: bid(crowded, i, 0))
+        + for_each_firm(lambda i: bid(crowded, i, MAX_PARTIES - 1)),
+        mixed: for_each_firm(lambda i: bid(mixed, i, int(i % 10 == 0))),
+    }
+    call(409, "GET", f"{crowded}/result", token=admin)
+    server.kill()
+    server.wait()
+    server = start()
+
+    time.sleep(max(0, closes_at - time.time()))
+    counts = {}
+    for tender, bids in sent.items():
+        while call(200, "GET", tender)["status"] != "closed":
+            assert time.time() < closes_at + 20, "the tender didn't close"
+            time.sleep(0.05)
+        result = call(200, "GET", f"{tender}/result")
+        assert sorted((b["id"], b["amount"], b["picks"]) for b in result["bids"]) == sorted(bids)
+        counts[tender] = check_result(result)
+        print(f"{time.time() - closes_at:.2f} s after closing: {dict(counts[tender])}")
+    assert counts[crowded] == {"excluded": 2 * MAX_FIRMS}
+    assert counts[mixed]["excluded"] == 200 and counts[mixed]["won"] == 1
+
+    server.terminate()
+    assert server.wait(30) == 0
+finally:
+    server.kill()
