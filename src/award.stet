@@ -88,6 +88,15 @@ pub fn decide(terms: Terms, prices: Prices, bids: [OpenedBid]) -> Outcome {
     }
   }
 
+  // Whatever the bidders pick, the winner is neither dearer than every price nor far below them
+  // all.
+  claim every row in result.bids {
+    if row.verdict == :won {
+      prices.any(price => row.bid.amount <= price)
+        and prices.any(price => 100 * row.bid.amount >= terms.floor_percent * price)
+    }
+  }
+
   repeated = firms_in_several_bids(bids)
   cheapest_first = bids.sorted_by(bid => (bid.amount, bid.sealed_at, bid.id[..]))
   counted = cheapest_first.filter(bid => not bid.has_any(repeated))
