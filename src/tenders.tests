@@ -52,3 +52,21 @@ test "anyone can read the tenders, and the last to close comes first" {
     expect last.json_at("next") == "null"
   })
 }
+
+test "a tender may close in the far future" {
+  with_server(() => {
+    body = json.encode(roof_terms(Moment.epoch()))
+    admin = log_in("chair")
+    published =
+      admin.post("/tenders", body.replace("1970-01-01T00:00:00.000Z", "9999-12-31T23:59:59.9999Z"))
+    expect published.text_at("closes_at") == "9999-12-31T23:59:59.999Z"
+
+    // In UTC this is in the year 10000, which other programs couldn't read from the list.
+    expect admin.post(
+      "/tenders",
+      body.replace("1970-01-01T00:00:00.000Z", "9999-12-31T23:59:59-23:00"),
+    ).status() == 400
+    scenarios.wait(day)
+    expect anonymous().get("/tenders").text_at("tenders.0.status") == "open"
+  })
+}

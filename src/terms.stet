@@ -18,6 +18,9 @@ pub type Name = Text
 
 pub type Description = Text where it.size <= 20_000
 
+// RFC 3339 can't write a time after the year 9999, though it can name one by using an offset.
+pub type Deadline = Moment where it.ms() < 253_402_300_800_000, "must be before the year 10000"
+
 pub data Terms is Json {
   title: Name,
   description: Description = "",
@@ -26,5 +29,5 @@ pub data Terms is Json {
   floor_percent: Percent = 88,        // the floor, as a part of the target
   min_experience: Cents,
   min_capacity: Cents,
-  closes_at: Moment,
+  closes_at: Deadline,
 }
