@@ -24,3 +24,22 @@ SPEC.md leaves these open. Each says what the service does until the owner decid
 5. The cheapest bid in between that qualifies wins, and no other does.
 6. A firm that bids both alone and in a partnership has both bids excluded.
 7. Nobody can put my firm in a bid, or get my bid excluded, by naming me without my agreement.
+
+## Other rules
+- The estimate is public, and so is the register, with each firm's experience and capacity.
+- A registration is up to 40 capital letters and digits, and belongs to one account at a time.
+- An administrator's account can't be a firm. No account can be deleted, and no firm removed.
+- The register holds 1,000 firms, and a partnership has at most 10.
+- An estimate is from 10,000 to 10^13 cents, and no other amount may be over 10^14. A spread is from 1%
+  to 99%, and a floor from 1% to 100%.
+- A closing time is cut to whole milliseconds, and must be in the future and before the year 10000. A
+  bid at that very moment is too late.
+- On each tender, a firm may send one bid alone and one for a partnership. To change one, it withdraws
+  it and sends another, which has a new `sealed_at` and needs its partners' agreement again.
+- A firm isn't warned that it's in two bids. They're excluded at closing.
+- A firm that's asked to be a partner sees the bid's amount and picks before it agrees.
+- A proposal that isn't fully agreed by closing, or a bid that was withdrawn, is never published and
+  excludes nothing.
+- Firms are examined on their records at closing. Winning uses up no capacity, until the administrator
+  changes the record.
+- If no bid qualifies, the result is still published, with no winner.

@@ -1,3 +1,94 @@
 # The Price Nobody Knows
 
 An HTTP service for building tenders, where the bidders' own blind picks determine the target price.
+Each firm seals an amount and picks two of 15 numbered slots. The slots' prices aren't drawn until
+closing, so before then no insider has a number to leak.
+
+## Running it
+
+    stet build
+    ADMIN_NAME=chair ADMIN_PASSWORD='a long password' tmp/main
+
+It listens on `HOST` and `PORT` (127.0.0.1:8080), and keeps its data in the folder `DATA` (data/).
+From another shell, this runs a tender that closes in five seconds:
+
+```sh
+api() { curl -s -X "$1" "127.0.0.1:8080$2" ${3:+--json "$3"} ${4:+-H "Authorization: Bearer $4"}; }
+field() { python3 -c "import json, sys; print(json.load(sys.stdin)['$1'])"; }
+
+admin=$(api POST /login '{"name": "chair", "password": "a long password"}' | field token)
+ann=$(api POST /join '{"name": "ann", "password": "another password"}')
+api PUT /firms/$(echo "$ann" | field id) '{"name": "Ann Roofing", "registration": "R1001",
+  "experience": 9000000, "capacity": 6000000}' $admin
+
+tender=$(api POST /tenders '{"title": "A new roof", "estimate": 5000000, "min_experience": 5000000,
+  "min_capacity": 5000000, "closes_at": "'$(date -u -d '5 seconds' +%FT%TZ)'"}' $admin | field id)
+api POST /tenders/$tender/bids '{"amount": 4600000, "picks": [3, 11]}' $(echo "$ann" | field token)
+
+sleep 6
+api GET /tenders/$tender/result
+```
+
+## Routes
+
+Bodies are JSON, money is in whole cents, and times are RFC 3339. A refusal has an `error` code and a
+`message`. A list takes `?limit=` (up to 200) and `?from=`, which is the previous page's `next`.
+
+| Route | Who | What |
+|-|-|-|
+| `POST /join`, `POST /login` | Anyone | Takes `name` and `password`, and returns the account's `id` and a bearer `token` |
+| `POST /logout` | Signed in | Ends the session |
+| `PUT /firms/:id` | Administrator | Records the firm behind an account, which lets it bid: `name`, `registration`, `experience` (the value of its completed work) and `capacity` (the value that it can take on) |
+| `GET /firms`, `GET /firms/:id` | Anyone | The register |
+| `POST /tenders` | Administrator | Takes `title`, `estimate`, `min_experience`, `min_capacity` and `closes_at`, and optionally `description`, `spread_percent` (2) and `floor_percent` (88) |
+| `GET /tenders`, `GET /tenders/:id` | Anyone | The terms, and a `status` of `open`, `closing` or `closed` |
+| `POST /tenders/:tender/bids` | A firm | Seals an `amount` and two `picks` from 1 to 15. A partnership adds `partners`, as in `[{"firm": ID, "share": 40}]`, and the sender has the rest of the 100% |
+| `GET /tenders/:tender/bids` | Signed in | The bids that name your firm |
+| `PUT /tenders/:tender/bids/:id/agreement` | A partner | Agrees to a bid, which counts only once all of its partners have |
+| `DELETE /tenders/:tender/bids/:id` | A firm in the bid | Withdraws or declines it |
+| `GET /tenders/:tender/result` | Anyone, after closing | The `terms`, `prices`, `chosen_slots`, `target`, `ceiling`, `floor`, the `winner` (a bid's id, or null), and the `bids`, each with its picks, its firms' records and a `verdict` |
+
+## Closing
+
+A tender closes by itself. Anyone can repeat steps 2 to 5 from its result, as `check_result` in
+test/largest.py does.
+
+1. Each slot gets a random price within `spread_percent` of the estimate. Slot 1's is listed first.
+2. If a firm is in more than one bid, all of those are `excluded`, and their picks don't count.
+3. The four most-picked slots are chosen. A tie goes to the lower number, even at no picks.
+4. The target is their mean, rounded down to a cent, and it's also the ceiling. The floor is
+   `floor_percent` of it, rounded up. A bid outside is `below_floor` or `above_ceiling`, and one that
+   equals either is inside.
+5. The rest are examined from the cheapest up, and equal ones by `sealed_at` and then `id`. A bid
+   `lacks_experience` if its firms' experience adds up to less than `min_experience`. It
+   `lacks_capacity` if any of them has less than its share of `min_capacity`. The first that lacks
+   neither has `won`, and those after it are `not_examined`.
+
+## What's proved
+
+These trust the server library's sign-in and storage, and the machine's clock.
+
+- Prices are drawn and saved only once the tender's closing time has come, and are within its spread.
+  A saved result never changes, and nor do a tender's terms.
+- Before closing time, a route can look inside a bid only for a firm that it names.
+- No bid is made, changed or withdrawn from closing time on, and a closed tender never reopens.
+- Only a firm itself can agree to a bid, and a bid is opened only if all of its firms have agreed.
+- Only the administrator can record a firm or publish a tender.
+- For the bids that closing is given:
+  - The target and the floor follow from the result's own prices and picks, by steps 3 and 4.
+  - A bid is excluded exactly when one of its firms is in another.
+  - A bid that's excluded, below the floor, above the ceiling or unqualified never wins. If any others
+    are left, exactly one wins: the cheapest, and of equals, one that was sealed first.
+
+## What's only tested
+
+- That closing happens on time, and is given every agreed bid with the right firms' records.
+- That the JSON shows the saved result faithfully, and gives each losing bid the right reason.
+- That every price in the spread can be drawn. That the draw can't be foreseen rests on the system's
+  random numbers.
+- That no reply tells a rival or the administrator whether a firm has bid.
+- The refusals, requests that race each other or the deadline, crashes, and a full disk.
+- A full register: 1,000 firms, with 2,000 bids on one tender.
+
+The data files hold sealed bids unencrypted, and the log shows which accounts have bid, so keep both
+from anyone who shouldn't know. NOTES.md has the open questions and the smaller rules.
