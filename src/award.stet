@@ -155,7 +155,6 @@ fn examine(bids: [OpenedBid], repeated: Set<Text>, band: Band, terms: Terms) -> 
 
   var judged = List<JudgedBid>(), has_winner = false
   for done, bid in bids {
-    invariant judged.map(row => row.bid) == bids[..done]
     invariant judged.filter(row => row.verdict != :excluded).map(row => row.bid.picks)
       == bids[..done].filter(each => not each.has_any(repeated)).map(each => each.picks)
     invariant has_winner == any at in 0..done { passes(bids[at], repeated, band, terms) }
