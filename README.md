@@ -47,6 +47,7 @@ Bodies are JSON, money is in whole cents, and times are RFC 3339. A refusal has 
 | `PUT /tenders/:tender/bids/:id/agreement` | A partner | Agrees to a bid, which counts only once all of its partners have |
 | `DELETE /tenders/:tender/bids/:id` | A firm in the bid | Withdraws or declines it |
 | `GET /tenders/:tender/result` | Anyone, after closing | The `terms`, `prices`, `chosen_slots`, `target`, `ceiling`, `floor`, the `winner` (a bid's id, or null), and the `bids`, each with its picks, its firms' records and a `verdict` |
+| `GET /healthz` | Anyone | Whether the server is ready |
 
 ## Closing
 
@@ -68,13 +69,14 @@ test/largest.py does.
 
 These trust the server library's sign-in and storage, and the machine's clock.
 
-- Prices are drawn and saved only once the tender's closing time has come, and are within its spread.
-  A saved result never changes, and nor do a tender's terms.
+- Prices are drawn and saved only once the tender's closing time has come. A saved result never
+  changes, and nor do a tender's terms.
+- A draw stays within the spread that it's given.
 - Before closing time, a route can look inside a bid only for a firm that it names.
 - No bid is made, changed or withdrawn from closing time on, and a closed tender never reopens.
 - Only a firm itself can agree to a bid, and a bid is opened only if all of its firms have agreed.
 - Only the administrator can record a firm or publish a tender.
-- For the bids that closing is given:
+- For the terms and bids that closing passes on to be decided:
   - The target and the floor follow from the result's own prices and picks, by steps 3 and 4.
   - A bid is excluded exactly when one of its firms is in another.
   - A bid that's excluded, below the floor, above the ceiling or unqualified never wins. If any others
@@ -82,7 +84,8 @@ These trust the server library's sign-in and storage, and the machine's clock.
 
 ## What's only tested
 
-- That closing happens on time, and is given every agreed bid with the right firms' records.
+- That closing happens on time, and passes on the tender's own terms and every agreed bid, with the
+  right firms' records.
 - That the JSON shows the saved result faithfully, and gives each losing bid the right reason.
 - That every price in the spread can be drawn. That the draw can't be foreseen rests on the system's
   random numbers.
