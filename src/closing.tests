@@ -139,10 +139,10 @@ test "whatever fails, an acknowledged bid is judged, and a result that was shown
   with_server(() => {
     admin = log_in("chair")
     firms = [enroll(admin, "ann"), enroll(admin, "bo")]
-    roof = publish_roof(admin, open_for: 10m)
+    roof = publish_roof(admin, open_for: 2s)
     (replies, shown) = simulate(() => {
       sent = tasks.map_index(2, i => bid_alone(firms[i], roof, 900_000 + i))
-      wait(10m)
+      wait(2s + 100ms)
       (sent, anonymous().get("{roof}/result"))
     })
 
