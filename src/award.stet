@@ -59,10 +59,22 @@ spec fn could_win(bid: OpenedBid, bids: [OpenedBid], band: Band, terms: Terms) -
   not shares_a_firm(bid, bids) and band.floor <= bid.amount <= band.target and qualifies(bid, terms)
 }
 
+// Equal amounts go by when they were sealed, and then by id.
+spec fn is_in_order(first: OpenedBid, second: OpenedBid) -> Bool {
+  if first.amount != second.amount { return first.amount < second.amount }
+  if first.sealed_at != second.sealed_at { return first.sealed_at < second.sealed_at }
+  first.id <= second.id
+}
+
 pub fn decide(terms: Terms, prices: Prices, bids: [OpenedBid]) -> Outcome {
   // The outcome has the prices, and every bid just as it was made.
   claim result.prices == prices
   claim is_permutation(result.bids.map(row => row.bid), bids)
+
+  // The bids are listed in the order in which they were examined.
+  claim every at, row in result.bids {
+    every earlier in 0..at { is_in_order(result.bids[earlier].bid, row.bid) }
+  }
 
   // The target and the floor follow from nothing but what the outcome itself shows.
   claim result.band.follows_from(
@@ -80,10 +92,7 @@ pub fn decide(terms: Terms, prices: Prices, bids: [OpenedBid]) -> Outcome {
   claim every row in result.bids {
     if row.verdict == :won {
       could_win(row.bid, bids, result.band, terms) and every rival in bids {
-        if could_win(rival, bids, result.band, terms) {
-          row.bid.amount < rival.amount
-            or (row.bid.amount == rival.amount and row.bid.sealed_at <= rival.sealed_at)
-        }
+        if could_win(rival, bids, result.band, terms) { is_in_order(row.bid, rival) }
       }
     }
   }

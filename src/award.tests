@@ -44,6 +44,14 @@ test "of two equal bids, the one that was sealed first wins" {
     == JudgedBid { bid: early, verdict: :won }
 }
 
+test "of two equal bids that were sealed at the same moment, the one with the lower id wins" {
+  // Their firms and picks are in the opposite order, and ids are compared as text.
+  lower = OpenedBid { ..offer(900, [party("b")], [3, 4]), id: "10" }
+  higher = OpenedBid { ..offer(900, [party("a")], [1, 2]), id: "9" }
+  expect outcome_of(each([lower, higher], [higher, lower])).bids
+    == [JudgedBid { bid: lower, verdict: :won }, JudgedBid { bid: higher, verdict: :not_examined }]
+}
+
 test "partners pool their experience, and each needs the capacity for its share" {
   large = party("a", 75, experience: 300, capacity: 600)
   expect verdicts([offer(900, [large, party("b", 25, 200, 200)])]) == [:won]
