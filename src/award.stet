@@ -50,9 +50,16 @@ spec fn shares_a_firm(bid: OpenedBid, bids: [OpenedBid]) -> Bool {
   any party in bid.parties { bids.count(each => includes(each, party.firm)) > 1 }
 }
 
-spec fn qualifies(bid: OpenedBid, terms: Terms) -> Bool {
+spec fn has_experience(bid: OpenedBid, terms: Terms) -> Bool {
   bid.parties.sum(party => party.experience) >= terms.min_experience
-    and every party in bid.parties { 100 * party.capacity >= party.share * terms.min_capacity }
+}
+
+spec fn has_capacity(bid: OpenedBid, terms: Terms) -> Bool {
+  every party in bid.parties { 100 * party.capacity >= party.share * terms.min_capacity }
+}
+
+spec fn qualifies(bid: OpenedBid, terms: Terms) -> Bool {
+  has_experience(bid, terms) and has_capacity(bid, terms)
 }
 
 spec fn could_win(bid: OpenedBid, bids: [OpenedBid], band: Band, terms: Terms) -> Bool {
@@ -66,23 +73,50 @@ spec fn is_in_order(first: OpenedBid, second: OpenedBid) -> Bool {
   first.id <= second.id
 }
 
+// What each verdict tells a contractor about its bid. `is_beaten` says that one before it has won.
+spec fn is_right(
+  row: JudgedBid,
+  is_doubled: Bool,
+  is_beaten: Bool,
+  band: Band,
+  terms: Terms,
+) -> Bool {
+  bid = row.bid
+  is_inside = not is_doubled and band.floor <= bid.amount <= band.target
+  is_examined = is_inside and not is_beaten
+  match row.verdict {
+    :excluded => is_doubled
+    :below_floor => not is_doubled and bid.amount < band.floor
+    :above_ceiling => not is_doubled and bid.amount > band.target
+    :lacks_experience => is_examined and not has_experience(bid, terms)
+    :lacks_capacity => is_examined and has_experience(bid, terms) and not has_capacity(bid, terms)
+    :won => is_examined and qualifies(bid, terms)
+    :not_examined => is_inside and is_beaten
+  }
+}
+
+spec fn has_winner_before(rows: [JudgedBid], at: Int) -> Bool {
+  any earlier, row in rows { earlier < at and row.verdict == :won }
+}
+
+// Says that the band and every verdict follow from the terms and what the outcome itself shows.
+pub spec fn Outcome.follows_from(self, terms: Terms) -> Bool {
+  bids = @bids.map(row => row.bid)
+  picks = @bids.filter(row => row.verdict != :excluded).map(row => row.bid.picks)
+  @band.follows_from(@prices, picks, terms.floor_percent) and every at, row in @bids {
+    (every earlier in 0..at { is_in_order(@bids[earlier].bid, row.bid) })
+      and is_right(row, shares_a_firm(row.bid, bids), has_winner_before(@bids, at), @band, terms)
+  }
+}
+
 pub fn decide(terms: Terms, prices: Prices, bids: [OpenedBid]) -> Outcome {
   // The outcome has the prices, and every bid just as it was made.
   claim result.prices == prices
   claim is_permutation(result.bids.map(row => row.bid), bids)
 
-  // The bids are listed in the order in which they were examined.
-  claim every at, row in result.bids {
-    every earlier in 0..at { is_in_order(result.bids[earlier].bid, row.bid) }
-  }
+  claim result.follows_from(terms)
 
-  // The target and the floor follow from nothing but what the outcome itself shows.
-  claim result.band.follows_from(
-    result.prices,
-    result.bids.filter(row => row.verdict != :excluded).map(row => row.bid.picks),
-    terms.floor_percent,
-  )
-
+  // The rest say what must never happen, and don't rest on `is_right`.
   claim every row in result.bids { (row.verdict == :excluded) == shares_a_firm(row.bid, bids) }
 
   // There's one winner if any bid could win, and otherwise none.
@@ -115,6 +149,10 @@ pub fn decide(terms: Terms, prices: Prices, bids: [OpenedBid]) -> Outcome {
   prove every bid in bids { bid.has_any(repeated) == shares_a_firm(bid, bids) }
   prove every bid in bids {
     passes(bid, repeated, band, terms) == could_win(bid, bids, band, terms)
+  }
+
+  prove every row in judged {
+    row.bid.has_any(repeated) == shares_a_firm(row.bid, judged.map(each => each.bid))
   }
 
   Outcome { prices, band, bids: judged }
@@ -157,6 +195,10 @@ fn examine(bids: [OpenedBid], repeated: Set<Text>, band: Band, terms: Terms) -> 
     (row.verdict == :won)
       == (passes(bids[at], repeated, band, terms)
         and every earlier in 0..at { not passes(bids[earlier], repeated, band, terms) })
+  }
+
+  claim every at, row in result {
+    is_right(row, row.bid.has_any(repeated), has_winner_before(result, at), band, terms)
   }
 
   claim result.count(row => row.verdict == :won)

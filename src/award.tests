@@ -37,6 +37,13 @@ test "bids are examined from the cheapest up, until one qualifies" {
   ]) == [:below_floor, :lacks_experience, :lacks_capacity, :won, :not_examined, :above_ceiling]
 }
 
+test "a bid with several faults is told the first: its amount, then experience, then capacity" {
+  unfit = party("a", experience: 0, capacity: 0)
+  expect verdicts([offer(879, [unfit])]) == [:below_floor]
+  expect verdicts([offer(1_001, [unfit])]) == [:above_ceiling]
+  expect verdicts([offer(900, [unfit])]) == [:lacks_experience]
+}
+
 test "of two equal bids, the one that was sealed first wins" {
   early = OpenedBid { ..offer(900, [party("a")]), id: "z" }
   late = OpenedBid { ..offer(900, [party("b")]), sealed_at: Moment.epoch() + 1ms }
