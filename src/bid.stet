@@ -39,8 +39,22 @@ pub type BadPartners = no_share_left | firm_repeated
 pub fn stakes_for(lead: Str, partners: Partners) -> List<Stake> {
   claim if succeeds {
     result.sum(stake => stake.share) == 100
+      and result.all_distinct(stake => stake.firm)
       and every stake in result { stake.has_agreed == (stake.firm == lead) }
   }
+
+  // Each partner gets just the share that was asked for, and nobody else is added.
+  claim if succeeds {
+    result.size == partners.size + 1 and result[0].firm == lead and every at, partner in partners {
+      result[at + 1].firm == partner.firm and result[at + 1].share == partner.share
+    }
+  }
+
+  // No other partnership is refused.
+  claim succeeds
+    == (partners.sum(partner => partner.share) < 100
+      and partners.all_distinct(partner => partner.firm)
+      and every partner in partners { partner.firm != lead })
 
   share =
     Percent.of(100 - partners.sum(partner => partner.share)) else fail BadPartners.no_share_left
