@@ -83,6 +83,11 @@ pub const database = saved_state.Database<State>.new()
 // `tx.new_id()` begins with a counter, which would show how busy the bidders have been.
 pub fn new_id() -> Text { codec.hex(Random.bytes(16)) }
 
+// This is only for the rules. main.stet's claim stops a route from calling it.
+fn contents(stored: Private<Bid>) -> read Bid {
+  stored.read(private_rows.read_as(stored.owner)) else panic("it's read as its owner")
+}
+
 // A firm may propose a bid, add its own agreement to one, or withdraw one that names it.
 fn is_own_doing(was: Bid?, now: Bid?, firm: Str) -> Bool {
   is_named = (was else now)?.stakes.any(stake => stake.firm == firm) == true
@@ -150,6 +155,15 @@ pub State is saved_state.Stored {
 
     kept_in_time = tx.keeps_rule("bids change only while their tender is open", in_time)
     proved require kept_in_time
+
+    stamped = bids.all_changes(before.bids, (_, was, now) => match (was, now) {
+      (none, some(sealed)) => contents(sealed).sealed_at == tx.now
+      (some(sealed), some(edited)) => contents(edited).sealed_at == contents(sealed).sealed_at
+      (_, none) => true
+    })
+
+    kept_stamped = tx.keeps_rule("a bid has the time when it was made", stamped)
+    proved require kept_stamped
 
     own_doing = bids.all_changes(before.bids, (_, was, now) => {
       owner = was?.owner else tx.user_id

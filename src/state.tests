@@ -99,6 +99,22 @@ test "only a partner gives its own agreement, and only to the bid as it was prop
   ) == rule
 }
 
+test "a bid has the time when it was made" {
+  rule = "a bid has the time when it was made"
+  var state = State {}
+  state.tenders.insert("roof", Tender { terms: roof_terms(closes_at + 1h) })
+  expect broken_rule(state, "ann", just_before, s => s.bids.put(key, anns_bid())) == ""
+  for now in [just_before - 1ms, just_before + 1ms] {
+    expect broken_rule(state, "ann", now, s => s.bids.put(key, anns_bid())) == rule
+  }
+
+  // A partner's agreement keeps the time of the proposal.
+  state.bids.insert(key, joint_bid(false))
+  expect broken_rule(state, "bo", closes_at, s => s.bids.put(key, joint_bid(true))) == ""
+  restamped = Private("ann", Bid { ..contents(joint_bid(true)), sealed_at: closes_at })
+  expect broken_rule(state, "bo", closes_at, s => s.bids.put(key, restamped)) == rule
+}
+
 fn close_roof(edit state: State, price: target.Price = 1_000_000) {
   terms = roof_terms(closes_at)
   state.tenders.put("roof", Tender { terms, is_closed: true })
