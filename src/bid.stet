@@ -18,6 +18,14 @@ pub fn Bid.names(self, firm: Str) -> Bool { @stakes.any(stake => stake.firm == f
 // Until then it's only a proposal, which can't win, pick or get another bid excluded.
 pub fn Bid.is_agreed(self) -> Bool { @stakes.all(stake => stake.has_agreed) }
 
+pub fn Bid.is_shared_out(self) -> Bool {
+  claim result
+    == (@stakes.all_distinct(stake => stake.firm) and @stakes.sum(stake => stake.share) == 100)
+
+  Set.of(@stakes.map(stake => stake.firm)).size == @stakes.size
+    and @stakes.sum(stake => stake.share) == 100
+}
+
 pub fn Bid.agreed_by(self, firm: Str) -> Bid {
   claim result == Bid { ..self, stakes: result.stakes } and result.stakes.size == @stakes.size
   claim every at, stake in @stakes {

@@ -112,6 +112,10 @@ pub State is saved_state.Stored {
       tx.keeps_rule("only the administrator records a firm", recorded_by_admin)
     proved require kept_recorded_by_admin
 
+    firms_stay = firms.all_changes(before.firms, (_, _, now) => now is not none)
+    kept_firms_stay = tx.keeps_rule("a firm stays in the register", firms_stay)
+    proved require kept_firms_stay
+
     published_by_admin = tenders.all_changes(before.tenders, (_, was, _) => {
       was is not none or tx.role >= admin_role
     })
@@ -164,6 +168,23 @@ pub State is saved_state.Stored {
 
     kept_stamped = tx.keeps_rule("a bid has the time when it was made", stamped)
     proved require kept_stamped
+
+    // These two look only at new bids, since the next rule lets no edit change a firm or a share.
+    only_recorded = bids.all_changes(before.bids, (_, was, now) => match (was, now) {
+      (none, some(sealed)) => contents(sealed).stakes.all(stake => firms.has(stake.firm))
+      else => true
+    })
+
+    kept_only_recorded = tx.keeps_rule("a bid names only recorded firms", only_recorded)
+    proved require kept_only_recorded
+
+    shared_out = bids.all_changes(before.bids, (_, was, now) => match (was, now) {
+      (none, some(sealed)) => contents(sealed).is_shared_out()
+      else => true
+    })
+
+    kept_shared_out = tx.keeps_rule("a bid's firms differ, and share 100% of it", shared_out)
+    proved require kept_shared_out
 
     own_doing = bids.all_changes(before.bids, (_, was, now) => {
       owner = was?.owner else tx.user_id

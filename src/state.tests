@@ -4,13 +4,28 @@ import ./award
 import ./bid { Amount, Stake }
 import ./scene { roof_terms }
 import ./target
+import ./terms { Percent }
 
 const closes_at = Moment.epoch() + 24h
 const just_before = closes_at - 1ms
 
-fn with_open_tender() -> State {
+fn with_open_tender(deadline: Moment = closes_at) -> State {
   var state = State {}
-  state.tenders.insert("roof", Tender { terms: roof_terms(closes_at) })
+  state.tenders.insert("roof", Tender { terms: roof_terms(deadline) })
+  state.firms.insert("ann", Firm {
+    name: "Ann's",
+    registration: "A1",
+    experience: 500,
+    capacity: 800,
+  })
+
+  state.firms.insert("bo", Firm {
+    name: "Bo's",
+    registration: "B2",
+    experience: 200,
+    capacity: 400,
+  })
+
   state
 }
 
@@ -29,6 +44,11 @@ test "only the administrator records a firm" {
   expect broken_rule(State {}, "chair", just_before, s => s.firms.put("ann", firm)) == ""
   expect broken_rule(State {}, "ann", just_before, s => s.firms.put("ann", firm))
     == "only the administrator records a firm"
+}
+
+test "a firm stays in the register" {
+  expect broken_rule(with_open_tender(), "chair", just_before, s => s.firms.remove("ann"))
+    == "a firm stays in the register"
 }
 
 test "only the administrator publishes a tender" {
@@ -101,8 +121,7 @@ test "only a partner gives its own agreement, and only to the bid as it was prop
 
 test "a bid has the time when it was made" {
   rule = "a bid has the time when it was made"
-  var state = State {}
-  state.tenders.insert("roof", Tender { terms: roof_terms(closes_at + 1h) })
+  var state = with_open_tender(closes_at + 1h)
   expect broken_rule(state, "ann", just_before, s => s.bids.put(key, anns_bid())) == ""
   for now in [just_before - 1ms, just_before + 1ms] {
     expect broken_rule(state, "ann", now, s => s.bids.put(key, anns_bid())) == rule
@@ -113,6 +132,36 @@ test "a bid has the time when it was made" {
   expect broken_rule(state, "bo", closes_at, s => s.bids.put(key, joint_bid(true))) == ""
   restamped = Private("ann", Bid { ..contents(joint_bid(true)), sealed_at: closes_at })
   expect broken_rule(state, "bo", closes_at, s => s.bids.put(key, restamped)) == rule
+}
+
+// Returns the rule that Ann breaks by proposing a bid with these firms and shares.
+fn rule_against(shares: [(Str, Percent)]) -> Text {
+  stakes = shares.map(((firm, share)) => Stake { firm, share, has_agreed: firm == "ann" })
+  proposal = Private("ann", Bid { ..contents(anns_bid()), stakes })
+  broken_rule(with_open_tender(), "ann", just_before, s => s.bids.put(key, proposal))
+}
+
+test "a bid's firms are different recorded firms, whose shares add up to 100" {
+  expect rule_against([("ann", 1), ("bo", 99)]) == ""
+  expect rule_against([("ann", 60), ("stranger", 40)]) == "a bid names only recorded firms"
+
+  rule = "a bid's firms differ, and share 100% of it"
+  expect rule_against([("ann", 50), ("ann", 50)]) == rule
+  expect rule_against([("ann", 60), ("bo", 20), ("bo", 20)]) == rule
+  expect rule_against([("ann", 60), ("bo", each(39, 41))]) == rule
+  expect rule_against([("ann", 99)]) == rule
+  expect rule_against([]) == rule
+}
+
+test "no edit changes a bid's firms or shares" {
+  ann = Stake { firm: "ann", share: 60, has_agreed: true }
+  other = each(
+    Stake { firm: "bo", share: 41, has_agreed: false },
+    Stake { firm: "stranger", share: 40, has_agreed: false },
+  )
+  edited = Private("ann", Bid { ..contents(joint_bid(false)), stakes: [ann, other] })
+  expect broken_rule(with_bid(joint_bid(false)), "ann", just_before, s => s.bids.put(key, edited))
+    == "a firm acts only for itself"
 }
 
 fn close_roof(edit state: State, price: target.Price = 1_000_000) {
