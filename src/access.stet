@@ -45,8 +45,28 @@ pub fn unseal_agreed_bids(state: State, tx: Tx, tender: Str) -> List<(Text, Bid)
     every stake in found.1.stakes { stake.has_agreed }
   }
 
+  // It returns each agreed bid once, as it was sealed.
+  claim every (id, bid) in result { state.agreed_bid(tender, id) == some(bid) }
+  claim every id: Text {
+    state.agreed_bid(tender, id) is none or any found in result { found.0 == id }
+  }
+
+  claim result.all_distinct(found => found.0)
+
   var agreed = List<(Text, Bid)>()
   for row in state.bids.all().under(tender) {
+    invariant every (id, bid) in agreed {
+      state.agreed_bid(tender, id) == some(bid) and not _rest.rows_left().has((tender, id))
+    }
+
+    invariant every id: Text {
+      state.agreed_bid(tender, id) is none
+        or _rest.rows_left().has((tender, id))
+        or any found in agreed { found.0 == id }
+    }
+
+    invariant agreed.all_distinct(found => found.0)
+
     stored = row.value()
     bid = stored.read(private_rows.read_as(stored.owner)) else panic("it's read as its owner")
     if bid.is_agreed() { agreed.push((row.key().1, bid)) }

@@ -24,6 +24,9 @@ pub fn add_routes(edit router: http.Router<Text>) {
 // they aren't in memory, on the disk or in a backup for anyone to read.
 pub fn close(edit state: State, edit tx: Tx, id: Str) {
   claim before target.draw_prices(terms) { (old tx).now >= terms.closes_at }
+  claim if succeeds {
+    state.outcomes.row(id) is some(outcome) and (old state).leads_to(id, outcome)
+  }
 
   tender = state.tenders.get(id) else panic("a tender that's due is there")
   if tender.is_closed or tx.now < tender.terms.closes_at {
@@ -37,6 +40,8 @@ pub fn close(edit state: State, edit tx: Tx, id: Str) {
 
 // Copies the firms' records into the bid, so that a later edit to the register changes no result.
 fn opened(state: State, id: Str, bid: Bid) -> OpenedBid {
+  claim result.id == id and state.is_true_copy(result, bid)
+
   parties = bid.stakes.map(stake => {
     firm = state.firms.get(stake.firm) else panic("a firm is never removed from the register")
     Party {

@@ -4,8 +4,9 @@ import json { Json }
 import server/private_rows { Private }
 import server/saved_state { Tx }
 import server/store
-import ./award { Outcome }
+import ./award { OpenedBid, Outcome }
 import ./bid { Bid }
+import ./target
 import ./terms { Cents, Name, Terms }
 
 pub const admin_role = 1
@@ -86,6 +87,44 @@ pub fn new_id() -> Text { codec.hex(Random.bytes(16)) }
 // This is only for the rules. main.stet's claim stops a route from calling it.
 fn contents(stored: Private<Bid>) -> read Bid {
   stored.read(private_rows.read_as(stored.owner)) else panic("it's read as its owner")
+}
+
+// The bid that's stored under this id, if all of its firms have agreed to it.
+pub spec fn State.agreed_bid(self, tender: Str, id: Str) -> Bid? {
+  bid = contents(try @bids.row((tender, id)))
+  if every stake in bid.stakes { stake.has_agreed } { bid } else { none }
+}
+
+// Says that `opened` is this bid just as it was sealed, with each firm's own record.
+pub spec fn State.is_true_copy(self, opened: OpenedBid, bid: Bid) -> Bool {
+  (opened.amount, opened.picks, opened.sealed_at) == (bid.amount, bid.picks, bid.sealed_at)
+    and opened.parties.size == bid.stakes.size
+    and every at, party in opened.parties {
+      (party.firm, party.share) == (bid.stakes[at].firm, bid.stakes[at].share)
+        and @firms.row(party.firm) is some(firm)
+        and (party.name, party.experience, party.capacity)
+          == (firm.name, firm.experience, firm.capacity)
+    }
+}
+
+// Says that these are true copies of the tender's agreed bids, with none left out, added or
+// repeated.
+pub spec fn State.are_bids_on(self, tender: Str, opened: [OpenedBid]) -> Bool {
+  (every each in opened {
+    @agreed_bid(tender, each.id) is some(bid) and @is_true_copy(each, bid)
+  })
+    and (every id: Text {
+      @agreed_bid(tender, id) is none or any each in opened { each.id == id }
+    })
+    and opened.all_distinct(each => each.id)
+}
+
+// Says that the outcome was decided on this tender's own terms and bids.
+pub spec fn State.leads_to(self, id: Str, outcome: Outcome) -> Bool {
+  @tenders.row(id) is some(tender)
+    and target.are_within_spread(outcome.prices, tender.terms)
+    and outcome.follows_from(tender.terms)
+    and @are_bids_on(id, outcome.bids.map(row => row.bid))
 }
 
 // A firm may propose a bid, add its own agreement to one, or withdraw one that names it.
@@ -195,5 +234,14 @@ pub State is saved_state.Stored {
 
     kept_own_doing = tx.keeps_rule("a firm acts only for itself", own_doing)
     proved require kept_own_doing
+
+    // This is proved but never run, since checking it would take as long again as closing does.
+    if not tx.skips_proof {
+      proved require every id: Text {
+        if before.outcomes.row(id) is none and outcomes.row(id) is some(outcome) {
+          before.leads_to(id, outcome)
+        }
+      }
+    }
   }
 }

@@ -14,11 +14,15 @@ pub type Price = Int where 1 <= it <= 20_000_000_000_000
 // Slot 1's price comes first.
 pub type Prices = List<Price> where it.size == slot_count
 
-// Draws each price by itself, evenly from the whole cents within the spread.
-pub fn draw_prices(terms: Terms) -> Prices {
-  claim every price in result {
+pub spec fn are_within_spread(prices: Prices, terms: Terms) -> Bool {
+  every price in prices {
     (price - terms.estimate).abs() * 100 <= terms.estimate * terms.spread_percent
   }
+}
+
+// Draws each price by itself, evenly from the whole cents within the spread.
+pub fn draw_prices(terms: Terms) -> Prices {
+  claim are_within_spread(result, terms)
 
   reach = terms.estimate * terms.spread_percent / 100
 
