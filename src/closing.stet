@@ -5,10 +5,11 @@ import json { Json }
 import server/http { Anyone, Request }
 import server/jobs
 import server/saved_state { Tx }
+import server/store
 import server/verbs { Verbs }
 import ./access
 import ./award { OpenedBid, Party, Verdict }
-import ./bid { Bid }
+import ./bid { Bid, max_parties }
 import ./state { database, State, Tender }
 import ./target { Price, Prices, Slot }
 import ./terms { Terms }
@@ -21,8 +22,9 @@ pub fn add_routes(edit router: http.Router<Text>) {
 }
 
 // The prices are drawn here, in the change that ends the bidding and publishes them. So until then,
-// they aren't in memory, on the disk or in a backup for anyone to read.
-pub fn close(edit state: State, edit tx: Tx, id: Str) {
+// they aren't in memory, on the disk or in a backup for anyone to read. It's `inline` for the proof
+// of `due_tender_closes`.
+pub inline fn close(edit state: State, edit tx: Tx, id: Str) {
   claim before target.draw_prices(terms) { (old tx).now >= terms.closes_at }
   claim if succeeds {
     state.outcomes.row(id) is some(outcome) and (old state).leads_to(id, outcome)
@@ -33,9 +35,36 @@ pub fn close(edit state: State, edit tx: Tx, id: Str) {
     fail error.other("the tender isn't due")
   }
 
-  bids = access.unseal_agreed_bids(state, tx, id).map(((bid_id, bid)) => opened(state, bid_id, bid))
+  agreed = access.unseal_agreed_bids(state, tx, id)
+  prove if state.is_valid() {
+    every (_, bid) in agreed { state.can_open(bid) }
+  }
+
+  bids = agreed.map(((bid_id, bid)) => opened(state, bid_id, bid))
+  prove if state.is_valid() {
+    every bid in bids { bid.parties.size <= max_parties }
+  }
+
   state.outcomes.insert(id, award.decide(tender.terms, target.draw_prices(tender.terms), bids))
   state.tenders.put(id, Tender { ..tender, is_closed: true })
+}
+
+// This is only here to be proved. Whatever has been bid, a tender that's due can be closed.
+pub fn due_tender_closes(edit state: State, edit tx: Tx, id: Str) {
+  proved require state.is_valid()
+  proved require state.tenders.row(id) is some(due)
+    and not due.is_closed
+    and tx.now >= due.terms.closes_at
+
+  // These are the store's checks on its own tables.
+  claim never panics except [
+    store.panic_too_many_rows,
+    store.panic_missing_row,
+    store.panic_key_has_wrong_type,
+  ]
+  claim succeeds
+
+  close(edit state, edit tx, id)
 }
 
 // Copies the firms' records into the bid, so that a later edit to the register changes no result.

@@ -5,7 +5,7 @@ import server/private_rows { Private }
 import server/saved_state { Tx }
 import server/store
 import ./award { OpenedBid, Outcome }
-import ./bid { Bid }
+import ./bid { Bid, max_parties }
 import ./target
 import ./terms { Cents, Name, Terms }
 
@@ -88,6 +88,24 @@ pub fn new_id() -> Text { codec.hex(Random.bytes(16)) }
 fn contents(stored: Private<Bid>) -> read Bid {
   stored.read(private_rows.read_as(stored.owner)) else panic("it's read as its owner")
 }
+
+// Says that the bid's firms are all in the register, and few enough to add up their experience.
+pub spec fn State.can_open(self, bid: Bid) -> Bool {
+  bid.stakes.size <= max_parties
+    and every stake in bid.stakes { @firms.row(stake.firm) is not none }
+}
+
+// What closing relies on. Every change is proved to keep it true, but nothing tests it at run time.
+pub spec fn State.is_valid(self) -> Bool {
+  (every key: InTender {
+    if @bids.row(key) is some(stored) { @can_open(contents(stored)) }
+  })
+    and every id: Text {
+      @outcomes.row(id) is none or @tenders.row(id)?.is_closed == true
+    }
+}
+
+pub proof fn new_state_is_valid() { claim State {}.is_valid() }
 
 // The bid that's stored under this id, if all of its firms have agreed to it.
 pub spec fn State.agreed_bid(self, tender: Str, id: Str) -> Bid? {
@@ -235,8 +253,9 @@ pub State is saved_state.Stored {
     kept_own_doing = tx.keeps_rule("a firm acts only for itself", own_doing)
     proved require kept_own_doing
 
-    // This is proved but never run, since checking it would take as long again as closing does.
+    // These are proved but never run, since they read far more rows than a change edits.
     if not tx.skips_proof {
+      proved require if before.is_valid() { after.is_valid() }
       proved require every id: Text {
         if before.outcomes.row(id) is none and outcomes.row(id) is some(outcome) {
           before.leads_to(id, outcome)
