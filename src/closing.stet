@@ -26,8 +26,15 @@ pub fn add_routes(edit router: http.Router<Text>) {
 // of `due_tender_closes`.
 pub inline fn close(edit state: State, edit tx: Tx, id: Str) {
   claim before target.draw_prices(terms) { (old tx).now >= terms.closes_at }
+
+  // There's just one draw, and its prices are the ones that are saved.
+  claim target.draw_prices.calls.size <= 1
   claim if succeeds {
-    state.outcomes.row(id) is some(outcome) and (old state).leads_to(id, outcome)
+    state.outcomes.row(id) is some(outcome)
+      and (old state).leads_to(id, outcome)
+      and any target.draw_prices(terms) returned prices {
+        prices == outcome.prices and (old state).tenders.row(id)?.terms == terms
+      }
   }
 
   tender = state.tenders.get(id) else panic("a tender that's due is there")

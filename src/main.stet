@@ -12,6 +12,7 @@ import server/private_rows
 import server/saved_state
 import ./access
 import ./accounts
+import ./award
 import ./bids
 import ./closing
 import ./firms
@@ -26,8 +27,9 @@ claim never uses private_rows.read_as except [
   state.State.rules,
 ]
 
-// Prices come from nowhere else.
+// Prices and outcomes come from nowhere else.
 claim never uses target.draw_prices except [closing.close]
+claim never uses award.decide except [closing.close]
 
 fn add_routes(edit router: http.Router<Text>) {
   accounts.add_routes(edit router)

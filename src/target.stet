@@ -20,9 +20,18 @@ pub spec fn are_within_spread(prices: Prices, terms: Terms) -> Bool {
   }
 }
 
+spec fn lowest_price(terms: Terms) -> Int {
+  (terms.estimate * (100 - terms.spread_percent)).ceil_div(100)
+}
+
 // Draws each price by itself, evenly from the whole cents within the spread.
 pub fn draw_prices(terms: Terms) -> Prices {
   claim are_within_spread(result, terms)
+
+  // Each slot has a random number of its own, which could as well have given any other price.
+  claim clock.random_id.calls.map(call => call.result)
+    == result.map(price => some(price - lowest_price(terms)))
+  claim before clock.random_id(limit) { limit == 2 * (terms.estimate - lowest_price(terms)) + 1 }
 
   reach = terms.estimate * terms.spread_percent / 100
 

@@ -1,3 +1,6 @@
+import ./scene { roof_terms }
+import ./terms { Estimate, SpreadPercent }
+
 // Slot 1 has 1,001, slot 2 has 1,002, and so on.
 fn rising_prices() -> Prices { List.filled_by(15, i => Price(1_001 + i)) }
 
@@ -41,4 +44,43 @@ test "each slot can draw every price within the spread, and no other" {
   }
 
   expect draws.all(prices => Set.of(prices).size > 1)
+}
+
+// Returns 5,000 draws, with each price counted from the lowest that the terms allow.
+fn offsets_drawn(estimate: Estimate, spread_percent: SpreadPercent) -> List<List<Int>> {
+  terms = Terms { ..roof_terms(Moment.epoch()), estimate, spread_percent }
+  lowest = estimate - estimate * spread_percent / 100
+  List.filled_by(5_000, _ => draw_prices(terms).map(price => price - lowest))
+}
+
+// Pearson's chi-squared test of whether these are spread evenly over 0..49. A fair draw fails it
+// about once in ten billion tries.
+fn looks_even(cells: [Int]) -> Bool {
+  var counts = List.filled(49, 0)
+  for cell in cells { counts[cell] += 1 }
+  expected = F64(cells.size) / 49.0
+  counts.sum(count => (F64(count) - expected).powi(2) / expected) < 140.0
+}
+
+test "each slot's price is even over the spread, however wide that is" {
+  (estimate, spread) = each((12_200, 1), (10_000_000_000_000, 99))
+  choices = 2 * estimate * spread / 100 + 1
+  draws = offsets_drawn(estimate, spread)
+  for slot in 0..15 {
+    expect looks_even(draws.map(offsets => offsets[slot] * 49 / choices))
+    expect looks_even(draws.map(offsets => offsets[slot] % 49))
+  }
+}
+
+test "a slot's price says nothing about another's, in its own draw or the next" {
+  // There are 245 prices, which fall into seven equal groups by size, or by remainder.
+  by_size = each(true, false)
+  draws = offsets_drawn(12_200, 1)
+    .map(offsets => offsets.map(offset => if by_size { offset / 35 } else { offset % 7 }))
+  two_draws = List.filled_by(draws.size / 2, i => draws[2 * i] + draws[2 * i + 1])
+  for second in 0..30 {
+    for first in 0..second {
+      expect looks_even(two_draws.map(groups => 7 * groups[first] + groups[second]))
+    }
+  }
 }
