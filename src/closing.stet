@@ -8,10 +8,10 @@ import server/saved_state { Tx }
 import server/store
 import server/verbs { Verbs }
 import ./access
-import ./award { OpenedBid, Party, Verdict }
+import ./award { JudgedBid, OpenedBid, Outcome, Party, Verdict }
 import ./bid { Bid, max_parties }
 import ./state { database, State, Tender }
-import ./target { Price, Prices, Slot }
+import ./target { Band, Price, Prices, Slot }
 import ./terms { Terms }
 
 pub fn add_routes(edit router: http.Router<Text>) {
@@ -109,19 +109,43 @@ data TenderResult {
 TenderResult is Json { writes_null = true }
 
 fn show_result(_: Anyone, request: Request, tender: Str) -> TenderResult {
-  database.read(request, state => {
-    terms = error.found(state.tenders.get(tender)).terms
-    outcome = state.outcomes.get(tender)
-      else fail error.conflict("the tender hasn't closed yet", code: "not_closed")
-    TenderResult {
-      terms,
-      prices: outcome.prices,
-      chosen_slots: outcome.band.chosen_slots,
-      target: outcome.band.target,
-      ceiling: outcome.band.target,
-      floor: outcome.band.floor,
-      winner: outcome.bids.first_where(row => row.verdict is :won)?.bid.id,
-      bids: outcome.bids.map(row => BidResult { bid: format.Flat(row.bid), verdict: row.verdict }),
-    }
-  })
+  database.read(request, state => published(state, tender))
+}
+
+fn published(state: State, tender: Str) -> TenderResult {
+  claim succeeds
+    == (state.tenders.row(tender) is not none and state.outcomes.row(tender) is not none)
+  claim if succeeds {
+    state.tenders.row(tender)?.terms == result.terms
+      and state.outcomes.row(tender) is some(saved)
+      and result.shows(saved)
+  }
+
+  terms = error.found(state.tenders.get(tender)).terms
+  outcome = state.outcomes.get(tender)
+    else fail error.conflict("the tender hasn't closed yet", code: "not_closed")
+  TenderResult {
+    terms,
+    prices: outcome.prices,
+    chosen_slots: outcome.band.chosen_slots,
+    target: outcome.band.target,
+    ceiling: outcome.band.target,
+    floor: outcome.band.floor,
+    winner: outcome.bids.first_where(row => row.verdict is :won)?.bid.id,
+    bids: outcome.bids.map(row => BidResult { bid: format.Flat(row.bid), verdict: row.verdict }),
+  }
+}
+
+// Says that the result has all of the outcome, unchanged, and names the bid that won.
+spec fn TenderResult.shows(self, outcome: Outcome) -> Bool {
+  names_winner = match @winner {
+    some(id) => any row in @bids { row.verdict == :won and row.bid.value.id == id }
+    none => every row in @bids { row.verdict != :won }
+  }
+
+  @prices == outcome.prices
+    and Band { chosen_slots: @chosen_slots, target: @target, floor: @floor } == outcome.band
+    and @ceiling == @target
+    and @bids.map(row => JudgedBid { bid: row.bid.value, verdict: row.verdict }) == outcome.bids
+    and names_winner
 }
