@@ -3,6 +3,7 @@ import error
 import json { Json }
 import server/http { Created, Reply, Request, Response, SignedIn }
 import server/private_rows { Private }
+import server/saved_state { Tx }
 import server/verbs { Verbs }
 import ./access
 import ./bid { Amount, Bid, Partners, Stake, stakes_for }
@@ -45,38 +46,56 @@ fn check_open(state: State, tender: Str, now: Moment) {
 
 data NewBid is Json { amount: Amount, picks: Picks, partners: Partners = [] }
 
-// No amount is refused for being too high or too low, since nobody knows yet what that would be.
-// Nor is a partner that's in another bid, since the refusal would give that bid away.
+// Says that the bid has the amount and the picks that were sent, and its lead and partners in
+// order.
+spec fn NewBid.became(self, bid: Bid, lead: Str) -> Bool {
+  (bid.amount, bid.picks) == (@amount, @picks)
+    and bid.stakes.size == @partners.size + 1
+    and bid.stakes[0].firm == lead
+    and every at, partner in @partners {
+      (bid.stakes[at + 1].firm, bid.stakes[at + 1].share) == (partner.firm, partner.share)
+    }
+}
+
 fn seal(caller: SignedIn<Text>, request: Request, tender: Str, new: NewBid) -> Response {
   database.write(request, caller, (state, tx) => {
-    check_open(state, tender, tx.now)
-    if not state.firms.has(tx.user_id) {
-      fail error.forbidden("the administrator hasn't recorded your firm", code: "not_a_firm")
-    }
-
-    if not new.partners.all(partner => state.firms.has(partner.firm)) {
-      fail error.bad_request("each partner must be a recorded firm", code: "unknown_partner")
-    }
-
-    stakes = stakes_for(tx.user_id, new.partners) catch e {
-      fail match e {
-        :no_share_left =>
-          error.bad_request("the partners' shares must leave you one", code: "no_share_left")
-        :firm_repeated =>
-          error.bad_request("a firm can be in a bid only once", code: "firm_repeated")
-      }
-    }
-
     id = new_id()
-    bid = Bid { amount: new.amount, picks: new.picks, sealed_at: tx.now, stakes }
-    stored = Private(tx.user_id, bid)
-    if state.bids.has_conflict((tender, id), stored) {
-      fail error.conflict("withdraw your earlier bid first", code: "already_bid")
-    }
-
-    state.bids.insert((tender, id), stored)
-    Created(view(id, bid)).respond()
+    Created(view(id, add_bid(edit state, tx, tender, id, new))).respond()
   })
+}
+
+// No amount is refused for being too high or too low, since nobody knows yet what that would be.
+// Nor is a partner that's in another bid, since the refusal would give that bid away.
+fn add_bid(edit state: State, tx: Tx, tender: Str, id: Str, new: NewBid) -> Bid {
+  claim if succeeds {
+    new.became(result, tx.user_id) and state.bid(tender, id) == some(result)
+  }
+
+  check_open(state, tender, tx.now)
+  if not state.firms.has(tx.user_id) {
+    fail error.forbidden("the administrator hasn't recorded your firm", code: "not_a_firm")
+  }
+
+  if not new.partners.all(partner => state.firms.has(partner.firm)) {
+    fail error.bad_request("each partner must be a recorded firm", code: "unknown_partner")
+  }
+
+  stakes = stakes_for(tx.user_id, new.partners) catch e {
+    fail match e {
+      :no_share_left =>
+        error.bad_request("the partners' shares must leave you one", code: "no_share_left")
+      :firm_repeated => error.bad_request("a firm can be in a bid only once", code: "firm_repeated")
+    }
+  }
+
+  bid = Bid { amount: new.amount, picks: new.picks, sealed_at: tx.now, stakes }
+  stored = Private(tx.user_id, bid)
+  if state.bids.has_conflict((tender, id), stored) {
+    fail error.conflict("withdraw your earlier bid first", code: "already_bid")
+  }
+
+  state.bids.insert((tender, id), stored)
+  bid
 }
 
 data BidPage { bids: List<BidView>, next: Text? }
@@ -98,19 +117,44 @@ fn list_own(caller: SignedIn<Text>, request: Request, tender: Str, wanted: Wante
 
 fn agree(caller: SignedIn<Text>, request: Request, tender: Str, id: Str) -> Response {
   database.write(request, caller, (state, tx) => {
-    agreed = access.own_bid(state, access.writer_for(tx), tender, id).agreed_by(tx.user_id)
-    check_open(state, tender, tx.now)
-    _ = state.bids.update((tender, id), stored => { stored = Private(stored.owner, agreed) })
-    http.json_of(200, view(id, agreed))
+    http.json_of(200, view(id, add_agreement(edit state, tx, tender, id)))
   })
+}
+
+spec fn may_change(state: State, tx: Tx, tender: Str, id: Str) -> Bool {
+  state.tenders.row(tender) is some(open)
+    and not open.is_closed
+    and tx.now < open.terms.closes_at
+    and state.bid(tender, id) is some(bid)
+    and any stake in bid.stakes { stake.firm == tx.user_id }
+}
+
+fn add_agreement(edit state: State, tx: Tx, tender: Str, id: Str) -> Bid {
+  claim succeeds == may_change(old state, tx, tender, id)
+  claim if succeeds {
+    state.bid(tender, id) == some(result)
+      and every stake in result.stakes { stake.has_agreed or stake.firm != tx.user_id }
+  }
+
+  agreed = access.own_bid(state, access.writer_for(tx), tender, id).agreed_by(tx.user_id)
+  check_open(state, tender, tx.now)
+  _ = state.bids.update((tender, id), stored => { stored = Private(stored.owner, agreed) })
+  agreed
 }
 
 // Any of a bid's firms may withdraw it, which is also how a partner declines.
 fn withdraw(caller: SignedIn<Text>, request: Request, tender: Str, id: Str) -> Response {
   database.write(request, caller, (state, tx) => {
-    _ = access.own_bid(state, access.writer_for(tx), tender, id)
-    check_open(state, tender, tx.now)
-    state.bids.remove((tender, id))
+    remove_bid(edit state, tx, tender, id)
     http.empty(204)
   })
+}
+
+fn remove_bid(edit state: State, tx: Tx, tender: Str, id: Str) {
+  claim succeeds == may_change(old state, tx, tender, id)
+  claim if succeeds { state.bid(tender, id) is none }
+
+  _ = access.own_bid(state, access.writer_for(tx), tender, id)
+  check_open(state, tender, tx.now)
+  state.bids.remove((tender, id))
 }

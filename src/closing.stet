@@ -52,7 +52,15 @@ pub inline fn close(edit state: State, edit tx: Tx, id: Str) {
     every bid in bids { bid.parties.size <= max_parties }
   }
 
-  state.outcomes.insert(id, award.decide(tender.terms, target.draw_prices(tender.terms), bids))
+  decided = award.decide(tender.terms, target.draw_prices(tender.terms), bids)
+
+  // The outcome has the same bids in another order. Without these steps, the proof only just
+  // passes.
+  prove state.are_bids_on(id, bids)
+  prove state.are_bids_on(id, decided.bids.map(row => row.bid))
+  prove state.leads_to(id, decided)
+
+  state.outcomes.insert(id, decided)
   state.tenders.put(id, Tender { ..tender, is_closed: true })
 }
 

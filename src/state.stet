@@ -107,9 +107,11 @@ pub spec fn State.is_valid(self) -> Bool {
 
 pub proof fn new_state_is_valid() { claim State {}.is_valid() }
 
+pub spec fn State.bid(self, tender: Str, id: Str) -> Bid? { contents(try @bids.row((tender, id))) }
+
 // The bid that's stored under this id, if all of its firms have agreed to it.
 pub spec fn State.agreed_bid(self, tender: Str, id: Str) -> Bid? {
-  bid = contents(try @bids.row((tender, id)))
+  bid = try @bid(tender, id)
   if every stake in bid.stakes { stake.has_agreed } { bid } else { none }
 }
 
@@ -139,6 +141,8 @@ pub spec fn State.are_bids_on(self, tender: Str, opened: [OpenedBid]) -> Bool {
 
 // Says that the outcome was decided on this tender's own terms and bids.
 pub spec fn State.leads_to(self, id: Str, outcome: Outcome) -> Bool {
+  opaque
+
   @tenders.row(id) is some(tender)
     and target.are_within_spread(outcome.prices, tender.terms)
     and outcome.follows_from(tender.terms)
