@@ -129,7 +129,7 @@ spec fn may_change(state: State, tx: Tx, tender: Str, id: Str) -> Bool {
     and any stake in bid.stakes { stake.firm == tx.user_id }
 }
 
-fn add_agreement(edit state: State, tx: Tx, tender: Str, id: Str) -> Bid {
+pub fn add_agreement(edit state: State, tx: Tx, tender: Str, id: Str) -> Bid {
   claim succeeds == may_change(old state, tx, tender, id)
   claim if succeeds {
     state.bid(tender, id) == some(result)
@@ -150,7 +150,7 @@ fn withdraw(caller: SignedIn<Text>, request: Request, tender: Str, id: Str) -> R
   })
 }
 
-fn remove_bid(edit state: State, tx: Tx, tender: Str, id: Str) {
+pub fn remove_bid(edit state: State, tx: Tx, tender: Str, id: Str) {
   claim succeeds == may_change(old state, tx, tender, id)
   claim if succeeds { state.bid(tender, id) is none }
 

@@ -16,6 +16,7 @@ import ./award
 import ./bids
 import ./closing
 import ./firms
+import ./privacy
 import ./state { admin_role, database }
 import ./target
 import ./tenders

@@ -78,3 +78,41 @@ test "before closing, nobody else can tell a partnership's amount or picks" with
     _ = agree_to(bo, roof, proposal)
   })
 }
+
+test "before closing, nobody else can tell whether two firms have joined up" with scenarios {
+  two_worlds.run(with_server, worlds => {
+    admin = log_in("chair")
+    (ann, bo, cy) = (enroll(admin, "ann"), enroll(admin, "bo"), enroll(admin, "cy"))
+    roof = publish_roof(admin)
+    _ = worlds.secretly(
+      owner: ann.client,
+      outsiders: [admin, cy.client, anonymous()],
+      () => agree_to(bo, roof, propose(ann, roof, 900_000, [(bo, 50)])),
+    )
+
+    _ = propose(cy, roof, 910_000, [(ann, 30), (bo, 30)])
+  })
+}
+
+test "even after closing, nobody else can tell what an unagreed proposal offered" with scenarios {
+  two_worlds.run(with_server, worlds => {
+    admin = log_in("chair")
+    (ann, bo, cy) = (enroll(admin, "ann"), enroll(admin, "bo"), enroll(admin, "cy"))
+    roof = publish_roof(admin, open_for: 1m)
+    proposal = worlds.secretly_either(
+      owner: ann.client,
+      outsiders: [admin, cy.client, anonymous()],
+      () => propose(ann, roof, 900_000, [(bo, 50)], picks: [1, 2]),
+      () => propose(ann, roof, 950_000, [(bo, 50)], picks: [14, 15]),
+    )
+
+    _ = bid_alone(cy, roof, 920_000)
+    scenarios.wait(1m)
+    expect result_of(roof).text_at("bids.0.verdict") == "won"
+    path = "{roof}/bids/{proposal.text_at("id")}"
+    for outsider in [admin, cy.client, anonymous()] {
+      _ = outsider.put("{path}/agreement", "")
+      _ = outsider.delete(path)
+    }
+  })
+}
