@@ -1,0 +1,204 @@
+// Runs generated actions on the server and on a plain list of bids, and compares the two. The model
+// is written from README.md and NOTES.md, and calls none of the server's code.
+import json
+import server/scenarios { Reply, TestClient, day, kill, start, wait }
+import ./scene {
+  Account, enroll, firm_record, log_in, propose, publish_roof, result_of, with_server,
+}
+
+with scenarios
+
+// There are few of each, so that bids often tie, clash and share a firm.
+type Member = ann | bo | cy | di
+type Site = roof | gate
+type Position = Int where 0 <= it <= 3
+type FirstSlot = Int where 1 <= it <= 15
+
+// `near_floor` and `near_ceiling` can fall on either side, depending on the draw.
+table Offer    | amount: Int {
+  too_low      | 800_000
+  near_floor   | 880_000
+  fair         | 900_000
+  near_ceiling | 1_000_000
+}
+
+table Standing | experience: Int | capacity: Int {
+  able         | 500             | 800
+  novice       | 250             | 800
+  busy         | 500             | 320
+}
+
+data NewBid { lead: Member, partner: Member?, site: Site, offer: Offer, slot: FirstSlot }
+
+type Action =
+  | seal(NewBid)
+  | seal_together(NewBid)  // and the partner agrees at once
+  | agree(Member, Position)
+  | withdraw(Member, Position)
+  | record(Member, Standing)
+  | crash
+
+type Actions = List<Action> where it.size <= 24
+
+data ModelBid { id: Text, sent: NewBid, sealed_at: Text, is_agreed: Bool }
+
+fn NewBid.picks(self) -> List<Int> { [@slot, @slot % 15 + 1] }
+
+fn NewBid.shares(self) -> List<(Member, Int)> {
+  if @partner is some(partner) { [(@lead, 60), (partner, 40)] } else { [(@lead, 100)] }
+}
+
+fn NewBid.names(self, member: Member) -> Bool { @lead == member or @partner == some(member) }
+
+type World {
+  admin: TestClient,
+  accounts: List<Account>,
+  paths: List<Text>,
+  standings: List<Standing>,
+  bids: List<ModelBid> = [],  // in the order in which they were sealed
+}
+
+fn World.new() -> World {
+  admin = log_in("chair")
+  World {
+    admin,
+    accounts: Member.all.map(member => enroll(admin, member.name)),
+    paths: Site.all.map(_ => publish_roof(admin)),
+    standings: Member.all.map(_ => Standing.able),
+  }
+}
+
+fn World.path_of(self, bid: ModelBid) -> Text { "{@paths[Int(bid.sent.site)]}/bids/{bid.id}" }
+
+// Returns whether the bid was taken.
+fn World.seal(edit self, sent: NewBid) -> Bool {
+  partners = sent.shares()[1..].map(((member, share)) => (@accounts[Int(member)], share))
+  (lead, path) = (@accounts[Int(sent.lead)], @paths[Int(sent.site)])
+  reply = propose(lead, path, sent.offer.amount, partners, sent.picks())
+  has_sent_one = @bids.any(bid => {
+    (bid.sent.lead, bid.sent.site) == (sent.lead, sent.site)
+      and (bid.sent.partner is none) == (sent.partner is none)
+  })
+
+  status = if sent.partner == some(sent.lead) { 400 } else if has_sent_one { 409 } else { 201 }
+  expect reply.status() == status
+  if status != 201 { return false }
+  (id, sealed_at) = (reply.text_at("id"), reply.text_at("sealed_at"))
+  @bids.push(ModelBid { id, sent, sealed_at, is_agreed: sent.partner is none })
+  true
+}
+
+fn World.agree(edit self, member: Member, at: Int) {
+  bid = @bids.get(at) else return
+  reply = @accounts[Int(member)].client.put("{@path_of(bid)}/agreement", "")
+  expect reply.status() == if bid.sent.names(member) { 200 } else { 404 }
+  if bid.sent.partner == some(member) { @bids[at].is_agreed = true }
+}
+
+fn World.perform(edit self, action: Action) {
+  match action {
+    :seal(sent) => _ = @seal(sent)
+    :seal_together(sent) => if @seal(sent) { @agree(sent.partner else sent.lead, @bids.size - 1) }
+    :agree(member, at) => @agree(member, at)
+    :withdraw(member, at) => if @bids.get(at) is some(bid) {
+      status = @accounts[Int(member)].client.delete(@path_of(bid)).status()
+      expect status == if bid.sent.names(member) { 204 } else { 404 }
+      if status == 204 { @bids.remove(at) }
+    }
+    :record(member, standing) => {
+      body = firm_record(member.name, standing.experience, standing.capacity)
+      expect @admin.put("/firms/{@accounts[Int(member)].id}", body).status() == 200
+      @standings[Int(member)] = standing
+    }
+    :crash => {
+      kill()
+      start([])
+    }
+  }
+}
+
+fn World.check_lists(self, site: Site) {
+  for member in Member.all {
+    listed = @accounts[Int(member)].client.get("{@paths[Int(site)]}/bids")
+    own = @bids.filter(bid => bid.sent.site == site and bid.sent.names(member))
+    expect listed.int_at("bids.size") == own.size and own.all(bid => listed.contains(bid.id))
+  }
+}
+
+// Checks that the result shows this bid, at this position, as it was sent.
+fn World.check_shown(self, result: Reply, at: Int, bid: ModelBid) {
+  expect result.text_at("bids.{at}.id") == bid.id
+  expect result.int_at("bids.{at}.amount") == bid.sent.offer.amount
+  expect result.json_at("bids.{at}.picks") == json.encode(bid.sent.picks())
+  expect result.text_at("bids.{at}.sealed_at") == bid.sealed_at
+  expect result.int_at("bids.{at}.parties.size") == bid.sent.shares().size
+  for i, (member, share) in bid.sent.shares() {
+    (party, standing) = ("bids.{at}.parties.{i}", @standings[Int(member)])
+    expect result.text_at("{party}.firm") == @accounts[Int(member)].id
+    expect result.text_at("{party}.name") == member.name
+    expect ["share", "experience", "capacity"].map(field => result.int_at("{party}.{field}"))
+      == [share, standing.experience, standing.capacity]
+  }
+}
+
+fn is_doubled(bid: ModelBid, bids: [ModelBid]) -> Bool {
+  bids.any(other => other.id != bid.id and bid.sent.shares().any(held => other.sent.names(held.0)))
+}
+
+// The verdict on a bid that's examined. Both tenders ask for experience of 500 and capacity of 800.
+fn World.examine(self, sent: NewBid) -> Str {
+  records = sent.shares().map(((member, share)) => (@standings[Int(member)], share))
+  if records.sum(((standing, _)) => standing.experience) < 500 { return "lacks_experience" }
+  if records.any(((standing, share)) => standing.capacity < 8 * share) { return "lacks_capacity" }
+  "won"
+}
+
+fn World.check_result(self, site: Site) {
+  result = result_of(@paths[Int(site)])
+  bids = @bids
+    .filter(bid => bid.sent.site == site and bid.is_agreed)
+    .sorted_by(bid => bid.sent.offer.amount)
+  picks = bids.filter(bid => not is_doubled(bid, bids)).flat_map(bid => bid.sent.picks())
+  slots = List.filled_by(15, i => i + 1).sorted_by(slot => -picks.count(pick => pick == slot))
+  target = slots[..4].sum(slot => result.int_at("prices.{slot - 1}")) / 4
+  floor = (88 * target + 99) / 100
+  expect result.json_at("chosen_slots") == json.encode(slots[..4])
+  expect ["target", "ceiling", "floor"].map(name => result.int_at(name)) == [target, target, floor]
+  expect result.int_at("bids.size") == bids.size
+
+  var winner: Text? = none
+  for at, bid in bids {
+    verdict = if is_doubled(bid, bids) {
+      "excluded"
+    } else if bid.sent.offer.amount < floor {
+      "below_floor"
+    } else if bid.sent.offer.amount > target {
+      "above_ceiling"
+    } else if winner is not none {
+      "not_examined"
+    } else {
+      @examine(bid.sent)
+    }
+
+    @check_shown(result, at, bid)
+    expect result.text_at("bids.{at}.verdict") == verdict
+    if verdict == "won" { winner = bid.id }
+  }
+
+  expect result.json_at("winner") == json.encode(winner)
+}
+
+test "the server agrees with a plain list of bids, up to the results" (actions: Actions) {
+  set_time_limit(120s)
+  with_server(() => {
+    var world = World()
+    for action in actions {
+      world.perform(action)
+      wait(1s)  // So no two bids are sealed at the same moment.
+    }
+
+    for site in Site.all { world.check_lists(site) }
+    wait(day)
+    for site in Site.all { world.check_result(site) }
+  })
+}
