@@ -27,6 +27,30 @@ test "there's no result before closing, even for the administrator" {
   })
 }
 
+test "a tender is decided on the terms that were sent, and not on the usual ones" {
+  with_server(() => {
+    admin = log_in("chair")
+    (ann, roof) = (enroll(admin, "ann", experience: 7, capacity: 9), publish_roof(admin))
+    terms = Terms {
+      title: "A gate",
+      description: "Oak, with iron hinges",
+      estimate: 50_000,
+      spread_percent: 10,
+      floor_percent: 40,
+      min_experience: 7,
+      min_capacity: 9,
+      closes_at: Moment.from_ms(Clock.now().ms()) + hour,
+    }
+
+    gate = "/tenders/{admin.post("/tenders", json.encode(terms)).text_at("id")}"
+    for tender in [roof, gate] { expect bid_alone(ann, tender, 25_000).status() == 201 }
+
+    wait(day)
+    expect result_of(gate).json_at("terms") == json.encode(terms)
+    expect verdicts(gate) == ["won"] and verdicts(roof) == ["below_floor"]
+  })
+}
+
 test "two small firms win together, after cheaper bids have failed" {
   with_server(() => {
     admin = log_in("chair")

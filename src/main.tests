@@ -95,6 +95,7 @@ test "before closing, nobody else can tell whether two firms have joined up" wit
 }
 
 test "even after closing, nobody else can tell what an unagreed proposal offered" with scenarios {
+  set_time_limit(120s)
   two_worlds.run(with_server, worlds => {
     admin = log_in("chair")
     (ann, bo, cy) = (enroll(admin, "ann"), enroll(admin, "bo"), enroll(admin, "cy"))

@@ -193,3 +193,27 @@ test "a tender closes with an outcome, and for good" {
   close_roof(edit closed)
   expect broken_rule(closed, "", closes_at, s => s.tenders.put("roof", Tender { terms })) == rule
 }
+
+test "prices aren't saved for a tender that stays open, or that isn't there" {
+  outcome = award.decide(roof_terms(closes_at), List.filled(15, target.Price(1_000_000)), [])
+  id = each("roof", "nothing")
+  expect broken_rule(with_open_tender(), "", closes_at, s => s.outcomes.put(id, outcome))
+    == "an outcome is saved once, when its tender closes"
+}
+
+test "a closed tender's bids don't change, even if the clock is set back" {
+  rule = "bids change only while their tender is open"
+  var closed = with_bid(joint_bid(false))
+  close_roof(edit closed)
+  expect broken_rule(closed, "ann", just_before, s => s.bids.put(("roof", "2"), anns_bid())) == rule
+  expect broken_rule(closed, "bo", just_before, s => s.bids.put(key, joint_bid(true))) == rule
+  expect broken_rule(closed, "ann", just_before, s => s.bids.remove(key)) == rule
+}
+
+test "a firm can't propose a bid that it isn't in, or under another firm's name" {
+  rule = "a firm acts only for itself"
+  expect rule_against([("bo", 100)]) == rule
+  disguised = joint_bid(false, owner: "bo")
+  expect broken_rule(with_open_tender(), "ann", just_before, s => s.bids.put(key, disguised))
+    == rule
+}
