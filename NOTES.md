@@ -24,11 +24,15 @@ SPEC.md leaves these open. Each says what the service does until the owner decid
 5. The cheapest bid in between that qualifies wins, and no other does.
 6. A firm that bids both alone and in a partnership has both bids excluded.
 7. Nobody can put my firm in a bid, or get my bid excluded, by naming me without my agreement.
+8. A result comes from its own tender's terms, every agreed bid as it was sealed, and each firm's own
+   record. The reason that it gives a losing bid is true.
+9. A bid has the time when it was made. Its firms are different recorded firms that share 100% of it.
+10. No firm is removed from the register, and no bid can stop a tender from closing.
 
 ## Other rules
 - The estimate is public, and so is the register, with each firm's experience and capacity.
 - A registration is up to 40 capital letters and digits, and belongs to one account at a time.
-- An administrator's account can't be a firm. No account can be deleted, and no firm removed.
+- An administrator's account can't be a firm. No account can be deleted.
 - The register holds 1,000 firms, and a partnership has at most 10.
 - An estimate is from 10,000 to 10^13 cents, and no other amount may be over 10^14. A spread is from 1%
   to 99%, and a floor from 1% to 100%.
@@ -36,6 +40,8 @@ SPEC.md leaves these open. Each says what the service does until the owner decid
   bid at that very moment is too late.
 - On each tender, a firm may send one bid alone and one for a partnership. To change one, it withdraws
   it and sends another, which has a new `sealed_at` and needs its partners' agreement again.
+- A partnership's `sealed_at` is when it was proposed, however late its partners agree. It's the
+  machine's time, so if that's set back, a later bid can win a tie.
 - A firm isn't warned that it's in two bids. They're excluded at closing.
 - A firm that's asked to be a partner sees the bid's amount and picks before it agrees.
 - A proposal that isn't fully agreed by closing, or a bid that was withdrawn, is never published and

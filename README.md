@@ -67,30 +67,55 @@ test/largest.py does.
 
 ## What's proved
 
-These trust the server library's sign-in and storage, and the machine's clock.
+These trust the server library's sign-in and storage, and the machine's clock. The first two lists
+hold for every route and job.
 
-- Prices are drawn and saved only once the tender's closing time has come. A saved result never
-  changes, and nor do a tender's terms.
-- A draw stays within the spread that it's given.
-- Before closing time, a route can look inside a bid only for a firm that it names.
+**Proved, and also checked at each change** (`State.rules` in src/state.stet):
+- Only the administrator can record a firm or publish a tender. No firm is removed, and a tender's
+  terms never change.
+- A new bid has the time when it was made. Its firms are different recorded firms, whose shares add up
+  to 100, and the sender is one of them.
+- Nothing in a bid changes except that a firm adds its own agreement, and only its firms can withdraw it.
 - No bid is made, changed or withdrawn from closing time on, and a closed tender never reopens.
-- Only a firm itself can agree to a bid, and a bid is opened only if all of its firms have agreed.
-- Only the administrator can record a firm or publish a tender.
-- For the terms and bids that closing passes on to be decided:
-  - The target and the floor follow from the result's own prices and picks, by steps 3 and 4.
-  - A bid is excluded exactly when one of its firms is in another.
-  - A bid that's excluded, below the floor, above the ceiling or unqualified never wins. If any others
-    are left, exactly one wins: the cheapest, and of equals, one that was sealed first.
+- A result is saved only once the tender's closing time has come, and never changes.
+
+**Proved of each result when it's saved,** but not checked again as the server runs:
+- It has each agreed bid on that tender once, just as it was sealed, and no others. Each firm in it has
+  its own record from the register.
+- Its prices are within that tender's spread, and the target and the floor follow from them and the
+  picks, by steps 3 and 4.
+- Its bids are in the order of step 5, down to the tie-break by `id`, and each has the verdict that
+  steps 2, 4 and 5 give it on that tender's terms, whether it won or lost.
+- So a bid that's excluded, below the floor, above the ceiling or unqualified never wins. If any others
+  are left, exactly one wins, which is the first of them.
+
+**Proved of the functions that the routes and the closing job call:**
+- Prices are drawn only once closing time has come. Closing draws once, and saves that draw. Each
+  slot's price comes from a random number of its own, and each price in the spread from just one value
+  of that number.
+- A tender that's due can be closed, whatever has been bid on it. This leaves out running short of
+  memory, time or disk, and the store's checks on its own tables. It rests on every stored bid having
+  at most 10 firms, all recorded, and on no open tender having a result. Every change is proved to keep
+  those true, but data that was edited by other means isn't checked.
+- A bid that's taken is stored with the amount, the picks, the partners and the shares that were sent.
+  While the tender is open, any of its firms can agree to it or withdraw it.
+- Before closing time, a route can look inside a bid only for a firm that it names. Trying to agree to
+  or withdraw someone else's bid gets the same refusal as if it weren't there.
+- The published result has the saved terms, prices, slots, target, floor, bids and verdicts. Its
+  ceiling is the target, and its `winner` is the bid that won.
 
 ## What's only tested
 
-- That closing happens on time, and passes on the tender's own terms and every agreed bid, with the
-  right firms' records.
-- That the JSON shows the saved result faithfully, and gives each losing bid the right reason.
-- That every price in the spread can be drawn. That the draw can't be foreseen rests on the system's
-  random numbers.
-- That no reply tells a rival or the administrator whether a firm has bid.
-- The refusals, requests that race each other or the deadline, crashes, and a full disk.
+- That the handlers pass each request to those functions and send back the answer, that the JSON reads
+  as described above, and that a tender's terms and a firm's record are stored as they were sent.
+- That closing is started on time, and tried again if it fails.
+- That a valid bid is taken, that a firm can lead only one bid of each kind on a tender, and that its
+  list has all of its bids. src/model.tests compares the server with a plain list of bids.
+- That the draws are even, and independent of each other, on simulated random numbers. That the real
+  ones are, and can't be foreseen, rests on the system's.
+- That no other reply tells a rival or the administrator whether a firm has bid, or what. How long a
+  reply takes is neither proved nor tested.
+- The other refusals, requests that race each other or the deadline, crashes, and a full disk.
 - A full register: 1,000 firms, with 2,000 bids on one tender.
 
 The data files hold sealed bids unencrypted, and the log shows which accounts have bid, so keep both
