@@ -22,7 +22,8 @@ SPEC.md leaves these open. Each says what the service does until the owner decid
 3. Anyone can recompute the target and the floor exactly from the published prices and picks.
 4. A bid below the floor, or above the ceiling, never wins.
 5. The cheapest bid in between that qualifies wins, and no other does.
-6. A firm that bids both alone and in a partnership has both bids excluded.
+6. A firm that bids both alone and in a partnership has both bids excluded. So no registration can
+   bid on one tender from two accounts.
 7. Nobody can put my firm in a bid, or get my bid excluded, by naming me without my agreement.
 8. A result comes from its own tender's terms, every agreed bid as it was sealed, and each firm's own
    record. The reason that it gives a losing bid is true.
@@ -31,7 +32,9 @@ SPEC.md leaves these open. Each says what the service does until the owner decid
 
 ## Other rules
 - The estimate is public, and so is the register, with each firm's experience and capacity.
-- A registration is up to 40 capital letters and digits, and belongs to one account at a time.
+- A registration is up to 40 capital letters and digits, and belongs to one account at a time. It can be
+  corrected at any time, but no other account can have the old one until every tender that was open at
+  the correction has reached its closing time, whether or not the firm has bid.
 - An administrator's account can't be a firm. No account can be deleted.
 - The register holds 1,000 firms, and a partnership has at most 10.
 - An estimate is from 10,000 to 10^13 cents, and no other amount may be over 10^14. A spread is from 1%

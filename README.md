@@ -108,6 +108,8 @@ hold for every route and job.
 
 - That the handlers pass each request to those functions and send back the answer, that the JSON reads
   as described above, and that a tender's terms and a firm's record are stored as they were sent.
+- That no registration can bid on one tender from two accounts. The proofs take each account to be a
+  different firm.
 - That closing is started on time, and tried again if it fails.
 - That a valid bid is taken, that a firm can lead only one bid of each kind on a tender, and that its
   list has all of its bids. src/model.tests compares the server with a plain list of bids.

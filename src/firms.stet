@@ -6,7 +6,7 @@ import json { Json }
 import server/http { Anyone, Request, Response, Staff }
 import server/verbs { Verbs }
 import ./paging { WantedPage }
-import ./state { admin_role, database, Firm }
+import ./state { admin_role, database, Firm, Reservation, State }
 
 // This bounds the bids on a tender too, all of which are examined in one change.
 const max_firms = 1_000
@@ -34,13 +34,36 @@ fn record(admin: Staff<Text>, request: Request, id: Str, firm: Firm) -> Response
       fail error.conflict("another account has that registration", code: "registration_taken")
     }
 
+    if state.reservations.get(firm.registration) is some(reserved)
+        and reserved.firm != id
+        and tx.now < reserved.until {
+      fail error.conflict(
+        "another account has had that registration during a tender that's still open",
+        code: "registration_reserved",
+      )
+    }
+
     if not state.firms.has(id) and state.firms.size() >= max_firms {
       fail error.conflict("the register is full", code: "too_many_firms")
+    }
+
+    if state.firms.get(id) is some(was) and was.registration != firm.registration {
+      reserve(edit state, id, was.registration)
     }
 
     state.firms.put(id, firm)
     http.json_of(200, view(id, firm))
   })
+}
+
+// Closing tells firms apart by their accounts. So a registration can't pass to another account
+// until bidding has ended on each tender so far, or its firm could bid twice and not be excluded.
+// This mustn't depend on whether the firm has bid, since the refusal would give that away.
+fn reserve(edit state: State, id: Str, registration: Str) {
+  last_to_close = state.tenders.all_by(it => it.closes_at).reversed().limit(1).values()
+  if last_to_close.first() is some(tender) {
+    state.reservations.put(registration, Reservation { firm: id, until: tender.terms.closes_at })
+  }
 }
 
 data FirmPage { firms: List<FirmView>, next: Text? }

@@ -1,3 +1,4 @@
+import tasks
 import server/scenarios { anonymous, day, hour, kill, start, wait }
 import ./scene { enroll, firm_record, log_in, publish_roof, sign_up, with_server }
 
@@ -28,6 +29,35 @@ test "a firm has just one account, however its registration is spelled" {
     }
 
     expect anonymous().get(path).status() == 404
+  })
+}
+
+test "a registration moves to another account once the tenders that it could bid on have ended" {
+  with_server(() => {
+    admin = log_in("chair")
+    (ann, path) = (enroll(admin, "ann"), "/firms/{sign_up("second").id}")
+    _ = publish_roof(admin)
+    expect admin.put("/firms/{ann.id}", firm_record("retired")).status() == 200
+    _ = publish_roof(admin, open_for: day * 7)  // Her old account can't bid on this one as ANN.
+
+    wait(day - 1s)
+    expect admin.put(path, firm_record("ann")).text_at("error") == "registration_reserved"
+    wait(1s)
+    expect admin.put(path, firm_record("ann")).status() == 200
+  })
+}
+
+test "a registration can't slip to another account at the moment when it's given up" {
+  with_server(() => {
+    admin = log_in("chair")
+    ids = [enroll(admin, "ann").id, sign_up("second").id]
+    records = [firm_record("retired"), firm_record("ann")]
+    _ = publish_roof(admin)
+    statuses = simulate(
+      only: [],
+      () => tasks.map_index(2, i => admin.put("/firms/{ids[i]}", records[i]).status()),
+    )
+    expect statuses == [200, 409]
   })
 }
 

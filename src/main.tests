@@ -4,7 +4,7 @@ import server/request_search
 import server/scenarios { anonymous }
 import server/two_worlds
 import ./scene {
-  agree_to, bid_alone, enroll, log_in, propose, publish_roof, result_of, with_server,
+  agree_to, bid_alone, enroll, firm_record, log_in, propose, publish_roof, result_of, with_server,
 }
 
 fn set_up_customer(name: Str) -> Customer {
@@ -59,7 +59,11 @@ test "before closing, nobody else can tell whether a firm has bid" with scenario
 
     // Nor does it show in the answer to a proposal, or in a later id.
     _ = propose(bo, roof, 910_000, [(ann, 50)])
-    _ = enroll(admin, "cy")
+    cy = enroll(admin, "cy")
+
+    // Nor in whether her registration can move to another account.
+    _ = admin.put("/firms/{ann.id}", firm_record("retired"))
+    _ = admin.put("/firms/{cy.id}", firm_record("ann"))
   })
 }
 

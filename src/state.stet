@@ -31,6 +31,9 @@ pub FirmIndexes is store.Indexes<Text, Firm> {
   fn add_keys(edit self, _id: Text, firm: Firm) { @registration.add_unique(firm.registration) }
 }
 
+// A registration that an account has given up, and that no other may have yet.
+pub data Reservation { firm: Text, until: Moment }
+
 pub data Tender { terms: Terms, is_closed: Bool = false }
 
 // The time alone isn't enough, since the clock could be set back after the prices are published.
@@ -73,7 +76,8 @@ pub type State {
   // A bid's owner is the firm that sealed it. access.stet says who may look inside.
   pub bids: store.Table<InTender, Private<Bid>, store.InMemory, BidIndexes> = store.Table(),
   pub firms: store.Table<Text, Firm, store.InMemory, FirmIndexes> = store.Table(),
-  pub outcomes: store.Table<Text, Outcome> = store.Table(),  // by the tender's id
+  pub outcomes: store.Table<Text, Outcome> = store.Table(),          // by the tender's id
+  pub reservations: store.Table<Text, Reservation> = store.Table(),  // by the registration
   pub tenders: store.Table<Text, Tender, store.InMemory, TenderIndexes> = store.Table(),
 }
 
@@ -166,9 +170,10 @@ pub State is saved_state.Stored {
 
   fn rules(before: State, after: State, edit tx: Tx) {
     // A new table won't compile until it's listed here.
-    State { bids, firms, outcomes, tenders } = after
+    State { bids, firms, outcomes, reservations, tenders } = after
 
     recorded_by_admin = firms.all_changes(before.firms, (_, _, _) => tx.role >= admin_role)
+      and reservations.all_changes(before.reservations, (_, _, _) => tx.role >= admin_role)
     kept_recorded_by_admin =
       tx.keeps_rule("only the administrator records a firm", recorded_by_admin)
     proved require kept_recorded_by_admin

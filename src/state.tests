@@ -44,6 +44,11 @@ test "only the administrator records a firm" {
   expect broken_rule(State {}, "chair", just_before, s => s.firms.put("ann", firm)) == ""
   expect broken_rule(State {}, "ann", just_before, s => s.firms.put("ann", firm))
     == "only the administrator records a firm"
+
+  reserved = Reservation { firm: "ann", until: closes_at }
+  expect broken_rule(State {}, "chair", just_before, s => s.reservations.put("A1", reserved)) == ""
+  expect broken_rule(State {}, "ann", just_before, s => s.reservations.put("A1", reserved))
+    == "only the administrator records a firm"
 }
 
 test "a firm stays in the register" {
