@@ -98,7 +98,8 @@ hold for every route and job.
   at most 10 firms, all recorded, and on no open tender having a result. Every change is proved to keep
   those true, but data that was edited by other means isn't checked.
 - A bid that's taken is stored with the amount, the picks, the partners and the shares that were sent.
-  While the tender is open, any of its firms can agree to it or withdraw it.
+  While the tender is open, any of its firms can agree to it or withdraw it. Sealing, agreeing to or
+  withdrawing a bid changes no other bid.
 - Before closing time, a route can look inside a bid only for a firm that it names. Trying to agree to
   or withdraw someone else's bid gets the same refusal as if it weren't there.
 - The published result has the saved terms, prices, slots, target, floor, bids and verdicts. Its

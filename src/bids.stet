@@ -71,6 +71,8 @@ fn add_bid(edit state: State, tx: Tx, tender: Str, id: Str, new: NewBid) -> Bid 
     new.became(result, tx.user_id) and state.bid(tender, id) == some(result)
   }
 
+  claim if succeeds { state.bids.differs_only_at(old state.bids, (tender, id)) }
+
   check_open(state, tender, tx.now)
   if not state.firms.has(tx.user_id) {
     fail error.forbidden("the administrator hasn't recorded your firm", code: "not_a_firm")
@@ -136,6 +138,8 @@ pub fn add_agreement(edit state: State, tx: Tx, tender: Str, id: Str) -> Bid {
       and every stake in result.stakes { stake.has_agreed or stake.firm != tx.user_id }
   }
 
+  claim if succeeds { state.bids.differs_only_at(old state.bids, (tender, id)) }
+
   agreed = access.own_bid(state, access.writer_for(tx), tender, id).agreed_by(tx.user_id)
   check_open(state, tender, tx.now)
   _ = state.bids.update((tender, id), stored => { stored = Private(stored.owner, agreed) })
@@ -153,6 +157,7 @@ fn withdraw(caller: SignedIn<Text>, request: Request, tender: Str, id: Str) -> R
 pub fn remove_bid(edit state: State, tx: Tx, tender: Str, id: Str) {
   claim succeeds == may_change(old state, tx, tender, id)
   claim if succeeds { state.bid(tender, id) is none }
+  claim if succeeds { state.bids.differs_only_at(old state.bids, (tender, id)) }
 
   _ = access.own_bid(state, access.writer_for(tx), tender, id)
   check_open(state, tender, tx.now)
