@@ -100,8 +100,9 @@ hold for every route and job.
 - A bid that's taken is stored with the amount, the picks, the partners and the shares that were sent.
   While the tender is open, any of its firms can agree to it or withdraw it. Sealing, agreeing to or
   withdrawing a bid changes no other bid.
-- Before closing time, a route can look inside a bid only for a firm that it names. Trying to agree to
-  or withdraw someone else's bid gets the same refusal as if it weren't there.
+- Before closing time, a route can open a bid only for a firm that it names. This leaves out who has
+  bid with whom, which the store's indexes hold, and anything else that's later put in an index. Trying
+  to agree to or withdraw someone else's bid gets the same refusal as if it weren't there.
 - The published result has the saved terms, prices, slots, target, floor, bids and verdicts. Its
   ceiling is the target, and its `winner` is the bid that won.
 

@@ -21,7 +21,8 @@ import ./state { admin_role, database }
 import ./target
 import ./tenders
 
-// These are the only ways to look inside a stored bid.
+// These are the only ways to open a stored bid. Its owner, and whatever `BidIndexes` copies out of
+// it, are there for any code to read.
 claim never uses private_rows.read_as except [
   access.read_bid,
   access.unseal_agreed_bids,
