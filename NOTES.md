@@ -14,7 +14,21 @@ SPEC.md leaves these open. Each says what the service does until the owner decid
 4. **Do an excluded bid's picks count?** No, or a firm could pick twice by bidding twice.
 5. **What about a firm in two partnerships?** Both bids are excluded, as if it had bid alone in one.
 6. **Who vouches for experience and capacity?** The administrator records them for each firm, and the
-   service examines the bids by itself at closing. Nobody can overrule it, or cancel a tender.
+   service examines the bids by itself at closing. Nobody can overrule it, or cancel a tender. But
+   the administrator can edit a record until closing, and so knock out a firm that has bid, or have its
+   bid win under another name. The result shows the records that were used. The alternative is to fix
+   them when a bid is sealed, and then a mistake in one couldn't be corrected for that bid.
+7. **What does a firm do if its password is lost or stolen?** There's no way to change or reset one, or
+   to suspend a firm. The administrator can only give the old account a made-up registration, and record
+   a new account under the real one. The old account can still bid and pick, and counts as another
+   firm. A reset by the administrator would avoid that, but would let them read the firm's sealed bids.
+8. **Can one firm win more than it has the capacity for?** Yes. Winning uses up no capacity, until the
+   administrator changes the record, so a firm with room for one job can win two that close together.
+9. **When is a partnership's bid sealed, for a tie?** When it was proposed, however late its partners
+   agree. So it beats an equal bid that was complete before it was.
+10. **What if firms can't bid because the server is down or full?** The deadline stands. No tender, bid
+    or result is removed after closing, and there's no quota on accounts or tenders. At 75% of the memory
+    limit new bids get 507, and a large tender may stay `closing` until the server has more memory.
 
 ## Rules that must always hold
 1. Nobody, including the administrator, can read a tender's prices before it closes.
@@ -43,12 +57,10 @@ SPEC.md leaves these open. Each says what the service does until the owner decid
   bid at that very moment is too late.
 - On each tender, a firm may send one bid alone and one for a partnership. To change one, it withdraws
   it and sends another, which has a new `sealed_at` and needs its partners' agreement again.
-- A partnership's `sealed_at` is when it was proposed, however late its partners agree. It's the
-  machine's time, so if that's set back, a later bid can win a tie.
+- A bid's `sealed_at` is the machine's time, so if that's set back, a later bid can win a tie.
 - A firm isn't warned that it's in two bids. They're excluded at closing.
 - A firm that's asked to be a partner sees the bid's amount and picks before it agrees.
 - A proposal that isn't fully agreed by closing, or a bid that was withdrawn, is never published and
   excludes nothing.
-- Firms are examined on their records at closing. Winning uses up no capacity, until the administrator
-  changes the record.
+- Firms are examined on their records at closing.
 - If no bid qualifies, the result is still published, with no winner.
