@@ -117,6 +117,29 @@ test "a firm that has bid alone can't win in a partnership from a second account
   })
 }
 
+test "a firm whose account was replaced can't get a bid to count from each of them" {
+  with_server(() => {
+    admin = log_in("chair")
+    (old_ann, cy) = (enroll(admin, "ann"), enroll(admin, "cy"))
+
+    // Ann has lost her password, so the administrator does all that can be done to replace her
+    // account. Then she finds the password.
+    _ = admin.put("/firms/{old_ann.id}", firm_record("madeup"))
+    _ = admin.put("/firms/{old_ann.id}/retirement", "")
+    ann = sign_up("second")
+    expect admin.put("/firms/{ann.id}", firm_record("ann")).status() == 200
+
+    roof = publish_roof(admin)
+    _ = bid_alone(old_ann, roof, 950_000)
+    together = propose(ann, roof, 930_000, [(cy, 50)])
+    _ = agree_to(cy, roof, together)
+
+    wait(day)
+    expect verdicts(roof) == ["won"]
+    expect result_of(roof).text_at("winner") == together.text_at("id")
+  })
+}
+
 test "a withdrawn bid, or one on another tender, excludes nothing" {
   with_server(() => {
     admin = log_in("chair")
