@@ -43,14 +43,15 @@ SPEC.md leaves these open. Each says what the service does until the owner decid
    record. The reason that it gives a losing bid is true.
 9. A bid has the time when it was made. Its firms are different recorded firms that share 100% of it.
 10. No firm is removed from the register, and no bid can stop a tender from closing.
+11. Only the administrator retires an account. It's permanent, and the record never changes again.
 
 ## Other rules
 - The estimate is public, and so is the register, with each firm's experience and capacity.
-- A registration is up to 40 capital letters and digits, and belongs to one account at a time. It can be
-  corrected at any time, but no other account can have the old one until every tender that was open at
-  the correction has reached its closing time, whether or not the firm has bid.
+- A registration is up to 40 capital letters and digits, and belongs to one account at a time. An
+  account gives it up when it's corrected, or when the account is retired. No other account can have it
+  until every tender that was then open has reached its closing time, whether or not the firm has bid.
 - An administrator's account can't be a firm. No account can be deleted.
-- The register holds 1,000 firms, and a partnership has at most 10.
+- The register holds 1,000 firms, retired ones included, and a partnership has at most 10.
 - An estimate is from 10,000 to 10^13 cents, and no other amount may be over 10^14. A spread is from 1%
   to 99%, and a floor from 1% to 100%.
 - A closing time is cut to whole milliseconds, and must be in the future and before the year 10000. A

@@ -39,7 +39,8 @@ Bodies are JSON, money is in whole cents, and times are RFC 3339. A refusal has 
 | `POST /join`, `POST /login` | Anyone | Takes `name` and `password`, and returns the account's `id` and a bearer `token` |
 | `POST /logout` | Signed in | Ends the session |
 | `PUT /firms/:id` | Administrator | Records the firm behind an account, which lets it bid: `name`, `registration`, `experience` (the value of its completed work) and `capacity` (the value that it can take on) |
-| `GET /firms`, `GET /firms/:id` | Anyone | The register |
+| `PUT /firms/:id/retirement` | Administrator | Retires a recorded account for good, and returns its record, which can't be edited from then on. It takes no body |
+| `GET /firms`, `GET /firms/:id` | Anyone | The register, where each record also shows whether it's `retired` |
 | `POST /tenders` | Administrator | Takes `title`, `estimate`, `min_experience`, `min_capacity` and `closes_at`, and optionally `description`, `spread_percent` (2) and `floor_percent` (88) |
 | `GET /tenders`, `GET /tenders/:id` | Anyone | The terms, and a `status` of `open`, `closing` or `closed` |
 | `POST /tenders/:tender/bids` | A firm | Seals an `amount` and two `picks` from 1 to 15. A partnership adds `partners`, as in `[{"firm": ID, "share": 40}]`, and the sender has the rest of the 100% |

@@ -1,8 +1,8 @@
 import tasks
 import server/scenarios { anonymous, day, hour, kill, move_clock, power_loss, start, wait }
 import ./scene {
-  agree_to, bid_alone, enroll, firm_record, log_in, propose, publish_roof, result_of, sign_up,
-  with_server,
+  agree_to, bid_alone, enroll, firm_record, log_in, propose, publish_roof, result_of,
+  retire_account, sign_up, with_server,
 }
 
 with scenarios
@@ -125,7 +125,7 @@ test "a firm whose account was replaced can't get a bid to count from each of th
     // Ann has lost her password, so the administrator does all that can be done to replace her
     // account. Then she finds the password.
     _ = admin.put("/firms/{old_ann.id}", firm_record("madeup"))
-    _ = admin.put("/firms/{old_ann.id}/retirement", "")
+    _ = retire_account(admin, old_ann)
     ann = sign_up("second")
     expect admin.put("/firms/{ann.id}", firm_record("ann")).status() == 200
 

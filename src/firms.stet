@@ -6,14 +6,16 @@ import json { Json }
 import server/http { Anyone, Request, Response, Staff }
 import server/verbs { Verbs }
 import ./paging { WantedPage }
-import ./state { admin_role, database, Firm, Reservation, State }
+import ./state { admin_role, database, Firm, Registration, Reservation, State }
+import ./terms { Cents, Name }
 
-// This bounds the bids on a tender too, all of which are examined in one change.
+// This bounds the bids on a tender too, all of which are examined in one change. Retired firms
+// count, since their bids stand.
 const max_firms = 1_000
 
 pub fn add_routes(edit router: http.Router<Text>) {
-  // allow(mass-assignment): a Firm is exactly what the administrator vouches for.
   router.write("PUT /firms/:id", record)
+  router.write("PUT /firms/:id/retirement", retire)
   router.read("GET /firms", list)
   router.read("GET /firms/:id", show)
 }
@@ -23,11 +25,24 @@ data FirmView is Json { id: Text, firm: format.Flat<Firm> }
 
 fn view(id: Str, firm: Firm) -> FirmView { FirmView { id, firm: format.Flat(firm) } }
 
-fn record(admin: Staff<Text>, request: Request, id: Str, firm: Firm) -> Response {
+data SentRecord is Json {
+  name: Name,
+  registration: Registration,
+  experience: Cents,
+  capacity: Cents,
+}
+
+fn record(admin: Staff<Text>, request: Request, id: Str, sent: SentRecord) -> Response {
+  SentRecord { name, registration, experience, capacity } = sent
+  firm = Firm { name, registration, experience, capacity }
   database.write(request, admin, (state, tx) => {
     account = error.found(tx.members.get(id))
     if account.role >= admin_role {
       fail error.conflict("an administrator can't be a firm", code: "is_administrator")
+    }
+
+    if state.firms.get(id)?.is_retired == true {
+      fail error.conflict("a retired record can't be edited", code: "retired")
     }
 
     if state.firms.has_conflict(id, firm) {
@@ -54,6 +69,24 @@ fn record(admin: Staff<Text>, request: Request, id: Str, firm: Firm) -> Response
     state.firms.put(id, firm)
     http.json_of(200, view(id, firm))
   })
+}
+
+fn retire(admin: Staff<Text>, request: Request, id: Str) -> Response {
+  database.write(request, admin, (state, _) => {
+    http.json_of(200, view(id, retire_firm(edit state, id)))
+  })
+}
+
+pub fn retire_firm(edit state: State, id: Str) -> Firm {
+  firm = error.found(state.firms.get(id))
+
+  // A repeat mustn't reserve the registration again, for tenders that have opened since.
+  if firm.is_retired { return firm }
+
+  retired = Firm { ..firm, is_retired: true }
+  reserve(edit state, id, firm.registration)
+  state.firms.put(id, retired)
+  retired
 }
 
 // Closing tells firms apart by their accounts. So a registration can't pass to another account

@@ -1,6 +1,9 @@
 import tasks
 import server/scenarios { anonymous, day, hour, kill, start, wait }
-import ./scene { enroll, firm_record, log_in, publish_roof, sign_up, with_server }
+import ./scene {
+  bid_alone, enroll, firm_record, log_in, publish_roof, result_of, retire_account, sign_up,
+  with_server,
+}
 
 with scenarios
 
@@ -37,7 +40,13 @@ test "a registration moves to another account once the tenders that it could bid
     admin = log_in("chair")
     (ann, path) = (enroll(admin, "ann"), "/firms/{sign_up("second").id}")
     _ = publish_roof(admin)
-    expect admin.put("/firms/{ann.id}", firm_record("retired")).status() == 200
+    given_up = if each(true, false) {
+      retire_account(admin, ann)
+    } else {
+      admin.put("/firms/{ann.id}", firm_record("madeup"))
+    }
+
+    expect given_up.status() == 200
     _ = publish_roof(admin, open_for: day * 7)  // Her old account can't bid on this one as ANN.
 
     wait(day - 1s)
@@ -50,14 +59,68 @@ test "a registration moves to another account once the tenders that it could bid
 test "a registration can't slip to another account at the moment when it's given up" {
   with_server(() => {
     admin = log_in("chair")
-    ids = [enroll(admin, "ann").id, sign_up("second").id]
-    records = [firm_record("retired"), firm_record("ann")]
+    (ann, second) = (enroll(admin, "ann"), sign_up("second"))
+    requests = [
+      each(("/firms/{ann.id}", firm_record("madeup")), ("/firms/{ann.id}/retirement", "")),
+      ("/firms/{second.id}", firm_record("ann")),
+    ]
+
     _ = publish_roof(admin)
     statuses = simulate(
       only: [],
-      () => tasks.map_index(2, i => admin.put("/firms/{ids[i]}", records[i]).status()),
+      () => tasks.map_index(2, i => admin.put(requests[i].0, requests[i].1).status()),
     )
     expect statuses == [200, 409]
+  })
+}
+
+test "a retired account's bid stands, and its registration moves once that tender has ended" {
+  with_server(() => {
+    admin = log_in("chair")
+    (ann, roof) = (enroll(admin, "ann", 900, 2_000), publish_roof(admin))
+    has_bid = each(true, false)
+    if has_bid { expect bid_alone(ann, roof, 950_000).status() == 201 }
+    retired = retire_account(admin, ann)
+    expect retired.status() == 200 and retired.json_at("retired") == "true"
+    expect anonymous().get("/firms/{ann.id}").body == retired.body
+
+    // A repeat doesn't make the new account wait for this tender too.
+    _ = publish_roof(admin, open_for: day * 7)
+    repeat = retire_account(admin, ann)
+    expect repeat.status() == 200 and repeat.body == retired.body
+
+    kill()
+    start([])
+    path = "/firms/{sign_up("second").id}"
+    early = admin.put(path, firm_record("ann"))
+    expect early.status() == 409 and early.text_at("error") == "registration_reserved"
+
+    wait(day)
+    if has_bid { expect result_of(roof).text_at("bids.0.verdict") == "won" }
+    expect admin.put(path, firm_record("ann")).status() == 200
+    register = anonymous().get("/firms")
+    expect [0, 1].map(i => register.text_at("firms.{i}.registration")) == ["ANN", "ANN"]
+    expect [0, 1].map(i => register.json_at("firms.{i}.retired")).sorted() == ["false", "true"]
+
+    third = admin.put("/firms/{sign_up("third").id}", firm_record("ann"))
+    expect third.status() == 409 and third.text_at("error") == "registration_taken"
+    edited = admin.put("/firms/{ann.id}", firm_record("ann"))
+    expect edited.status() == 409 and edited.text_at("error") == "retired"
+  })
+}
+
+test "only the administrator retires an account, and only one that's recorded" {
+  with_server(() => {
+    admin = log_in("chair")
+    (bob, cy) = (enroll(admin, "bob"), enroll(admin, "cy"))
+    for other in [bob, cy] { expect retire_account(other.client, cy).status() == 403 }
+    expect retire_account(anonymous(), cy).status() == 401
+    expect retire_account(admin, sign_up("stranger")).status() == 404
+
+    // An edit can't do it, since that wouldn't reserve the registration.
+    as_edit = firm_record("cy").replace("}", `,"retired":true}`)
+    expect admin.put("/firms/{cy.id}", as_edit).status() == 400
+    expect anonymous().get("/firms/{cy.id}").json_at("retired") == "false"
   })
 }
 
@@ -71,10 +134,10 @@ test "only an ordinary account can be a firm" {
 }
 
 // There are few of each, so that registrations often change hands.
-type Holder = ann | bo | cy
+type Holder = ann | bo | cy | di
 type Number = r1 | r2 | r3 | r4
 type Days = Int where 1 <= it <= 3
-type Step = record(Holder, Number) | publish(Days) | next_day | crash
+type Step = record(Holder, Number) | retire(Holder) | publish(Days) | next_day | crash
 type Steps = List<Step> where 12 <= it.size <= 30
 
 // `could_bid` has each account that has been a firm while the tender was open, under each of its
@@ -88,20 +151,29 @@ test "no registration can bid on a tender from two accounts, and no other record
   with_server(() => {
     admin = log_in("chair")
     paths = Holder.all.map(holder => "/firms/{sign_up(holder.name).id}")
-    var register = List<(Holder, Number)>(), tenders = List<OpenTender>()
+    var register = List<(Holder, Number)>(), retired = List<(Holder, Number)>()
+    var tenders = List<OpenTender>()
     for step in steps {
       match step {
         :record(holder, number) => {
           is_anothers = (register + tenders.flat_map(tender => tender.could_bid)).any(
             held => held.0 != holder and held.1 == number
           )
+          is_retired = retired.any(held => held.0 == holder)
           status = admin.put(paths[Int(holder)], firm_record(number.name)).status()
-          expect status == if is_anothers { 409 } else { 200 }
+          expect status == if is_anothers or is_retired { 409 } else { 200 }
           if status == 200 {
             register.retain(held => held.0 != holder)
             register.push((holder, number))
             for edit tender in tenders { tender.could_bid.push((holder, number)) }
           }
+        }
+        :retire(holder) => {
+          is_recorded = (register + retired).any(held => held.0 == holder)
+          status = admin.put("{paths[Int(holder)]}/retirement", "").status()
+          expect status == if is_recorded { 200 } else { 404 }
+          retired += register.filter(held => held.0 == holder)
+          register.retain(held => held.0 != holder)
         }
         :publish(days) => {
           open_for = day * days - hour
@@ -120,8 +192,10 @@ test "no registration can bid on a tender from two accounts, and no other record
       }
     }
 
-    for (holder, number) in register {
-      expect anonymous().get(paths[Int(holder)]).text_at("name") == number.name
+    for (holder, number) in register + retired {
+      shown = anonymous().get(paths[Int(holder)])
+      expect shown.text_at("name") == number.name
+      expect shown.json_at("retired") == "{retired.has((holder, number))}"
     }
   })
 }

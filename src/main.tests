@@ -4,7 +4,8 @@ import server/request_search
 import server/scenarios { anonymous }
 import server/two_worlds
 import ./scene {
-  agree_to, bid_alone, enroll, firm_record, log_in, propose, publish_roof, result_of, with_server,
+  agree_to, bid_alone, enroll, firm_record, log_in, propose, publish_roof, result_of,
+  retire_account, with_server,
 }
 
 fn set_up_customer(name: Str) -> Customer {
@@ -16,11 +17,12 @@ fn set_up_customer(name: Str) -> Customer {
   _ = propose(partner, roof, 910_000, [(firm, 40)])
   _ = publish_roof(admin)
   _ = result_of(publish_roof(admin, open_for: 1s))
+  _ = retire_account(admin, enroll(admin, "{name}3"))
   spare = log_in(name)
   Customer {
     people: [firm.client, partner.client],
     staff: [admin],
-    staff_only: ["POST /tenders", "PUT /firms/:id"],
+    staff_only: ["POST /tenders", "PUT /firms/:id", "PUT /firms/:id/retirement"],
     leavers: [(spare, spare.new_request("POST", "/logout", ""))],
   }
 }

@@ -37,6 +37,10 @@ pub fn enroll(admin: TestClient, name: Str, experience: Int = 500, capacity: Int
   account
 }
 
+pub fn retire_account(admin: TestClient, account: Account) -> Reply {
+  admin.put("/firms/{account.id}/retirement", "")
+}
+
 // With these terms, every target is from 980,000 to 1,020,000, and every floor is from 862,400 to
 // 897,600. So a bid from 897,600 to 980,000 is always in between.
 pub fn roof_terms(closes_at: Moment) -> Terms {

@@ -13,22 +13,28 @@ pub const admin_role = 1
 
 // A firm's number in the official register of companies. It has just one spelling, so that a firm
 // can't be recorded twice.
-type Registration = Text
+pub type Registration = Text
   where 1 <= it.size <= 40 and it.bytes.all(c => c is 'A'..='Z' | '0'..='9'),
     "must be 1 to 40 capital letters and digits"
 
 // What the administrator has verified about a firm. All of it is public.
-pub data Firm is Json {
+pub data Firm {
   name: Name,
   registration: Registration,
   experience: Cents,  // the value of the work that it has completed
   capacity: Cents,    // the value of the work that it can take on
+  is_retired: Bool = false,
 }
+
+pub Firm is Json { is_retired as "retired" }
 
 pub data FirmIndexes { registration: store.Index<Text> }
 
 pub FirmIndexes is store.Indexes<Text, Firm> {
-  fn add_keys(edit self, _id: Text, firm: Firm) { @registration.add_unique(firm.registration) }
+  // A retired firm goes on showing its registration, but no longer holds it.
+  fn add_keys(edit self, _id: Text, firm: Firm) {
+    if not firm.is_retired { @registration.add_unique(firm.registration) }
+  }
 }
 
 // A registration that an account has given up, and that no other may have yet.
@@ -181,6 +187,10 @@ pub State is saved_state.Stored {
     firms_stay = firms.all_changes(before.firms, (_, _, now) => now is not none)
     kept_firms_stay = tx.keeps_rule("a firm stays in the register", firms_stay)
     proved require kept_firms_stay
+
+    retired_for_good = firms.all_old_rows(before.firms, firm => not firm.is_retired)
+    kept_retired_for_good = tx.keeps_rule("a retired record never changes", retired_for_good)
+    proved require kept_retired_for_good
 
     published_by_admin = tenders.all_changes(before.tenders, (_, was, _) => {
       was is not none or tx.role >= admin_role

@@ -56,6 +56,23 @@ test "a firm stays in the register" {
     == "a firm stays in the register"
 }
 
+fn retire(edit state: State, id: Str) {
+  _ = state.firms.update(id, firm => { firm.is_retired = true })
+}
+
+test "only the administrator retires a firm, and then its record never changes" {
+  var state = with_open_tender()
+  expect broken_rule(state, "chair", just_before, s => retire(edit s, "ann")) == ""
+  expect broken_rule(state, each("ann", "bo"), just_before, s => retire(edit s, "ann"))
+    == "only the administrator records a firm"
+
+  active = state.firms.get("ann") else panic("she's recorded")
+  retire(edit state, "ann")
+  edited = each(active, Firm { ..active, experience: 1, is_retired: true })
+  expect broken_rule(state, "chair", just_before, s => s.firms.put("ann", edited))
+    == "a retired record never changes"
+}
+
 test "only the administrator publishes a tender" {
   tender = Tender { terms: roof_terms(closes_at) }
   expect broken_rule(State {}, "chair", just_before, s => s.tenders.insert("roof", tender)) == ""
