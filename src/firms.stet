@@ -41,7 +41,7 @@ fn record(admin: Staff<Text>, request: Request, id: Str, sent: SentRecord) -> Re
       fail error.conflict("an administrator can't be a firm", code: "is_administrator")
     }
 
-    if state.firms.get(id)?.is_retired == true {
+    if state.is_retired(id) {
       fail error.conflict("a retired record can't be edited", code: "retired")
     }
 

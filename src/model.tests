@@ -3,7 +3,8 @@
 import json
 import server/scenarios { Reply, TestClient, day, kill, start, wait }
 import ./scene {
-  Account, enroll, firm_record, log_in, propose, publish_roof, result_of, with_server,
+  Account, enroll, firm_record, log_in, propose, publish_roof, result_of, retire_account,
+  with_server,
 }
 
 with scenarios
@@ -36,9 +37,10 @@ type Action =
   | agree(Member, Position)
   | withdraw(Member, Position)
   | record(Member, Standing)
+  | retire(Member)
   | crash
 
-type Actions = List<Action> where it.size <= 24
+type Actions = List<Action> where it.size <= 28
 
 data ModelBid { id: Text, sent: NewBid, sealed_at: Text, is_agreed: Bool }
 
@@ -55,6 +57,7 @@ type World {
   accounts: List<Account>,
   paths: List<Text>,
   standings: List<Standing>,
+  retired: List<Member> = [],
   bids: List<ModelBid> = [],  // in the order in which they were sealed
 }
 
@@ -80,7 +83,16 @@ fn World.seal(edit self, sent: NewBid) -> Bool {
       and (bid.sent.partner is none) == (sent.partner is none)
   })
 
-  status = if sent.partner == some(sent.lead) { 400 } else if has_sent_one { 409 } else { 201 }
+  status = if @retired.has(sent.lead) {
+    403
+  } else if sent.partner is some(partner) and (partner == sent.lead or @retired.has(partner)) {
+    400
+  } else if has_sent_one {
+    409
+  } else {
+    201
+  }
+
   expect reply.status() == status
   if status != 201 { return false }
   (id, sealed_at) = (reply.text_at("id"), reply.text_at("sealed_at"))
@@ -91,8 +103,9 @@ fn World.seal(edit self, sent: NewBid) -> Bool {
 fn World.agree(edit self, member: Member, at: Int) {
   bid = @bids.get(at) else return
   reply = @accounts[Int(member)].client.put("{@path_of(bid)}/agreement", "")
-  expect reply.status() == if bid.sent.names(member) { 200 } else { 404 }
-  if bid.sent.partner == some(member) { @bids[at].is_agreed = true }
+  status = if not bid.sent.names(member) { 404 } else if @retired.has(member) { 403 } else { 200 }
+  expect reply.status() == status
+  if status == 200 and bid.sent.partner == some(member) { @bids[at].is_agreed = true }
 }
 
 fn World.perform(edit self, action: Action) {
@@ -107,8 +120,13 @@ fn World.perform(edit self, action: Action) {
     }
     :record(member, standing) => {
       body = firm_record(member.name, standing.experience, standing.capacity)
-      expect @admin.put("/firms/{@accounts[Int(member)].id}", body).status() == 200
-      @standings[Int(member)] = standing
+      status = @admin.put("/firms/{@accounts[Int(member)].id}", body).status()
+      expect status == if @retired.has(member) { 409 } else { 200 }
+      if status == 200 { @standings[Int(member)] = standing }
+    }
+    :retire(member) => {
+      expect retire_account(@admin, @accounts[Int(member)]).status() == 200
+      @retired.push(member)
     }
     :crash => {
       kill()

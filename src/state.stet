@@ -94,6 +94,8 @@ pub const database = saved_state.Database<State>.new()
 // `tx.new_id()` begins with a counter, which would show how busy the bidders have been.
 pub fn new_id() -> Text { codec.hex(Random.bytes(16)) }
 
+pub fn State.is_retired(self, firm: Str) -> Bool { @firms.get(firm)?.is_retired == true }
+
 // This is only for the rules. main.stet's claim stops a route from calling it.
 fn contents(stored: Private<Bid>) -> read Bid {
   stored.read(private_rows.read_as(stored.owner)) else panic("it's read as its owner")
@@ -261,6 +263,20 @@ pub State is saved_state.Stored {
 
     kept_shared_out = tx.keeps_rule("a bid's firms differ, and share 100% of it", shared_out)
     proved require kept_shared_out
+
+    // A stake that was there already stands, so other partners can still agree to the bid.
+    retired_stay_out = bids.all_changes(before.bids, (_, was, now) => match (was, now) {
+      (none, some(sealed)) =>
+        contents(sealed).stakes.all(stake => firms.get(stake.firm)?.is_retired != true)
+      (some(sealed), some(edited)) => contents(edited).stakes.all(stake => {
+        firms.get(stake.firm)?.is_retired != true or contents(sealed).stakes.has(stake)
+      })
+      (_, none) => true
+    })
+
+    kept_retired_stay_out =
+      tx.keeps_rule("a retired firm is in no new bid, and agrees to none", retired_stay_out)
+    proved require kept_retired_stay_out
 
     own_doing = bids.all_changes(before.bids, (_, was, now) => {
       owner = was?.owner else tx.user_id

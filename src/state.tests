@@ -141,6 +141,21 @@ test "only a partner gives its own agreement, and only to the bid as it was prop
   ) == rule
 }
 
+test "a retired firm is in no new bid, and agrees to none" {
+  (retired, rule) = (each("ann", "bo"), "a retired firm is in no new bid, and agrees to none")
+  var state = with_open_tender()
+  retire(edit state, retired)
+  expect broken_rule(state, "ann", just_before, s => s.bids.put(key, joint_bid(false))) == rule
+  expect broken_rule(state, "ann", just_before, s => s.bids.put(key, anns_bid()))
+    == if retired == "ann" { rule } else { "" }
+
+  // What Ann proposed earlier stands, and either of them can still withdraw it.
+  state.bids.insert(key, joint_bid(false))
+  expect broken_rule(state, "bo", just_before, s => s.bids.put(key, joint_bid(true)))
+    == if retired == "bo" { rule } else { "" }
+  expect broken_rule(state, retired, just_before, s => s.bids.remove(key)) == ""
+}
+
 test "a bid has the time when it was made" {
   rule = "a bid has the time when it was made"
   var state = with_open_tender(closes_at + 1h)
