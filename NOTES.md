@@ -18,10 +18,8 @@ SPEC.md leaves these open. Each says what the service does until the owner decid
    the administrator can edit a record until closing, and so knock out a firm that has bid, or have its
    bid win under another name. The result shows the records that were used. The alternative is to fix
    them when a bid is sealed, and then a mistake in one couldn't be corrected for that bid.
-7. **What does a firm do if its password is lost or stolen?** There's no way to change or reset one, or
-   to suspend a firm. The administrator can only give the old account a made-up registration, and record
-   a new account under the real one. The old account can still bid and pick, and counts as another
-   firm. A reset by the administrator would avoid that, but would let them read the firm's sealed bids.
+7. **What does a firm do if its password is lost or stolen?** There's no way to change or reset one.
+   The administrator retires the account, and records a new one.
 8. **Can one firm win more than it has the capacity for?** Yes. Winning uses up no capacity, until the
    administrator changes the record, so a firm with room for one job can win two that close together.
 9. **When is a partnership's bid sealed, for a tie?** When it was proposed, however late its partners
@@ -44,6 +42,8 @@ SPEC.md leaves these open. Each says what the service does until the owner decid
 9. A bid has the time when it was made. Its firms are different recorded firms that share 100% of it.
 10. No firm is removed from the register, and no bid can stop a tender from closing.
 11. Only the administrator retires an account. It's permanent, and the record never changes again.
+12. A retired account never gets into another bid that counts. What it sealed or agreed to earlier
+    stands. Retiring it neither changes a bid nor shows whether it has one.
 
 ## Other rules
 - The estimate is public, and so is the register, with each firm's experience and capacity.
@@ -59,6 +59,8 @@ SPEC.md leaves these open. Each says what the service does until the owner decid
 - On each tender, a firm may send one bid alone and one for a partnership. To change one, it withdraws
   it and sends another, which has a new `sealed_at` and needs its partners' agreement again.
 - A bid's `sealed_at` is the machine's time, so if that's set back, a later bid can win a tie.
+- A proposal that a firm sealed or agreed to before it was retired still counts, if its other partners
+  agree later. One that it hadn't agreed to can never count, and its lead has to withdraw it to send another.
 - A firm isn't warned that it's in two bids. They're excluded at closing.
 - A firm that's asked to be a partner sees the bid's amount and picks before it agrees.
 - A proposal that isn't fully agreed by closing, or a bid that was withdrawn, is never published and

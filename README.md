@@ -50,6 +50,22 @@ Bodies are JSON, money is in whole cents, and times are RFC 3339. A refusal has 
 | `GET /tenders/:tender/result` | Anyone, after closing | The `terms`, `prices`, `chosen_slots`, `target`, `ceiling`, `floor`, the `winner` (a bid's id, or null), and the `bids`, each with its picks, its firms' records and a `verdict` |
 | `GET /healthz` | Anyone | Whether the server is ready |
 
+## Replacing an account
+
+Nobody can reset a lost password, since they could then read the firm's sealed bids. Instead:
+
+1. The administrator retires the old account, by `PUT /firms/:id/retirement`. It can no longer seal a
+   bid or agree to one (403 `retired`), or be named as a partner (400 `unknown_partner`). What it sealed
+   or agreed to earlier stands, and it can still log in to see or withdraw those bids. Correct its
+   record first if that's needed, since those bids are examined on it.
+2. The firm joins under a new name.
+3. The administrator records the new account under the same registration. That gets 409
+   `registration_reserved` until every tender that was open at the retirement has reached its closing time.
+
+The service tells firms apart by their registrations, so **it's up to the administrator not to record
+one firm under two.** It could then get two bids to count. Retire any old account that was given a
+made-up registration.
+
 ## Closing
 
 A tender closes by itself. Anyone can repeat steps 2 to 5 from its result, as `check_result` in
@@ -74,6 +90,8 @@ hold for every route and job.
 **Proved, and also checked at each change** (`State.rules` in src/state.stet):
 - Only the administrator can record a firm or publish a tender. No firm is removed, and a tender's
   terms never change.
+- Only the administrator can retire an account, and then its record never changes. No new bid names a
+  retired account, and it agrees to none.
 - A new bid has the time when it was made. Its firms are different recorded firms, whose shares add up
   to 100, and the sender is one of them.
 - Nothing in a bid changes except that a firm adds its own agreement, and only its firms can withdraw it.
@@ -99,8 +117,8 @@ hold for every route and job.
   at most 10 firms, all recorded, and on no open tender having a result. Every change is proved to keep
   those true, but data that was edited by other means isn't checked.
 - A bid that's taken is stored with the amount, the picks, the partners and the shares that were sent.
-  While the tender is open, any of its firms can agree to it or withdraw it. Sealing, agreeing to or
-  withdrawing a bid changes no other bid.
+  While the tender is open, any of its firms can withdraw it, and any that isn't retired can agree to
+  it. Sealing, agreeing to or withdrawing a bid changes no other bid.
 - Before closing time, a route can open a bid only for a firm that it names. This leaves out who has
   bid with whom, which the store's indexes hold, and anything else that's later put in an index. Trying
   to agree to or withdraw someone else's bid gets the same refusal as if it weren't there.

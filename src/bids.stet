@@ -44,6 +44,12 @@ fn check_open(state: State, tender: Str, now: Moment) {
   }
 }
 
+fn check_not_retired(state: State, firm: Str) {
+  if state.is_retired(firm) {
+    fail error.forbidden("your account is retired", code: "retired")
+  }
+}
+
 data NewBid is Json { amount: Amount, picks: Picks, partners: Partners = [] }
 
 // Says that the bid has the amount and the picks that were sent, and its lead and partners in
@@ -78,8 +84,14 @@ fn add_bid(edit state: State, tx: Tx, tender: Str, id: Str, new: NewBid) -> Bid 
     fail error.forbidden("the administrator hasn't recorded your firm", code: "not_a_firm")
   }
 
-  if not new.partners.all(partner => state.firms.has(partner.firm)) {
-    fail error.bad_request("each partner must be a recorded firm", code: "unknown_partner")
+  check_not_retired(state, tx.user_id)
+  if new.partners.any(
+    partner => not state.firms.has(partner.firm) or state.is_retired(partner.firm)
+  ) {
+    fail error.bad_request(
+      "each partner must be a recorded firm that isn't retired",
+      code: "unknown_partner",
+    )
   }
 
   stakes = stakes_for(tx.user_id, new.partners) catch e {
@@ -132,7 +144,9 @@ spec fn may_change(state: State, tx: Tx, tender: Str, id: Str) -> Bool {
 }
 
 pub fn add_agreement(edit state: State, tx: Tx, tender: Str, id: Str) -> Bid {
-  claim succeeds == may_change(old state, tx, tender, id)
+  claim succeeds
+    == (may_change(old state, tx, tender, id)
+      and (old state).firms.row(tx.user_id)?.is_retired != true)
   claim if succeeds {
     state.bid(tender, id) == some(result)
       and every stake in result.stakes { stake.has_agreed or stake.firm != tx.user_id }
@@ -142,6 +156,7 @@ pub fn add_agreement(edit state: State, tx: Tx, tender: Str, id: Str) -> Bid {
 
   agreed = access.own_bid(state, access.writer_for(tx), tender, id).agreed_by(tx.user_id)
   check_open(state, tender, tx.now)
+  check_not_retired(state, tx.user_id)
   _ = state.bids.update((tender, id), stored => { stored = Private(stored.owner, agreed) })
   agreed
 }

@@ -140,6 +140,86 @@ test "a firm whose account was replaced can't get a bid to count from each of th
   })
 }
 
+test "once an account is replaced, only the new one can bid or be a partner" {
+  with_server(() => {
+    admin = log_in("chair")
+    (old_ann, bob, cy) = (enroll(admin, "ann"), enroll(admin, "bob"), enroll(admin, "cy"))
+    _ = retire_account(admin, old_ann)
+    ann = sign_up("second")
+    expect admin.put("/firms/{ann.id}", firm_record("ann")).status() == 200
+
+    roof = publish_roof(admin)
+    for sent in [bid_alone(old_ann, roof, 950_000), propose(old_ann, roof, 950_000, [(bob, 50)])] {
+      expect sent.status() == 403 and sent.text_at("error") == "retired"
+    }
+
+    named = propose(bob, roof, 940_000, [(cy, 10), (old_ann, 40)])
+    expect named.status() == 400 and named.text_at("error") == "unknown_partner"
+    _ = agree_to(cy, roof, propose(ann, roof, 930_000, [(cy, 50)]))
+
+    wait(day)
+    expect verdicts(roof) == ["won"] and result_of(roof).int_at("bids.0.amount") == 930_000
+  })
+}
+
+test "a retired account can't agree to a bid, but can log in, and see and withdraw its own" {
+  with_server(() => {
+    admin = log_in("chair")
+    (bob, dee, eve) = (enroll(admin, "bob"), enroll(admin, "dee"), enroll(admin, "eve"))
+    roof = publish_roof(admin)
+    proposal = propose(bob, roof, 920_000, [(dee, 50)])
+    _ = retire_account(admin, dee)
+    agreement = agree_to(dee, roof, proposal)
+    expect agreement.status() == 403 and agreement.text_at("error") == "retired"
+
+    sealed = bid_alone(eve, roof, 930_000)
+    _ = retire_account(admin, eve)
+    retired_eve = log_in("eve")
+    expect retired_eve.get("{roof}/bids").json_at("bids.0") == sealed.body
+    expect retired_eve.delete("{roof}/bids/{sealed.text_at("id")}").status() == 204
+    _ = bid_alone(enroll(admin, "cy"), roof, 960_000)
+
+    wait(day)
+    expect verdicts(roof) == ["won"] and result_of(roof).int_at("bids.0.amount") == 960_000
+  })
+}
+
+test "what an account sealed or agreed to before it was retired stands, and others can still agree" {
+  with_server(() => {
+    admin = log_in("chair")
+    (ann, bo, cy) = (enroll(admin, "ann"), enroll(admin, "bo"), enroll(admin, "cy"))
+    roof = publish_roof(admin)
+    proposal = propose(ann, roof, 920_000, [(bo, 30), (cy, 30)])
+    _ = agree_to(bo, roof, proposal)
+    for firm in [ann, bo] { expect retire_account(admin, firm).status() == 200 }
+    expect agree_to(cy, roof, proposal).json_at("is_agreed") == "true"
+
+    wait(day)
+    expect verdicts(roof) == ["won"]
+  })
+}
+
+test "a bid or an agreement that races a retirement counts just if it was taken" {
+  with_server(() => {
+    admin = log_in("chair")
+    (ann, bo) = (enroll(admin, "ann"), enroll(admin, "bo"))
+    (roof, gate) = (publish_roof(admin), publish_roof(admin))
+    proposal = propose(bo, gate, 920_000, [(ann, 50)])
+    statuses = simulate(only: [], () => tasks.map_index(3, i => match i {
+      0 => retire_account(admin, ann).status()
+      1 => bid_alone(ann, roof, 910_000).status()
+      else => agree_to(ann, gate, proposal).status()
+    }))
+
+    wait(day)
+    expect statuses == [
+      200,
+      if verdicts(roof) == ["won"] { 201 } else { 403 },
+      if verdicts(gate) == ["won"] { 200 } else { 403 },
+    ]
+  })
+}
+
 test "a withdrawn bid, or one on another tender, excludes nothing" {
   with_server(() => {
     admin = log_in("chair")
