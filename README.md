@@ -119,6 +119,8 @@ hold for every route and job.
 - A bid that's taken is stored with the amount, the picks, the partners and the shares that were sent.
   While the tender is open, any of its firms can withdraw it, and any that isn't retired can agree to
   it. Sealing, agreeing to or withdrawing a bid changes no other bid.
+- Any recorded account can be retired. That changes no bid, and the answer is just the firm's own record,
+  marked as retired.
 - Before closing time, a route can open a bid only for a firm that it names. This leaves out who has
   bid with whom, which the store's indexes hold, and anything else that's later put in an index. Trying
   to agree to or withdraw someone else's bid gets the same refusal as if it weren't there.
@@ -136,8 +138,8 @@ hold for every route and job.
   list has all of its bids. src/model.tests compares the server with a plain list of bids.
 - That the draws are even, and independent of each other, on simulated random numbers. That the real
   ones are, and can't be foreseen, rests on the system's.
-- That no other reply tells a rival or the administrator whether a firm has bid, or what. How long a
-  reply takes is neither proved nor tested.
+- That no other reply tells a rival or the administrator whether a firm has bid, or what, even once
+  it's retired. How long a reply takes is neither proved nor tested.
 - The other refusals, requests that race each other or the deadline, crashes, and a full disk.
 - A full register: 1,000 firms, with 2,000 bids on one tender.
 

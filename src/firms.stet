@@ -78,6 +78,15 @@ fn retire(admin: Staff<Text>, request: Request, id: Str) -> Response {
 }
 
 pub fn retire_firm(edit state: State, id: Str) -> Firm {
+  claim succeeds == ((old state).firms.row(id) is not none)
+  claim if succeeds {
+    (old state).firms.row(id) is some(was)
+      and result == Firm { ..was, is_retired: true }
+      and state.firms.row(id) == some(result)
+  }
+
+  claim identical(state.bids, old state.bids)
+
   firm = error.found(state.firms.get(id))
 
   // A repeat mustn't reserve the registration again, for tenders that have opened since.

@@ -69,6 +69,22 @@ test "before closing, nobody else can tell whether a firm has bid" with scenario
   })
 }
 
+test "retiring an account doesn't show whether it has a bid" with scenarios {
+  two_worlds.run(with_server, worlds => {
+    admin = log_in("chair")
+    (ann, bo, roof) = (enroll(admin, "ann"), enroll(admin, "bo"), publish_roof(admin))
+    _ = worlds.secretly(
+      owner: ann.client,
+      outsiders: [admin, bo.client, anonymous()],
+      () => bid_alone(ann, roof, 900_000),
+    )
+
+    _ = retire_account(admin, ann)
+    _ = propose(bo, roof, 910_000, [(ann, 50)])
+    _ = admin.put("/firms/{bo.id}", firm_record("ann"))
+  })
+}
+
 test "before closing, nobody else can tell a partnership's amount or picks" with scenarios {
   two_worlds.run(with_server, worlds => {
     admin = log_in("chair")
