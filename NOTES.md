@@ -18,8 +18,6 @@ SPEC.md leaves these open. Each says what the service does until the owner decid
    the administrator can edit a record until closing, and so knock out a firm that has bid, or have its
    bid win under another name. The result shows the records that were used. The alternative is to fix
    them when a bid is sealed, and then a mistake in one couldn't be corrected for that bid.
-7. **What does a firm do if its password is lost or stolen?** There's no way to change or reset one.
-   The administrator retires the account, and records a new one.
 8. **Can one firm win more than it has the capacity for?** Yes. Winning uses up no capacity, until the
    administrator changes the record, so a firm with room for one job can win two that close together.
 9. **When is a partnership's bid sealed, for a tie?** When it was proposed, however late its partners
@@ -44,6 +42,8 @@ SPEC.md leaves these open. Each says what the service does until the owner decid
 11. Only the administrator retires an account. It's permanent, and the record never changes again.
 12. A retired account never gets into another bid that counts. What it sealed or agreed to earlier
     stands. Retiring it neither changes a bid nor shows whether it has one.
+13. Nobody, including the administrator, can change my password without knowing it. Changing it ends all
+    of my earlier sessions.
 
 ## Other rules
 - The estimate is public, and so is the register, with each firm's experience and capacity.
@@ -51,6 +51,8 @@ SPEC.md leaves these open. Each says what the service does until the owner decid
   account gives it up when it's corrected, or when the account is retired. No other account can have it
   until every tender that was then open has reached its closing time, whether or not the firm has bid.
 - An administrator's account can't be a firm. No account can be deleted.
+- A wrong `password` at `POST /password` gets 403 `bad_password`. A new one gets 400 `bad_password` if
+  it's under 8 characters, over 4,096 bytes, well known, or the account's name, just as at joining.
 - The register holds 1,000 firms, retired ones included, and a partnership has at most 10.
 - An estimate is from 10,000 to 10^13 cents, and no other amount may be over 10^14. A spread is from 1%
   to 99%, and a floor from 1% to 100%.

@@ -10,6 +10,7 @@ closing, so before then no insider has a number to leak.
     ADMIN_NAME=chair ADMIN_PASSWORD='a long password' tmp/main
 
 It listens on `HOST` and `PORT` (127.0.0.1:8080), and keeps its data in the folder `DATA` (data/).
+`ADMIN_PASSWORD` is only the administrator's first password, so a restart doesn't undo a change to it.
 From another shell, this runs a tender that closes in five seconds:
 
 ```sh
@@ -38,6 +39,7 @@ Bodies are JSON, money is in whole cents, and times are RFC 3339. A refusal has 
 |-|-|-|
 | `POST /join`, `POST /login` | Anyone | Takes `name` and `password`, and returns the account's `id` and a bearer `token` |
 | `POST /logout` | Signed in | Ends the session |
+| `POST /password` | Signed in | Changes your own password. Takes `password` and `new_password`, ends all of the account's sessions, and answers as logging in does |
 | `PUT /firms/:id` | Administrator | Records the firm behind an account, which lets it bid: `name`, `registration`, `experience` (the value of its completed work) and `capacity` (the value that it can take on) |
 | `PUT /firms/:id/retirement` | Administrator | Retires a recorded account for good, and returns its record, which can't be edited from then on. It takes no body |
 | `GET /firms`, `GET /firms/:id` | Anyone | The register, where each record also shows whether it's `retired` |
@@ -52,7 +54,8 @@ Bodies are JSON, money is in whole cents, and times are RFC 3339. A refusal has 
 
 ## Replacing an account
 
-Nobody can reset a lost password, since they could then read the firm's sealed bids. Instead:
+If a password may have been seen, its firm changes it by `POST /password`, and keeps its account. But
+nobody can reset a lost one, since they could then read the firm's sealed bids. Instead:
 
 1. The administrator retires the old account, by `PUT /firms/:id/retirement`. It can no longer seal a
    bid or agree to one (403 `retired`), or be named as a partner (400 `unknown_partner`). What it sealed
@@ -133,6 +136,7 @@ hold for every route and job.
   as described above, and that a tender's terms and a firm's record are stored as they were sent.
 - That no registration can bid on one tender from two accounts. The proofs take each account to be a
   different firm.
+- That changing a password needs the old one, ends the earlier sessions and affects no other account.
 - That closing is started on time, and tried again if it fails.
 - That a valid bid is taken, that a firm can lead only one bid of each kind on a tender, and that its
   list has all of its bids. src/model.tests compares the server with a plain list of bids.

@@ -1,4 +1,8 @@
-// Signing up and logging in. An account can't be deleted, since bids and results refer to it.
+// Signing up, logging in and changing a password. An account can't be deleted, since bids and
+// results refer to it.
+import error
+import unicode
+import server/account
 import server/http { Anyone, NoLimit, Request, Response, SignedIn }
 import server/members
 import server/verbs { Verbs }
@@ -11,6 +15,7 @@ pub fn add_routes(edit router: http.Router<Text>) {
   router.with(members.slow, group => {
     group.write("POST /join", join)
     group.write("POST /login", log_in)
+    group.write("POST /password", change_password)
   })
 }
 
@@ -25,4 +30,22 @@ fn log_in(_: Anyone<NoLimit>, request: Request) -> Response {
 
 fn log_out(caller: SignedIn<Text>, request: Request) -> Response {
   members.log_out(request, caller, database)
+}
+
+// This ends all of the caller's sessions, and begins a new one.
+fn change_password(caller: SignedIn<Text>, request: Request) -> Response {
+  (current, wanted) = (account.password_in(request), account.password_in(request, "new_password"))
+
+  // Joining refuses a password that's the account's name, but `new_password` doesn't. A Password
+  // can't be compared, so this reads it again as text. That fails only if it has a NUL, as no name
+  // does.
+  typed = account.text_in(request, "new_password") catch error.Error { status: 400, .. } { "" }
+  members.new_password(request, caller, current, wanted, database, (_, member) => {
+    error.check(
+      unicode.name_key(typed) != unicode.name_key(member.name),
+      "the password can't be the name that you sign in with",
+      code: "bad_password",
+    )
+    member.to_response()
+  })
 }

@@ -8,6 +8,12 @@ import ./scene {
   retire_account, with_server,
 }
 
+// The searches can't guess a password, so this shows them a change that works.
+fn renew_password(name: Str) {
+  same = "password={name}+password&new_password={name}+password"
+  expect log_in(name).post("/password", same, :form).status() == 200
+}
+
 fn set_up_customer(name: Str) -> Customer {
   admin = log_in("chair")
   firm = enroll(admin, name)
@@ -18,6 +24,7 @@ fn set_up_customer(name: Str) -> Customer {
   _ = publish_roof(admin)
   _ = result_of(publish_roof(admin, open_for: 1s))
   _ = retire_account(admin, enroll(admin, "{name}3"))
+  renew_password("{name}3")
   spare = log_in(name)
   Customer {
     people: [firm.client, partner.client],
@@ -51,6 +58,7 @@ test "no sequence of requests breaks a rule" (seed: request_search.Seed) with sc
 // rival and a guest then try every route, and it fails if they're sent anything different.
 test "before closing, nobody else can tell whether a firm has bid" with scenarios {
   two_worlds.run(with_server, worlds => {
+    renew_password("chair")
     admin = log_in("chair")
     (ann, bo, roof) = (enroll(admin, "ann"), enroll(admin, "bo"), publish_roof(admin))
     _ = worlds.secretly(
@@ -71,6 +79,7 @@ test "before closing, nobody else can tell whether a firm has bid" with scenario
 
 test "retiring an account doesn't show whether it has a bid" with scenarios {
   two_worlds.run(with_server, worlds => {
+    renew_password("chair")
     admin = log_in("chair")
     (ann, bo, roof) = (enroll(admin, "ann"), enroll(admin, "bo"), publish_roof(admin))
     _ = worlds.secretly(
@@ -87,6 +96,7 @@ test "retiring an account doesn't show whether it has a bid" with scenarios {
 
 test "before closing, nobody else can tell a partnership's amount or picks" with scenarios {
   two_worlds.run(with_server, worlds => {
+    renew_password("chair")
     admin = log_in("chair")
     (ann, bo, cy) = (enroll(admin, "ann"), enroll(admin, "bo"), enroll(admin, "cy"))
     roof = publish_roof(admin)
@@ -103,6 +113,7 @@ test "before closing, nobody else can tell a partnership's amount or picks" with
 
 test "before closing, nobody else can tell whether two firms have joined up" with scenarios {
   two_worlds.run(with_server, worlds => {
+    renew_password("chair")
     admin = log_in("chair")
     (ann, bo, cy) = (enroll(admin, "ann"), enroll(admin, "bo"), enroll(admin, "cy"))
     roof = publish_roof(admin)
@@ -119,6 +130,7 @@ test "before closing, nobody else can tell whether two firms have joined up" wit
 test "even after closing, nobody else can tell what an unagreed proposal offered" with scenarios {
   set_time_limit(120s)
   two_worlds.run(with_server, worlds => {
+    renew_password("chair")
     admin = log_in("chair")
     (ann, bo, cy) = (enroll(admin, "ann"), enroll(admin, "bo"), enroll(admin, "cy"))
     roof = publish_roof(admin, open_for: 1m)
