@@ -81,6 +81,19 @@ test "two small firms win together, after cheaper bids have failed" {
   })
 }
 
+test "a firm with no experience can't borrow it from a partner with a token share" {
+  with_server(() => {
+    admin = log_in("chair")
+    (novice, veteran) = (enroll(admin, "novice", 0, 2_000), enroll(admin, "veteran", 500, 2_000))
+    roof = publish_roof(admin)
+    _ = agree_to(veteran, roof, propose(novice, roof, 930_000, [(veteran, 1)]))
+    _ = bid_alone(enroll(admin, "bob", 900, 2_000), roof, 950_000)
+
+    wait(day)
+    expect verdicts(roof) == ["lacks_experience", "won"]
+  })
+}
+
 test "a firm that bids alone and in a partnership loses both, but only if it agreed" {
   with_server(() => {
     admin = log_in("chair")
