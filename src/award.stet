@@ -51,7 +51,7 @@ spec fn shares_a_firm(bid: OpenedBid, bids: [OpenedBid]) -> Bool {
 }
 
 spec fn has_experience(bid: OpenedBid, terms: Terms) -> Bool {
-  bid.parties.sum(party => party.experience) >= terms.min_experience
+  every party in bid.parties { 100 * party.experience >= party.share * terms.min_experience }
 }
 
 spec fn has_capacity(bid: OpenedBid, terms: Terms) -> Bool {
@@ -127,6 +127,16 @@ pub fn decide(terms: Terms, prices: Prices, bids: [OpenedBid]) -> Outcome {
     if row.verdict == :won {
       could_win(row.bid, bids, result.band, terms) and every rival in bids {
         if could_win(rival, bids, result.band, terms) { is_in_order(row.bid, rival) }
+      }
+    }
+  }
+
+  // No firm is given more of the work than its own record supports, whoever its partners are.
+  claim every row in result.bids {
+    if row.verdict == :won {
+      every party in row.bid.parties {
+        party.experience >= (party.share * terms.min_experience).ceil_div(100)
+          and party.capacity >= (party.share * terms.min_capacity).ceil_div(100)
       }
     }
   }

@@ -166,7 +166,10 @@ fn is_doubled(bid: ModelBid, bids: [ModelBid]) -> Bool {
 // The verdict on a bid that's examined. Both tenders ask for experience of 500 and capacity of 800.
 fn World.examine(self, sent: NewBid) -> Str {
   records = sent.shares().map(((member, share)) => (@standings[Int(member)], share))
-  if records.sum(((standing, _)) => standing.experience) < 500 { return "lacks_experience" }
+  if records.any(((standing, share)) => standing.experience < 5 * share) {
+    return "lacks_experience"
+  }
+
   if records.any(((standing, share)) => standing.capacity < 8 * share) { return "lacks_capacity" }
   "won"
 }

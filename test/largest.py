@@ -84,7 +84,7 @@ def check_result(result):
             verdicts[bid["id"]] = "above_ceiling"
         elif winner:
             verdicts[bid["id"]] = "not_examined"
-        elif sum(p["experience"] for p in parties) < terms["min_experience"]:
+        elif any(100 * p["experience"] < p["share"] * terms["min_experience"] for p in parties):
             verdicts[bid["id"]] = "lacks_experience"
         elif any(100 * p["capacity"] < p["share"] * terms["min_capacity"] for p in parties):
             verdicts[bid["id"]] = "lacks_capacity"
