@@ -9,8 +9,6 @@ SPEC.md leaves these open. Each says what the service does until the owner decid
    an operator who restores a backup from before closing gets a new draw.
 2. **Must bids be hidden from whoever holds the data files too?** No route shows a sealed bid to the
    administrator, but the files hold it unencrypted.
-3. **How is a partnership examined?** Its members' experience is added up, and each member needs the
-   capacity for its own share. So a member with a share of 1% still brings all of its experience.
 4. **Do an excluded bid's picks count?** No, or a firm could pick twice by bidding twice.
 5. **What about a firm in two partnerships?** Both bids are excluded, as if it had bid alone in one.
 6. **Who vouches for experience and capacity?** The administrator records them for each firm, and the
@@ -44,6 +42,7 @@ SPEC.md leaves these open. Each says what the service does until the owner decid
     stands. Retiring it neither changes a bid nor shows whether it has one.
 13. Nobody, including the administrator, can change my password without knowing it. Changing it ends all
     of my earlier sessions.
+14. No bid wins unless each of its firms has the experience and the capacity for its own share.
 
 ## Other rules
 - The estimate is public, and so is the register, with each firm's experience and capacity.

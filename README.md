@@ -81,9 +81,12 @@ test/largest.py does.
    `floor_percent` of it, rounded up. A bid outside is `below_floor` or `above_ceiling`, and one that
    equals either is inside.
 5. The rest are examined from the cheapest up, and equal ones by `sealed_at` and then `id`. A bid
-   `lacks_experience` if its firms' experience adds up to less than `min_experience`. It
-   `lacks_capacity` if any of them has less than its share of `min_capacity`. The first that lacks
+   `lacks_experience` if any of its firms has less than its share of `min_experience`, with no rounding.
+   Otherwise it `lacks_capacity` if any has less than its share of `min_capacity`. The first that lacks
    neither has `won`, and those after it are `not_examined`.
+
+A result is never worked out again. One that an earlier release published may have added the partners'
+experience up in step 5.
 
 ## What's proved
 
@@ -110,6 +113,7 @@ hold for every route and job.
   steps 2, 4 and 5 give it on that tender's terms, whether it won or lost.
 - So a bid that's excluded, below the floor, above the ceiling or unqualified never wins. If any others
   are left, exactly one wins, which is the first of them.
+- Each of the winner's firms has the experience and the capacity for its own share.
 
 **Proved of the functions that the routes and the closing job call:**
 - Prices are drawn only once closing time has come. Closing draws once, and saves that draw. Each

@@ -248,8 +248,11 @@ fn judge(
   if bid.amount > band.target { return :above_ceiling }
   if has_winner { return :not_examined }
 
-  // Partners pool their experience, but each has to be able to do its own share of the work.
-  if bid.parties.sum(party => party.experience) < terms.min_experience { return :lacks_experience }
+  // Each firm has to be fit for its own share of the work. A partner's surplus covers nobody else.
+  if bid.parties.any(party => 100 * party.experience < party.share * terms.min_experience) {
+    return :lacks_experience
+  }
+
   if bid.parties.any(party => 100 * party.capacity < party.share * terms.min_capacity) {
     return :lacks_capacity
   }

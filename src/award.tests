@@ -59,12 +59,28 @@ test "of two equal bids that were sealed at the same moment, the one with the lo
     == [JudgedBid { bid: lower, verdict: :won }, JudgedBid { bid: higher, verdict: :not_examined }]
 }
 
-test "partners pool their experience, and each needs the capacity for its share" {
-  large = party("a", 75, experience: 300, capacity: 600)
-  expect verdicts([offer(900, [large, party("b", 25, 200, 200)])]) == [:won]
-  expect verdicts([offer(900, [large, party("b", 25, 199, 200)])]) == [:lacks_experience]
-  expect verdicts([offer(900, [party("a", 75, 300, 9_000), party("b", 25, 200, 199)])])
+test "each partner needs the experience and the capacity for its own share" {
+  large = party("a", 75, experience: 375, capacity: 600)
+  expect verdicts([offer(900, [large, party("b", 25, 125, 200)])]) == [:won]
+  expect verdicts([offer(900, [party("a", 75, 9_000, 600), party("b", 25, 124, 200)])])
+    == [:lacks_experience]
+  expect verdicts([offer(900, [party("a", 75, 375, 9_000), party("b", 25, 125, 199)])])
     == [:lacks_capacity]
+
+  // Experience comes first, even if it's a later partner that lacks it.
+  expect verdicts([offer(900, [party("a", 75, 375, 599), party("b", 25, 124, 200)])])
+    == [:lacks_experience]
+}
+
+test "a share of the experience isn't rounded" {
+  terms = Terms { ..roof_terms(Moment.epoch()), min_experience: 501 }
+  bids = [
+    offer(930, [party("a", 50, 250), party("b", 50, 900)]),
+    offer(940, [party("c", 50, 251), party("d", 50, 251)]),
+  ]
+
+  expect decide(terms, List.filled(15, Price(1_000)), bids).bids.map(row => row.verdict)
+    == [:lacks_experience, :won]
 }
 
 test "a firm in two bids has both excluded, even if one of them couldn't have won" {

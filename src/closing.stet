@@ -9,7 +9,7 @@ import server/store
 import server/verbs { Verbs }
 import ./access
 import ./award { JudgedBid, OpenedBid, Outcome, Party, Verdict }
-import ./bid { Bid, max_parties }
+import ./bid { Bid }
 import ./state { database, State, Tender }
 import ./target { Band, Price, Prices, Slot }
 import ./terms { Terms }
@@ -48,10 +48,6 @@ pub inline fn close(edit state: State, edit tx: Tx, id: Str) {
   }
 
   bids = agreed.map(((bid_id, bid)) => opened(state, bid_id, bid))
-  prove if state.is_valid() {
-    every bid in bids { bid.parties.size <= max_parties }
-  }
-
   decided = award.decide(tender.terms, target.draw_prices(tender.terms), bids)
 
   // The outcome has the same bids in another order. Without these steps, the proof only just

@@ -101,7 +101,7 @@ fn contents(stored: Private<Bid>) -> read Bid {
   stored.read(private_rows.read_as(stored.owner)) else panic("it's read as its owner")
 }
 
-// Says that the bid's firms are all in the register, and few enough to add up their experience.
+// Says that the bid's firms are all in the register, and that there aren't too many.
 pub spec fn State.can_open(self, bid: Bid) -> Bool {
   bid.stakes.size <= max_parties
     and every stake in bid.stakes { @firms.row(stake.firm) is not none }
