@@ -149,6 +149,7 @@ hold for every route and job.
 - That no other reply tells a rival or the administrator whether a firm has bid, or what, even once
   it's retired. How long a reply takes is neither proved nor tested.
 - The other refusals, requests that race each other or the deadline, crashes, and a full disk.
+- That data from the release before retirements opens, with its results unchanged and no firm retired.
 - A full register: 1,000 firms, with 2,000 bids on one tender.
 
 The data files hold sealed bids unencrypted, and the log shows which accounts have bid, so keep both

@@ -1,0 +1,2 @@
+
+920782180 10025 22 2 4404
