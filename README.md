@@ -150,7 +150,7 @@ hold for every route and job.
   it's retired. How long a reply takes is neither proved nor tested.
 - The other refusals, requests that race each other or the deadline, crashes, and a full disk.
 - That data from the release before retirements opens, with its results unchanged and no firm retired.
-- A full register: 1,000 firms, with 2,000 bids on one tender.
+- A full register: 1,000 firms, with 2,000 bids on one tender, and all retired before it closes.
 
 The data files hold sealed bids unencrypted, and the log shows which accounts have bid, so keep both
 from anyone who shouldn't know. NOTES.md has the open questions and the smaller rules.

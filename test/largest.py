@@ -1,6 +1,6 @@
 #!/usr/bin/env python3
-"""Runs the built server with a full register, kills it while the bids are sealed, and then works
-each result out again from what's published, as an outsider would."""
+"""Runs the built server with a full register, retires every firm and kills it while the bids are
+sealed, and then works each result out again from what's published, as an outsider would."""
 import http.client
 import json
 import os
@@ -113,8 +113,9 @@ try:
     assert refusal["error"] == "too_many_firms"
     call(200, "PUT", f"/firms/{firms[0]['id']}", records[0], admin)
 
-    # The bids take about 12,500 writes. This allows them three times as long as this machine needs.
-    closes_at = time.time() + 10 + 3 * 12_500 * seconds_per_write
+    # The bids and retirements take about 13,500 writes. This allows them three times as long as
+    # this machine needs.
+    closes_at = time.time() + 10 + 3 * 13_500 * seconds_per_write
     terms = {
         "title": "t" * 200, "description": "d" * 20_000, "estimate": ESTIMATE,
         "min_experience": 8 * 10**13, "min_capacity": 8 * 10**13,
@@ -141,6 +142,10 @@ try:
         + for_each_firm(lambda i: bid(crowded, i, MAX_PARTIES - 1)),
         mixed: for_each_firm(lambda i: bid(mixed, i, int(i % 10 == 0))),
     }
+    retired = for_each_firm(
+        lambda i: call(200, "PUT", f"/firms/{firms[i]['id']}/retirement", token=admin)
+    )
+    assert all(firm["retired"] for firm in retired)
     call(409, "GET", f"{crowded}/result", token=admin)
     server.kill()
     server.wait()
@@ -158,6 +163,13 @@ try:
         print(f"{time.time() - closes_at:.2f} s after closing: {dict(counts[tender])}")
     assert counts[crowded] == {"excluded": 2 * MAX_FIRMS}
     assert counts[mixed]["excluded"] == 200 and counts[mixed]["won"] == 1
+
+    # A retired account can still change its password. This is the longest that's allowed.
+    longest = "\x01" * 4096
+    change = {"password": "a long password", "new_password": longest}
+    call(200, "POST", "/password", change, firms[0]["token"])
+    call(401, "GET", f"{mixed}/bids", token=firms[0]["token"])
+    call(200, "POST", "/login", {"name": "firm0", "password": longest})
 
     server.terminate()
     assert server.wait(30) == 0
