@@ -21,9 +21,9 @@ SPEC.md leaves these open. Each says what the service does until the owner decid
 3. Anyone can recompute the target and the floor exactly from the published prices and picks.
 4. A bid below the floor, or above the ceiling, never wins.
 5. The cheapest bid in between that qualifies wins, and no other does.
-6. A firm that bids both alone and in a partnership has both bids excluded, and so does one
-   that's in two partnerships. An excluded bid's picks don't count, or a firm could pick twice. So no
-   registration can bid on one tender from two accounts.
+6. A firm that bids both alone and in a partnership has both bids excluded, and so does one that's in
+   two partnerships. So no registration can bid on one tender from two accounts. An excluded bid's picks
+   don't count, or a firm could pick twice by bidding twice.
 7. Nobody can put my firm in a bid, or get my bid excluded, by naming me without my agreement.
 8. A result comes from its own tender's terms, every agreed bid as it was sealed, and each firm's own
    record. The reason that it gives a losing bid is true.

@@ -119,7 +119,7 @@ test "a firm that has bid alone can't win in a partnership from a second account
 
     // Ann says that she has lost her password, so the administrator tries to move her registration.
     second = sign_up("second")
-    expect admin.put("/firms/{ann.id}", firm_record("retired")).status() == 200
+    expect admin.put("/firms/{ann.id}", firm_record("madeup")).status() == 200
     _ = admin.put("/firms/{second.id}", firm_record("ann"))
     together = propose(second, roof, 900_000, [(bo, 50)])
     if together.status() == 201 { _ = agree_to(bo, roof, together) }

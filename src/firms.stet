@@ -77,7 +77,7 @@ fn retire(admin: Staff<Text>, request: Request, id: Str) -> Response {
   })
 }
 
-pub fn retire_firm(edit state: State, id: Str) -> Firm {
+fn retire_firm(edit state: State, id: Str) -> Firm {
   claim succeeds == ((old state).firms.row(id) is not none)
   claim if succeeds {
     (old state).firms.row(id) is some(was)

@@ -72,7 +72,7 @@ test "before closing, nobody else can tell whether a firm has bid" with scenario
     cy = enroll(admin, "cy")
 
     // Nor in whether her registration can move to another account.
-    _ = admin.put("/firms/{ann.id}", firm_record("retired"))
+    _ = admin.put("/firms/{ann.id}", firm_record("madeup"))
     _ = admin.put("/firms/{cy.id}", firm_record("ann"))
   })
 }
