@@ -98,6 +98,9 @@ test "a retired account's bid stands, and its registration moves once that tende
     wait(day)
     if has_bid { expect result_of(roof).text_at("bids.0.verdict") == "won" }
     expect admin.put(path, firm_record("ann")).status() == 200
+
+    kill()
+    start([])
     register = anonymous().get("/firms")
     expect [0, 1].map(i => register.text_at("firms.{i}.registration")) == ["ANN", "ANN"]
     expect [0, 1].map(i => register.json_at("firms.{i}.retired")).sorted() == ["false", "true"]
