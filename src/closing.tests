@@ -216,7 +216,7 @@ test "a bid or an agreement that races a retirement counts just if it was taken"
   with_server(() => {
     admin = log_in("chair")
     (ann, bo) = (enroll(admin, "ann"), enroll(admin, "bo"))
-    (roof, gate) = (publish_roof(admin), publish_roof(admin))
+    (roof, gate) = (publish_roof(admin, open_for: 5s), publish_roof(admin, open_for: 5s))
     proposal = propose(bo, gate, 920_000, [(ann, 50)])
     statuses = simulate(only: [], () => tasks.map_index(3, i => match i {
       0 => retire_account(admin, ann).status()
@@ -224,7 +224,7 @@ test "a bid or an agreement that races a retirement counts just if it was taken"
       else => agree_to(ann, gate, proposal).status()
     }))
 
-    wait(day)
+    wait(5s)
     expect statuses == [
       200,
       if verdicts(roof) == ["won"] { 201 } else { 403 },
