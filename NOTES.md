@@ -3,13 +3,15 @@
 ## Open questions
 SPEC.md leaves these open. Each says what the service does until the owner decides otherwise.
 
-- **Question 6: Can anyone cancel a tender, or overrule its result?** No. The administrator records each
-  firm's experience and capacity, and the service examines the bids by itself at closing.
-- **Question 8: Can one firm win more than it has the capacity for?** Yes. Winning uses up no capacity,
-  until the administrator changes the record, so a firm with room for one job can win two that close together.
-- **Question 11: Do retired accounts count toward the register's 1,000 firms?** Yes, since their bids
-  stand, and the limit is what bounds a tender's bids. So in a full register an account can be retired,
-  but its replacement gets 409 `too_many_firms`.
+- **Question 12: Do a firm's jobs go with it when its registration is corrected?** Yes. A job belongs to the
+  accounts in its bid, and counts under the registration that each shows now, so mending a typo frees
+  nothing. But an account that's given a made-up registration takes its jobs away from the real one, so
+  replace an account only by retiring it.
+- **Question 13: What if two partners in one bid come to show the same registration?** That takes a
+  correction after the deadline, which gives one of them a retired partner's. They're then one firm, which
+  needs room for both shares, or it could be taken past its capacity. Such a bid can be told
+  `lacks_capacity` although each share fits by itself, and only the register shows why. Experience still
+  goes by each account's own share.
 
 ## Rules that must always hold
 1. Nobody, including the administrator, can read a tender's prices before it closes. They're drawn at
@@ -20,7 +22,7 @@ SPEC.md leaves these open. Each says what the service does until the owner decid
    of every route, but the data files hold bids unencrypted, and the log shows which accounts have bid.
 3. Anyone can recompute the target and the floor exactly from the published prices and picks.
 4. A bid below the floor, or above the ceiling, never wins.
-5. The cheapest bid in between that qualifies wins, and no other does.
+5. At closing, the cheapest bid in between that qualifies wins, and no other does.
 6. A firm that bids both alone and in a partnership has both bids excluded, and so does one that's in
    two partnerships. So no registration can bid on one tender from two accounts. An excluded bid's picks
    don't count, or a firm could pick twice by bidding twice.
@@ -35,6 +37,14 @@ SPEC.md leaves these open. Each says what the service does until the owner decid
 13. Nobody, including the administrator, can change my password without knowing it. Changing it ends all
     of my earlier sessions.
 14. No bid wins unless each of its firms has the experience and the capacity for its own share.
+15. No firm is given a job that, with those it already holds, takes it past its capacity. Accounts that
+    show the same registration hold the same jobs, so replacing an account frees nothing.
+16. Tenders close in order of `closes_at`, and then of id, even if several fell due while the server was down.
+17. Nobody chooses a job's next holder. It's the cheapest waiting bid that qualifies, and no bid is
+    examined twice. At most one bid holds a job.
+18. Only the administrator records a forfeit or a completion, and only of the bid that holds the job right
+    then. A completion is final, and freed capacity reopens no earlier decision.
+19. A published result never changes, and an award's history only grows.
 
 ## Other rules
 - The estimate is public, and so is the register, with each firm's experience and capacity.
@@ -47,7 +57,8 @@ SPEC.md leaves these open. Each says what the service does until the owner decid
   it's under 8 characters, over 4,096 bytes, well known, or the account's name, just as at joining.
 - Whoever knows a firm's password can change it, and shut the firm out. Retiring the account stops them
   from bidding, but not from seeing or withdrawing its earlier bids.
-- The register holds 1,000 firms, retired ones included, and a partnership has at most 10.
+- The register holds 1,000 firms, retired ones included, and a partnership has at most 10. So in a full
+  register an account can be retired, but its replacement gets 409 `too_many_firms`.
 - An estimate is from 10,000 to 10^13 cents, and no other amount may be over 10^14. A spread is from 1%
   to 99%, and a floor from 1% to 100%.
 - A closing time is cut to whole milliseconds, and must be in the future and before the year 10000. A
@@ -59,7 +70,8 @@ SPEC.md leaves these open. Each says what the service does until the owner decid
   beats an equal bid that was complete before it was.
 - The deadline stands, even if firms can't bid because the server is down or full. No tender, bid or
   result is removed after closing, and there's no quota on accounts or tenders. At 75% of the memory limit
-  new bids get 507, and a large tender may stay `closing` until the server has more memory.
+  new bids get 507, and a large tender may stay `closing` until the server has more memory. Those after it
+  wait too.
 - A proposal that a firm sealed or agreed to before it was retired still counts, if its other partners
   agree later. One that it hadn't agreed to can never count, and its lead has to withdraw it to send another.
 - A firm isn't warned that it's in two bids. They're excluded at closing.
@@ -70,3 +82,11 @@ SPEC.md leaves these open. Each says what the service does until the owner decid
   But the administrator can then also knock out a firm that has bid, or have its bid win under another
   name. The result shows the records that were used.
 - If no bid qualifies, the result is still published, with no winner.
+- A tender can't be cancelled, and a forfeit is the only way to overrule its winner.
+- A capacity can be lowered below what's committed, which takes no job away. The firm then `lacks_capacity`
+  even on a tender whose `min_capacity` is 0.
+- A waiting bid is examined on its own account's capacity, even if that account is retired and its
+  replacement was recorded with less. The administrator can knock out any other waiting bid, by editing a
+  record before the forfeit. The history shows the records that were used.
+- A forfeit doesn't count against the firm on any other tender. Its reason is public, and can't be edited.
+- A firm's jobs are listed in order of their tenders' ids.
