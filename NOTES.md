@@ -71,7 +71,7 @@ SPEC.md leaves these open. Each says what the service does until the owner decid
 - The deadline stands, even if firms can't bid because the server is down or full. No tender, bid or
   result is removed after closing, and there's no quota on accounts or tenders. At 75% of the memory limit
   new bids get 507, and a large tender may stay `closing` until the server has more memory. Those after it
-  wait too.
+  wait too, and then may take up to a minute each to close, unless the server is restarted.
 - A proposal that a firm sealed or agreed to before it was retired still counts, if its other partners
   agree later. One that it hadn't agreed to can never count, and its lead has to withdraw it to send another.
 - A firm isn't warned that it's in two bids. They're excluded at closing.

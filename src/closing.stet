@@ -42,6 +42,10 @@ pub inline fn close(edit state: State, edit tx: Tx, id: Str) {
     fail error.other("the tender isn't due")
   }
 
+  // `when_due` goes on to later tenders if one fails to close. They're refused here, and tried
+  // again.
+  if state.next_to_close() != some(id) { fail error.other("an earlier tender has to close first") }
+
   agreed = access.unseal_agreed_bids(state, tx, id)
   prove if state.is_valid() {
     every (_, bid) in agreed { state.can_open(bid) }
@@ -60,9 +64,10 @@ pub inline fn close(edit state: State, edit tx: Tx, id: Str) {
   state.tenders.put(id, Tender { ..tender, is_closed: true })
 }
 
-// This is only here to be proved. Whatever has been bid, a tender that's due can be closed.
+// This is only here to be proved. Whatever has been bid, a tender that's due can be closed in
+// its turn.
 pub fn due_tender_closes(edit state: State, edit tx: Tx, id: Str) {
-  proved require state.is_valid()
+  proved require state.is_valid() and state.is_first_in_line(id)
   proved require state.tenders.row(id) is some(due)
     and not due.is_closed
     and tx.now >= due.terms.closes_at

@@ -316,3 +316,19 @@ test "whatever fails, an acknowledged bid is judged, and a result that was shown
     }
   })
 }
+
+test "a tender that failed to close isn't overtaken, and each is tried again within a minute" {
+  with_server(() => {
+    admin = log_in("chair")
+    tenders = List.filled_by(4, i => publish_roof(admin, open_for: 1m + 25s * i))
+    scenarios.set_disk_fault(:full)
+    wait(10m + each(0s, 20s, 40s))
+    scenarios.set_disk_fault(:ok)
+    expect scenarios.becomes_true(4m + 2s, () => {
+      last_first = tenders.reversed().map(tender => anonymous().get(tender).text_at("status"))
+      are_closed = last_first.map(status => status == "closed")
+      expect are_closed.is_sorted()
+      are_closed[0]
+    })
+  })
+}

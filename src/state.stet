@@ -45,12 +45,19 @@ pub data Tender { terms: Terms, is_closed: Bool = false }
 // The time alone isn't enough, since the clock could be set back after the prices are published.
 pub fn Tender.takes_bids(self, now: Moment) -> Bool { not @is_closed and now < @terms.closes_at }
 
-pub data TenderIndexes { closes_at: store.Index<Moment>, due: store.Due }
+pub data TenderIndexes {
+  closes_at: store.Index<Moment>,
+  due: store.Due,
+  in_line: store.Index<(Moment, Text)>,  // the order in which they have to close
+}
 
 pub TenderIndexes is store.Indexes<Text, Tender> {
-  fn add_keys(edit self, _id: Text, tender: Tender) {
+  fn add_keys(edit self, id: Text, tender: Tender) {
     @closes_at.add(tender.terms.closes_at)
-    if not tender.is_closed { @due.add(tender.terms.closes_at) }
+    if not tender.is_closed {
+      @due.add(tender.terms.closes_at)
+      @in_line.add((tender.terms.closes_at, id))
+    }
   }
 }
 
@@ -95,6 +102,22 @@ pub const database = saved_state.Database<State>.new()
 pub fn new_id() -> Text { codec.hex(Random.bytes(16)) }
 
 pub fn State.is_retired(self, firm: Str) -> Bool { @firms.get(firm)?.is_retired == true }
+
+// Says that no tender that's still open comes before this one, by closing time and then by id.
+pub spec fn State.is_first_in_line(self, id: Str) -> Bool {
+  @tenders.row(id) is some(first) and not first.is_closed and every other: Text {
+    if @tenders.row(other) is some(tender) and not tender.is_closed {
+      first.terms.closes_at < tender.terms.closes_at
+        or (first.terms.closes_at == tender.terms.closes_at and id <= other)
+    }
+  }
+}
+
+pub fn State.next_to_close(self) -> Text? {
+  claim every id: Text { (result == some(id)) == @is_first_in_line(id) }
+
+  @tenders.all_by(it => it.in_line).limit(1).keys().first()
+}
 
 // This is only for the rules. main.stet's claim stops a route from calling it.
 fn contents(stored: Private<Bid>) -> read Bid {
@@ -227,6 +250,11 @@ pub State is saved_state.Stored {
     kept_closed_for_good =
       tx.keeps_rule("a tender closes with an outcome, and for good", closed_for_good)
     proved require kept_closed_for_good
+
+    closed_in_order =
+      outcomes.all_changes(before.outcomes, (id, _, _) => before.next_to_close() == some(id))
+    kept_closed_in_order = tx.keeps_rule("tenders close in order", closed_in_order)
+    proved require kept_closed_in_order
 
     // This doesn't call `takes_bids`, so that a slip there can't change the rule too.
     in_time = bids.all_changes(before.bids, ((id, _), _, _) => {

@@ -231,6 +231,23 @@ test "a tender closes with an outcome, and for good" {
   expect broken_rule(closed, "", closes_at, s => s.tenders.put("roof", Tender { terms })) == rule
 }
 
+test "tenders close in order of closing time, and then of id" {
+  for (other, deadline, is_first) in [
+    ("wall", just_before, true),
+    ("gate", closes_at, true),
+    ("wall", closes_at, false),
+    ("gate", closes_at + 1ms, false),
+  ] {
+    var state = with_open_tender()
+    state.tenders.insert(other, Tender { terms: roof_terms(deadline) })
+    expect broken_rule(state, "", closes_at + 1h, s => close_roof(edit s))
+      == if is_first { "tenders close in order" } else { "" }
+
+    state.tenders.put(other, Tender { terms: roof_terms(deadline), is_closed: true })
+    expect broken_rule(state, "", closes_at + 1h, s => close_roof(edit s)) == ""
+  }
+}
+
 test "prices aren't saved for a tender that stays open, or that isn't there" {
   outcome = award.decide(roof_terms(closes_at), List.filled(15, target.Price(1_000_000)), [])
   id = each("roof", "nothing")
