@@ -6,12 +6,23 @@ import ./terms { Cents, Name, Percent, Terms }
 
 // A firm in a bid, with its record as it stood at closing. A firm that bids alone has a share
 // of 100.
-pub data Party is Json {
+pub data Party {
   firm: Text,
   name: Name,
   share: Percent,
   experience: Cents,
   capacity: Cents,
+  registration: Text = "",  // An earlier release didn't save it.
+}
+
+pub Party is store.Row
+pub Party is Json { skip registration }
+
+// The capacity that it ties up while its bid holds the job.
+pub fn Party.commitment(self, terms: Terms) -> Cents {
+  claim 0 <= 100 * result - @share * terms.min_capacity < 100
+
+  Cents((@share * terms.min_capacity).ceil_div(100))
 }
 
 pub data OpenedBid is Json {
@@ -41,6 +52,8 @@ pub type Outcome {
 }
 
 pub Outcome is Equal, store.Row
+
+pub fn Outcome.winner(self) -> OpenedBid? { @bids.first_where(row => row.verdict is :won)?.bid }
 
 spec fn includes(bid: OpenedBid, firm: Str) -> Bool {
   any party in bid.parties { party.firm == firm }

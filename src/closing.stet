@@ -10,6 +10,7 @@ import server/verbs { Verbs }
 import ./access
 import ./award { JudgedBid, OpenedBid, Outcome, Party, Verdict }
 import ./bid { Bid }
+import ./job { Award }
 import ./state { database, State, Tender }
 import ./target { Band, Price, Prices, Slot }
 import ./terms { Terms }
@@ -60,6 +61,7 @@ pub inline fn close(edit state: State, edit tx: Tx, id: Str) {
   prove state.are_bids_on(id, decided.bids.map(row => row.bid))
   prove state.leads_to(id, decided)
 
+  state.awards.put(id, Award(decided, tender.terms))
   state.outcomes.insert(id, decided)
   state.tenders.put(id, Tender { ..tender, is_closed: true })
 }
@@ -95,6 +97,7 @@ fn opened(state: State, id: Str, bid: Bid) -> OpenedBid {
       share: stake.share,
       experience: firm.experience,
       capacity: firm.capacity,
+      registration: firm.registration,
     }
   })
 
@@ -140,7 +143,7 @@ fn published(state: State, tender: Str) -> TenderResult {
     target: outcome.band.target,
     ceiling: outcome.band.target,
     floor: outcome.band.floor,
-    winner: outcome.bids.first_where(row => row.verdict is :won)?.bid.id,
+    winner: outcome.winner()?.id,
     bids: outcome.bids.map(row => BidResult { bid: format.Flat(row.bid), verdict: row.verdict }),
   }
 }

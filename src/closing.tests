@@ -2,15 +2,10 @@ import tasks
 import server/scenarios { anonymous, day, hour, kill, move_clock, power_loss, start, wait }
 import ./scene {
   agree_to, bid_alone, enroll, firm_record, log_in, propose, publish_roof, result_of,
-  retire_account, sign_up, with_server,
+  retire_account, sign_up, verdicts, with_server,
 }
 
 with scenarios
-
-fn verdicts(tender: Str) -> List<Text> {
-  result = result_of(tender)
-  List.filled_by(result.int_at("bids.size"), i => result.text_at("bids.{i}.verdict"))
-}
 
 test "there's no result before closing, even for the administrator" {
   with_server(() => {

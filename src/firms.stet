@@ -18,12 +18,15 @@ pub fn add_routes(edit router: http.Router<Text>) {
   router.write("PUT /firms/:id/retirement", retire)
   router.read("GET /firms", list)
   router.read("GET /firms/:id", show)
+  router.read("GET /firms/:id/jobs", list_jobs)
 }
 
 // A firm's id is that of its account.
-data FirmView is Json { id: Text, firm: format.Flat<Firm> }
+data FirmView is Json { id: Text, firm: format.Flat<Firm>, committed: Size }
 
-fn view(id: Str, firm: Firm) -> FirmView { FirmView { id, firm: format.Flat(firm) } }
+fn view(state: State, id: Str, firm: Firm) -> FirmView {
+  FirmView { id, firm: format.Flat(firm), committed: state.committed(firm.registration) }
+}
 
 data SentRecord is Json {
   name: Name,
@@ -64,16 +67,18 @@ fn record(admin: Staff<Text>, request: Request, id: Str, sent: SentRecord) -> Re
 
     if state.firms.get(id) is some(was) and was.registration != firm.registration {
       reserve(edit state, id, was.registration)
+      move_jobs(edit state, id, was.registration, firm.registration)
     }
 
     state.firms.put(id, firm)
-    http.json_of(200, view(id, firm))
+    http.json_of(200, view(state, id, firm))
   })
 }
 
 fn retire(admin: Staff<Text>, request: Request, id: Str) -> Response {
   database.write(request, admin, (state, _) => {
-    http.json_of(200, view(id, retire_firm(edit state, id)))
+    retired = retire_firm(edit state, id)
+    http.json_of(200, view(state, id, retired))
   })
 }
 
@@ -108,16 +113,41 @@ fn reserve(edit state: State, id: Str, registration: Str) {
   }
 }
 
+// An account's jobs go with it, or correcting its registration would free its capacity.
+fn move_jobs(edit state: State, id: Str, from: Str, to: Str) {
+  for tender in state.awards.all_with_key(it => it.held, from).keys() {
+    _ = state.awards.update(tender, award => award.correct_registration(id, to))
+  }
+}
+
 data FirmPage { firms: List<FirmView>, next: Text? }
 FirmPage is Json { writes_null = true }
 
 fn list(_: Anyone, request: Request, wanted: WantedPage) -> FirmPage {
   database.read(request, state => {
-    page = state.firms.all().page(wanted.from, wanted.limit, (id, firm) => view(id, firm))
+    page = state.firms.all().page(wanted.from, wanted.limit, (id, firm) => view(state, id, firm))
     FirmPage { firms: page.items, next: page.next }
   })
 }
 
 fn show(_: Anyone, request: Request, id: Str) -> FirmView {
-  database.read(request, state => view(id, error.found(state.firms.get(id))))
+  database.read(request, state => view(state, id, error.found(state.firms.get(id))))
+}
+
+data JobView is Json { tender: Text, bid: Text, committed: Int }
+
+data JobPage { jobs: List<JobView>, next: Text? }
+JobPage is Json { writes_null = true }
+
+fn list_jobs(_: Anyone, request: Request, id: Str, wanted: WantedPage) -> JobPage {
+  database.read(request, state => {
+    registration = error.found(state.firms.get(id)).registration
+    held = state.awards.all_with_key(it => it.held, registration)
+    page = held.page(wanted.from, wanted.limit, (tender, award) => {
+      job = award.job() else panic("only a job that's held is in the index")
+      JobView { tender, bid: job.bid, committed: job.committed_by(registration) }
+    })
+
+    JobPage { jobs: page.items, next: page.next }
+  })
 }

@@ -22,7 +22,10 @@ fn set_up_customer(name: Str) -> Customer {
   _ = bid_alone(firm, roof, 900_000)
   _ = propose(partner, roof, 910_000, [(firm, 40)])
   _ = publish_roof(admin)
-  _ = result_of(publish_roof(admin, open_for: 1s))
+  won = publish_roof(admin, open_for: 1s)
+  _ = bid_alone(firm, won, 900_000)
+  _ = bid_alone(partner, won, 910_000)
+  _ = result_of(won)
   _ = retire_account(admin, enroll(admin, "{name}3"))
   renew_password("{name}3")
   spare = log_in(name)
@@ -39,6 +42,7 @@ test "each route keeps firms apart" with scenarios {
   access_test.run(with_server, set_up_customer, [
     :shared("GET /firms"),
     :shared("GET /firms/:id"),
+    :shared("GET /firms/:id/jobs"),
     :shared("GET /tenders"),
     :shared("GET /tenders/:id"),
     :shared("GET /tenders/:tender/result"),

@@ -2,7 +2,7 @@
 import json
 import server/scenarios { Reply, TestClient, anonymous, as_user, day }
 import ./main
-import ./terms { Terms }
+import ./terms { Cents, Terms }
 
 pub fn with_server(scene: fn()) {
   scenarios.run(main.main, settings: ["ADMIN_NAME=chair", "ADMIN_PASSWORD=chair password"], scene)
@@ -54,8 +54,13 @@ pub fn roof_terms(closes_at: Moment) -> Terms {
 }
 
 // Publishes a tender for a roof, and returns its path.
-pub fn publish_roof(admin: TestClient, open_for: Duration = day) -> Text {
-  id = admin.post("/tenders", json.encode(roof_terms(Clock.now() + open_for))).text_at("id")
+pub fn publish_roof(
+  admin: TestClient,
+  open_for: Duration = day,
+  min_capacity: Cents = 800,
+) -> Text {
+  terms = Terms { ..roof_terms(Clock.now() + open_for), min_capacity }
+  id = admin.post("/tenders", json.encode(terms)).text_at("id")
   "/tenders/{id}"
 }
 
@@ -89,4 +94,31 @@ pub fn agree_to(partner: Account, tender: Str, proposal: Reply) -> Reply {
 pub fn result_of(tender: Str) -> Reply {
   expect scenarios.becomes_true(2s, () => anonymous().get("{tender}/result").status() == 200)
   anonymous().get("{tender}/result")
+}
+
+pub fn verdicts(tender: Str) -> List<Text> {
+  result = result_of(tender)
+  List.filled_by(result.int_at("bids.size"), i => result.text_at("bids.{i}.verdict"))
+}
+
+// Runs a tender on which these firms each bid alone, from the cheapest up, and returns its path.
+pub fn run_tender(admin: TestClient, firms: [Account], min_capacity: Cents = 800) -> Text {
+  tender = publish_roof(admin, 1m, min_capacity)
+  for at, firm in firms {
+    expect bid_alone(firm, tender, 920_000 + 10_000 * at).status() == 201
+  }
+
+  scenarios.wait(1m)
+  _ = result_of(tender)
+  tender
+}
+
+pub fn committed(firm: Account) -> Int { anonymous().get("/firms/{firm.id}").int_at("committed") }
+
+// The path of each tender whose job the firm holds, with what it has committed to that job.
+pub fn jobs_of(firm: Account) -> List<(Text, Int)> {
+  page = anonymous().get("/firms/{firm.id}/jobs")
+  List.filled_by(page.int_at("jobs.size"), i => {
+    ("/tenders/{page.text_at("jobs.{i}.tender")}", page.int_at("jobs.{i}.committed"))
+  })
 }

@@ -6,6 +6,7 @@ import server/saved_state { Tx }
 import server/store
 import ./award { OpenedBid, Outcome }
 import ./bid { Bid, max_parties }
+import ./job { Award }
 import ./target
 import ./terms { Cents, Name, Terms }
 
@@ -85,7 +86,22 @@ pub BidIndexes is store.Indexes<InTender, Private<Bid>> {
   }
 }
 
+// The jobs that are held under each registration, and how much of its capacity they take.
+pub data AwardIndexes { held: store.Index<Text> }
+
+pub AwardIndexes is store.Indexes<Text, Award> {
+  fn add_keys(edit self, _tender: Text, award: Award) {
+    job = award.job() else return
+    for commitment in job.commitments {
+      @held.add_amount(commitment.registration, commitment.cents)
+    }
+  }
+}
+
 pub type State {
+  // By the tender's id. A tender that closed before awards were kept has none.
+  pub awards: store.Table<Text, Award, store.InMemory, AwardIndexes> = store.Table(),
+
   // A bid's owner is the firm that sealed it. access.stet says who may look inside.
   pub bids: store.Table<InTender, Private<Bid>, store.InMemory, BidIndexes> = store.Table(),
   pub firms: store.Table<Text, Firm, store.InMemory, FirmIndexes> = store.Table(),
@@ -102,6 +118,10 @@ pub const database = saved_state.Database<State>.new()
 pub fn new_id() -> Text { codec.hex(Random.bytes(16)) }
 
 pub fn State.is_retired(self, firm: Str) -> Bool { @firms.get(firm)?.is_retired == true }
+
+pub fn State.committed(self, registration: Str) -> Size {
+  @awards.sum_by(it => it.held, registration)
+}
 
 // Says that no tender that's still open comes before this one, by closing time and then by id.
 pub spec fn State.is_first_in_line(self, id: Str) -> Bool {
@@ -157,8 +177,8 @@ pub spec fn State.is_true_copy(self, opened: OpenedBid, bid: Bid) -> Bool {
     and every at, party in opened.parties {
       (party.firm, party.share) == (bid.stakes[at].firm, bid.stakes[at].share)
         and @firms.row(party.firm) is some(firm)
-        and (party.name, party.experience, party.capacity)
-          == (firm.name, firm.experience, firm.capacity)
+        and (party.name, party.registration, party.experience, party.capacity)
+          == (firm.name, firm.registration, firm.experience, firm.capacity)
     }
 }
 
@@ -184,6 +204,11 @@ pub spec fn State.leads_to(self, id: Str, outcome: Outcome) -> Bool {
     and @are_bids_on(id, outcome.bids.map(row => row.bid))
 }
 
+fn State.has_current_registrations(self, award: Award) -> Bool {
+  job = award.job() else return true
+  job.commitments.all(each => @firms.get(each.firm)?.registration == some(each.registration))
+}
+
 // A firm may propose a bid, add its own agreement to one, or withdraw one that names it.
 fn is_own_doing(was: Bid?, now: Bid?, firm: Str) -> Bool {
   is_named = (was else now)?.stakes.any(stake => stake.firm == firm) == true
@@ -201,7 +226,7 @@ pub State is saved_state.Stored {
 
   fn rules(before: State, after: State, edit tx: Tx) {
     // A new table won't compile until it's listed here.
-    State { bids, firms, outcomes, reservations, tenders } = after
+    State { awards, bids, firms, outcomes, reservations, tenders } = after
 
     recorded_by_admin = firms.all_changes(before.firms, (_, _, _) => tx.role >= admin_role)
       and reservations.all_changes(before.reservations, (_, _, _) => tx.role >= admin_role)
@@ -255,6 +280,34 @@ pub State is saved_state.Stored {
       outcomes.all_changes(before.outcomes, (id, _, _) => before.next_to_close() == some(id))
     kept_closed_in_order = tx.keeps_rule("tenders close in order", closed_in_order)
     proved require kept_closed_in_order
+
+    // Without its award, a tender would read as one from before they were kept.
+    awarded_at_closing = outcomes.all_changes(before.outcomes, (id, _, _) => awards.has(id))
+      and awards.all_changes(before.awards, (id, was, now) => {
+        now is not none and (was is not none or (outcomes.has(id) and not before.outcomes.has(id)))
+      })
+
+    kept_awarded_at_closing =
+      tx.keeps_rule("an award begins when its tender closes, and stays", awarded_at_closing)
+    proved require kept_awarded_at_closing
+
+    changed_by_admin =
+      awards.all_changes(before.awards, (_, was, _) => was is none or tx.role >= admin_role)
+    kept_changed_by_admin =
+      tx.keeps_rule("only the administrator changes an award", changed_by_admin)
+    proved require kept_changed_by_admin
+
+    registered = awards.all_changes(before.awards, (_, _, now) => {
+      if now is some(award) { after.has_current_registrations(award) } else { true }
+    })
+      and firms.all_changes(before.firms, (_, was, now) => match (was, now) {
+        (some(earlier), some(firm)) if earlier.registration != firm.registration => awards
+          .all_with_key(it => it.held, earlier.registration)
+          .all(row => after.has_current_registrations(row.value()))
+        else => true
+      })
+
+    tx.guard_rule("a job counts under its firms' registrations", registered)
 
     // This doesn't call `takes_bids`, so that a slip there can't change the rule too.
     in_time = bids.all_changes(before.bids, ((id, _), _, _) => {

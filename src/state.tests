@@ -2,6 +2,7 @@
 // would notice if a rule were weakened or removed.
 import ./award
 import ./bid { Amount, Stake }
+import ./job { Commitment, Job }
 import ./scene { roof_terms }
 import ./target
 import ./terms { Percent }
@@ -205,6 +206,7 @@ fn close_roof(edit state: State, price: target.Price = 1_000_000) {
   terms = roof_terms(closes_at)
   state.tenders.put("roof", Tender { terms, is_closed: true })
   state.outcomes.put("roof", award.decide(terms, List.filled(15, price), []))
+  state.awards.put("roof", Award { standing: :unawarded })
 }
 
 test "prices are saved only at closing, and only once" {
@@ -270,4 +272,54 @@ test "a firm can't propose a bid that it isn't in, or under another firm's name"
   disguised = joint_bid(false, owner: "bo")
   expect broken_rule(with_open_tender(), "ann", just_before, s => s.bids.put(key, disguised))
     == rule
+}
+
+fn held_by_ann(cents: Cents = 800, registration: Str = "A1") -> Award {
+  Award {
+    standing: :held(Job {
+      bid: "1",
+      commitments: [Commitment { firm: "ann", registration, cents }],
+    }),
+  }
+}
+
+fn with_award(take given: Award) -> State {
+  var state = with_open_tender()
+  close_roof(edit state)
+  state.awards.put("roof", given)
+  state
+}
+
+test "an award begins when its tender closes, and stays" {
+  (open, rule) = (with_open_tender(), "an award begins when its tender closes, and stays")
+  expect broken_rule(open, "chair", closes_at, s => s.awards.put("roof", held_by_ann())) == rule
+  expect broken_rule(open, "", closes_at, s => {
+    close_roof(edit s)
+    s.awards.remove("roof")
+  }) == rule
+
+  var closed = with_award(held_by_ann())
+  expect broken_rule(closed, "chair", closes_at, s => s.awards.remove("roof")) == rule
+
+  // Nor does a tender that closed before awards were kept get one later.
+  closed.awards.remove("roof")
+  expect broken_rule(closed, "chair", closes_at, s => s.awards.put("roof", held_by_ann())) == rule
+}
+
+test "only the administrator changes an award" {
+  (state, freed) = (with_award(held_by_ann()), Award { standing: :unawarded })
+  expect broken_rule(state, "chair", closes_at, s => s.awards.put("roof", freed)) == ""
+  expect broken_rule(state, each("ann", ""), closes_at, s => s.awards.put("roof", freed))
+    == "only the administrator changes an award"
+}
+
+test "a job counts under the registrations that its firms show now" {
+  (moves_firm, moves_job) = (each(true, false), each(true, false))
+  expect broken_rule(with_award(held_by_ann()), "chair", closes_at, s => {
+    if moves_firm {
+      _ = s.firms.update("ann", firm => { firm.registration = "A2" })
+    }
+
+    if moves_job { s.awards.put("roof", held_by_ann(registration: "A2")) }
+  }) == if moves_firm == moves_job { "" } else { "a job counts under its firms' registrations" }
 }

@@ -1,0 +1,44 @@
+// What becomes of a job once its tender has closed.
+import ./award { OpenedBid, Outcome }
+import ./terms { Cents, Terms }
+
+// What one account has tied up in a job. It counts under the registration that the account shows
+// now, so that all of a firm's accounts have one total.
+pub data Commitment { firm: Text, registration: Text, cents: Cents }
+
+pub data Job { bid: Text, commitments: List<Commitment> }
+
+fn job_for(bid: OpenedBid, terms: Terms) -> Job {
+  commitments = bid.parties.map(party => Commitment {
+    firm: party.firm,
+    registration: party.registration,
+    cents: party.commitment(terms),
+  })
+
+  Job { bid: bid.id, commitments }
+}
+
+pub fn Job.committed_by(self, registration: Str) -> Int {
+  @commitments.filter(each => each.registration == registration).sum(each => each.cents)
+}
+
+pub type Standing = held(Job) | unawarded
+
+pub data Award { standing: Standing }
+
+pub fn Award.new(outcome: Outcome, terms: Terms) -> Award {
+  winner = outcome.winner() else return Award { standing: :unawarded }
+  Award { standing: :held(job_for(winner, terms)) }
+}
+
+pub fn Award.job(self) -> read Job? {
+  if @standing is :held(job) { job } else { none }
+}
+
+pub fn Award.correct_registration(edit self, firm: Str, registration: Str) {
+  if edit @standing is :held(job) {
+    for edit commitment in job.commitments {
+      if commitment.firm == firm { commitment.registration = registration }
+    }
+  }
+}

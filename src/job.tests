@@ -1,0 +1,82 @@
+// Tests of the capacity that a job uses, on the whole server.
+import server/scenarios { anonymous, day, kill, start, wait }
+import ./scene {
+  agree_to, bid_alone, committed, enroll, firm_record, jobs_of, log_in, propose, publish_roof,
+  result_of, retire_account, run_tender, sign_up, verdicts, with_server,
+}
+
+with scenarios
+
+test "each of the winner's firms commits its share, rounded up, and no other bid commits anything" {
+  with_server(() => {
+    admin = log_in("chair")
+    (ann, bob, cy) = (enroll(admin, "ann"), enroll(admin, "bob"), enroll(admin, "cy"))
+    roof = publish_roof(admin, min_capacity: 801)
+    together = propose(ann, roof, 930_000, [(bob, 60)])
+    _ = agree_to(bob, roof, together)
+    _ = bid_alone(cy, roof, 950_000)
+    expect [ann, bob, cy].map(firm => committed(firm)) == [0, 0, 0]
+
+    wait(day)
+    expect verdicts(roof) == ["won", "not_examined"]
+    kill()
+    start([])
+    expect [ann, bob, cy].map(firm => committed(firm)) == [321, 481, 0]
+    expect [ann, bob, cy].map(firm => jobs_of(firm)) == [[(roof, 321)], [(roof, 481)], []]
+    expect anonymous().get("/firms/{bob.id}/jobs").text_at("jobs.0.bid") == together.text_at("id")
+
+    register = anonymous().get("/firms")
+    expect [0, 1, 2].map(i => register.int_at("firms.{i}.committed")).sorted() == [0, 321, 481]
+    expect retire_account(admin, bob).int_at("committed") == 481
+  })
+}
+
+test "a firm's jobs come in pages, including one that needs no capacity" {
+  with_server(() => {
+    admin = log_in("chair")
+    ann = enroll(admin, "ann")
+    tenders = [0, 100, 200].map(cents => run_tender(admin, [ann], Cents(cents)))
+    first = anonymous().get("/firms/{ann.id}/jobs?limit=2")
+    last = anonymous().get("/firms/{ann.id}/jobs?limit=2&from={first.text_at("next")}")
+    ids = [
+      first.text_at("jobs.0.tender"),
+      first.text_at("jobs.1.tender"),
+      last.text_at("jobs.0.tender"),
+    ]
+    expect ids.map(id => "/tenders/{id}") == tenders.sorted()
+    expect last.int_at("jobs.size") == 1 and last.json_at("next") == "null"
+    expect committed(ann) == 300
+    expect anonymous().get("/firms/{sign_up("stranger").id}/jobs").status() == 404
+  })
+}
+
+test "an account's jobs go with it when its registration is corrected, and no others do" {
+  with_server(() => {
+    admin = log_in("chair")
+    old_ann = enroll(admin, "ann")
+    roof = run_tender(admin, [old_ann], 500)
+    _ = retire_account(admin, old_ann)
+    ann = sign_up("second")
+    expect admin.put("/firms/{ann.id}", firm_record("ann")).int_at("committed") == 500
+    gate = run_tender(admin, [ann], 200)
+    expect jobs_of(old_ann) == [(roof, 500), (gate, 200)].sorted()
+
+    expect admin.put("/firms/{ann.id}", firm_record("annex")).int_at("committed") == 200
+    expect jobs_of(ann) == [(gate, 200)] and jobs_of(old_ann) == [(roof, 500)]
+    expect admin.put("/firms/{ann.id}", firm_record("ann")).int_at("committed") == 700
+    expect committed(old_ann) == 700
+  })
+}
+
+test "a job is listed once, with both shares, if its partners come to show one registration" {
+  with_server(() => {
+    admin = log_in("chair")
+    (ann, bob, roof) = (enroll(admin, "ann"), enroll(admin, "bob"), publish_roof(admin))
+    _ = agree_to(bob, roof, propose(ann, roof, 930_000, [(bob, 50)]))
+    wait(day)
+    _ = result_of(roof)
+    _ = retire_account(admin, ann)
+    expect admin.put("/firms/{bob.id}", firm_record("ann")).int_at("committed") == 800
+    expect jobs_of(ann) == [(roof, 800)] and jobs_of(bob) == [(roof, 800)]
+  })
+}
