@@ -4,15 +4,18 @@ import server/store
 import ./target { Band, Picks, Prices }
 import ./terms { Cents, Name, Percent, Terms }
 
-// A firm in a bid, with its record as it stood at closing. A firm that bids alone has a share
-// of 100.
+// A firm in a bid, with its record as it stood when the bid was opened or examined. A firm that
+// bids alone has a share of 100.
 pub data Party {
   firm: Text,
   name: Name,
   share: Percent,
   experience: Cents,
   capacity: Cents,
-  registration: Text = "",  // An earlier release didn't save it.
+
+  // Results from before jobs used capacity have neither of these.
+  committed: Size = 0,
+  registration: Text = "",
 }
 
 pub Party is store.Row
@@ -67,8 +70,21 @@ spec fn has_experience(bid: OpenedBid, terms: Terms) -> Bool {
   every party in bid.parties { 100 * party.experience >= party.share * terms.min_experience }
 }
 
+// What the job would tie up under this registration.
+spec fn needed_from(bid: OpenedBid, registration: Str, terms: Terms) -> Int {
+  bid.parties.sum(party => {
+    if party.registration == registration {
+      (party.share * terms.min_capacity + 99) / 100
+    } else {
+      0
+    }
+  })
+}
+
 spec fn has_capacity(bid: OpenedBid, terms: Terms) -> Bool {
-  every party in bid.parties { 100 * party.capacity >= party.share * terms.min_capacity }
+  every party in bid.parties {
+    party.committed + needed_from(bid, party.registration, terms) <= party.capacity
+  }
 }
 
 spec fn qualifies(bid: OpenedBid, terms: Terms) -> Bool {
@@ -149,7 +165,7 @@ pub fn decide(terms: Terms, prices: Prices, bids: [OpenedBid]) -> Outcome {
     if row.verdict == :won {
       every party in row.bid.parties {
         party.experience >= (party.share * terms.min_experience).ceil_div(100)
-          and party.capacity >= (party.share * terms.min_capacity).ceil_div(100)
+          and party.capacity - party.committed >= (party.share * terms.min_capacity).ceil_div(100)
       }
     }
   }
@@ -266,9 +282,19 @@ fn judge(
     return :lacks_experience
   }
 
-  if bid.parties.any(party => 100 * party.capacity < party.share * terms.min_capacity) {
+  if bid.parties.any(party => party.capacity - party.committed < bid.load_on(party, terms)) {
     return :lacks_capacity
   }
 
   :won
+}
+
+// This is just the party's own commitment, unless a correction has left a partner with the same
+// registration. They're then one firm, which needs room for both shares.
+fn OpenedBid.load_on(self, party: Party, terms: Terms) -> i128 {
+  claim result == needed_from(self, party.registration, terms)
+
+  @parties.sum(each => {
+    i128(if each.registration == party.registration { each.commitment(terms) } else { 0 })
+  })
 }

@@ -2,7 +2,7 @@ import ./scene { roof_terms }
 import ./target { Price }
 
 fn party(firm: Str, share: Percent = 100, experience: Cents = 500, capacity: Cents = 800) -> Party {
-  Party { firm, name: "A firm", share, experience, capacity }
+  Party { firm, name: "A firm", share, experience, capacity, registration: firm }
 }
 
 fn offer(amount: Cents, parties: List<Party>, picks: Picks = [1, 2]) -> OpenedBid {
@@ -81,6 +81,27 @@ test "a share of the experience isn't rounded" {
 
   expect decide(terms, List.filled(15, Price(1_000)), bids).bids.map(row => row.verdict)
     == [:lacks_experience, :won]
+}
+
+test "only the capacity that a firm hasn't committed counts, and that can be less than nothing" {
+  busy = Party { ..party("a", capacity: 1_000), committed: 200 }
+  expect verdicts([offer(900, [busy])]) == [:won]
+  expect verdicts([offer(900, [Party { ..busy, committed: 201 }])]) == [:lacks_capacity]
+
+  terms = Terms { ..roof_terms(Moment.epoch()), min_capacity: 0 }
+  bids = [
+    offer(930, [Party { ..party("a"), committed: 801 }]),
+    offer(940, [Party { ..party("b"), committed: 800 }]),
+  ]
+
+  expect decide(terms, List.filled(15, Price(1_000)), bids).bids.map(row => row.verdict)
+    == [:lacks_capacity, :won]
+}
+
+test "partners that show one registration need room for both shares" {
+  (first, second) = (party("a", 50), Party { ..party("b", 50), registration: "a" })
+  expect verdicts([offer(900, [first, second])]) == [:won]
+  expect verdicts([offer(900, [first, Party { ..second, capacity: 799 }])]) == [:lacks_capacity]
 }
 
 test "a firm in two bids has both excluded, even if one of them couldn't have won" {

@@ -43,8 +43,8 @@ pub inline fn close(edit state: State, edit tx: Tx, id: Str) {
     fail error.other("the tender isn't due")
   }
 
-  // `when_due` goes on to later tenders if one fails to close. They're refused here, and tried
-  // again.
+  // Each result depends on the jobs that earlier ones gave out. `when_due` goes on to later tenders
+  // if one fails to close, so they're refused here, and tried again.
   if state.next_to_close() != some(id) { fail error.other("an earlier tender has to close first") }
 
   agreed = access.unseal_agreed_bids(state, tx, id)
@@ -97,6 +97,7 @@ fn opened(state: State, id: Str, bid: Bid) -> OpenedBid {
       share: stake.share,
       experience: firm.experience,
       capacity: firm.capacity,
+      committed: state.committed(firm.registration),
       registration: firm.registration,
     }
   })

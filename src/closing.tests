@@ -210,7 +210,7 @@ test "what an account sealed or agreed to before it was retired stands, and othe
 test "a bid or an agreement that races a retirement counts just if it was taken" {
   with_server(() => {
     admin = log_in("chair")
-    (ann, bo) = (enroll(admin, "ann"), enroll(admin, "bo"))
+    (ann, bo) = (enroll(admin, "ann", capacity: 1_200), enroll(admin, "bo"))
     (roof, gate) = (publish_roof(admin, open_for: 5s), publish_roof(admin, open_for: 5s))
     proposal = propose(bo, gate, 920_000, [(ann, 50)])
     statuses = simulate(only: [], () => tasks.map_index(3, i => match i {
@@ -231,7 +231,7 @@ test "a bid or an agreement that races a retirement counts just if it was taken"
 test "a withdrawn bid, or one on another tender, excludes nothing" {
   with_server(() => {
     admin = log_in("chair")
-    (ann, bo) = (enroll(admin, "ann"), enroll(admin, "bo"))
+    (ann, bo) = (enroll(admin, "ann", capacity: 1_200), enroll(admin, "bo"))
     (roof, other) = (publish_roof(admin), publish_roof(admin))
     _ = bid_alone(ann, other, 910_000)
     _ = ann.client.delete("{roof}/bids/{bid_alone(ann, roof, 910_000).text_at("id")}")

@@ -1,8 +1,9 @@
 // Tests of the capacity that a job uses, on the whole server.
+import json
 import server/scenarios { anonymous, day, kill, start, wait }
 import ./scene {
   agree_to, bid_alone, committed, enroll, firm_record, jobs_of, log_in, propose, publish_roof,
-  result_of, retire_account, run_tender, sign_up, verdicts, with_server,
+  result_of, retire_account, roof_terms, run_tender, sign_up, verdicts, with_server,
 }
 
 with scenarios
@@ -10,7 +11,7 @@ with scenarios
 test "each of the winner's firms commits its share, rounded up, and no other bid commits anything" {
   with_server(() => {
     admin = log_in("chair")
-    (ann, bob, cy) = (enroll(admin, "ann"), enroll(admin, "bob"), enroll(admin, "cy"))
+    (ann, bob, cy) = (enroll(admin, "ann", 900, 1_000), enroll(admin, "bob"), enroll(admin, "cy"))
     roof = publish_roof(admin, min_capacity: 801)
     together = propose(ann, roof, 930_000, [(bob, 60)])
     _ = agree_to(bob, roof, together)
@@ -28,6 +29,43 @@ test "each of the winner's firms commits its share, rounded up, and no other bid
     register = anonymous().get("/firms")
     expect [0, 1, 2].map(i => register.int_at("firms.{i}.committed")).sorted() == [0, 321, 481]
     expect retire_account(admin, bob).int_at("committed") == 481
+
+    expect verdicts(run_tender(admin, [ann], 680)) == ["lacks_capacity"]
+    gate = run_tender(admin, [ann], 679)
+    expect verdicts(gate) == ["won"] and committed(ann) == 1_000
+
+    // Lowering her capacity takes no job away.
+    expect admin.put("/firms/{ann.id}", firm_record("ann", 900, 500)).status() == 200
+    expect jobs_of(ann) == [(roof, 321), (gate, 679)].sorted()
+  })
+}
+
+test "a firm with room for one job wins the tender that closes first, even after an outage" {
+  with_server(() => {
+    admin = log_in("chair")
+    (ann, bob) = (enroll(admin, "ann", 900, 1_000), enroll(admin, "bob", 900, 1_000))
+    (deadline, gap) = (Clock.now() + day, each(1s, 0s))
+    published = [deadline, deadline - gap].map(closes_at => {
+      "/tenders/{admin.post("/tenders", json.encode(roof_terms(closes_at))).text_at("id")}"
+    })
+
+    in_order = if gap == 0s { published.sorted() } else { published.reversed() }
+    (first, second) = (in_order[0], in_order[1])
+    for tender in published {
+      _ = bid_alone(ann, tender, 930_000)
+      _ = bid_alone(bob, tender, 950_000)
+    }
+
+    expect committed(ann) == 0 and committed(bob) == 0
+    kill()
+    wait(day * 2)
+    start([])
+    expect verdicts(first) == ["won", "not_examined"]
+    expect verdicts(second) == ["lacks_capacity", "won"]
+    expect in_order.map(tender => result_of(tender).int_at("bids.0.parties.0.committed"))
+      == [0, 800]
+    expect committed(ann) == 800 and committed(bob) == 800
+    expect jobs_of(ann) == [(first, 800)] and jobs_of(bob) == [(second, 800)]
   })
 }
 

@@ -57,6 +57,7 @@ type World {
   accounts: List<Account>,
   paths: List<Text>,
   standings: List<Standing>,
+  committed: List<Int>,
   retired: List<Member> = [],
   bids: List<ModelBid> = [],  // in the order in which they were sealed
 }
@@ -66,8 +67,9 @@ fn World.new() -> World {
   World {
     admin,
     accounts: Member.all.map(member => enroll(admin, member.name)),
-    paths: Site.all.map(_ => publish_roof(admin)),
+    paths: Site.all.map(site => publish_roof(admin, day + 1s * Int(site))),
     standings: Member.all.map(_ => Standing.able),
+    committed: Member.all.map(_ => 0),
   }
 }
 
@@ -156,6 +158,7 @@ fn World.check_shown(self, result: Reply, at: Int, bid: ModelBid) {
     expect result.text_at("{party}.name") == member.name
     expect ["share", "experience", "capacity"].map(field => result.int_at("{party}.{field}"))
       == [share, standing.experience, standing.capacity]
+    expect result.int_at("{party}.committed") == @committed[Int(member)]
   }
 }
 
@@ -170,11 +173,16 @@ fn World.examine(self, sent: NewBid) -> Str {
     return "lacks_experience"
   }
 
-  if records.any(((standing, share)) => standing.capacity < 8 * share) { return "lacks_capacity" }
+  for (member, share) in sent.shares() {
+    free = @standings[Int(member)].capacity - @committed[Int(member)]
+    if free < 8 * share { return "lacks_capacity" }
+  }
+
   "won"
 }
 
-fn World.check_result(self, site: Site) {
+// The sites have to be checked in the order in which they close.
+fn World.check_result(edit self, site: Site) {
   result = result_of(@paths[Int(site)])
   bids = @bids
     .filter(bid => bid.sent.site == site and bid.is_agreed)
@@ -187,7 +195,7 @@ fn World.check_result(self, site: Site) {
   expect ["target", "ceiling", "floor"].map(name => result.int_at(name)) == [target, target, floor]
   expect result.int_at("bids.size") == bids.size
 
-  var winner: Text? = none
+  var winner: ModelBid? = none
   for at, bid in bids {
     verdict = if is_doubled(bid, bids) {
       "excluded"
@@ -203,10 +211,13 @@ fn World.check_result(self, site: Site) {
 
     @check_shown(result, at, bid)
     expect result.text_at("bids.{at}.verdict") == verdict
-    if verdict == "won" { winner = bid.id }
+    if verdict == "won" { winner = bid }
   }
 
-  expect result.json_at("winner") == json.encode(winner)
+  expect result.json_at("winner") == json.encode(winner?.id)
+  if winner is some(bid) {
+    for (member, share) in bid.sent.shares() { @committed[Int(member)] += 8 * share }
+  }
 }
 
 test "the server agrees with a plain list of bids, up to the results" (actions: Actions) {

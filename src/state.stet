@@ -179,6 +179,7 @@ pub spec fn State.is_true_copy(self, opened: OpenedBid, bid: Bid) -> Bool {
         and @firms.row(party.firm) is some(firm)
         and (party.name, party.registration, party.experience, party.capacity)
           == (firm.name, firm.registration, firm.experience, firm.capacity)
+        and party.committed == @committed(firm.registration)
     }
 }
 
@@ -308,6 +309,16 @@ pub State is saved_state.Stored {
       })
 
     tx.guard_rule("a job counts under its firms' registrations", registered)
+
+    // A job that stays with its bid isn't tested, since its firms' records may be corrected.
+    within_capacity = awards.all_changes(before.awards, (_, was, now) => {
+      job = now?.job() else return true
+      was?.job()?.bid == some(job.bid) or job.commitments.all(each => {
+        firms.get(each.firm) is some(firm) and after.committed(firm.registration) <= firm.capacity
+      })
+    })
+
+    tx.guard_rule("no firm is given a job past its capacity", within_capacity)
 
     // This doesn't call `takes_bids`, so that a slip there can't change the rule too.
     in_time = bids.all_changes(before.bids, ((id, _), _, _) => {

@@ -323,3 +323,13 @@ test "a job counts under the registrations that its firms show now" {
     if moves_job { s.awards.put("roof", held_by_ann(registration: "A2")) }
   }) == if moves_firm == moves_job { "" } else { "a job counts under its firms' registrations" }
 }
+
+test "no firm is given a job that, with those it holds, takes it past its capacity" {
+  var state = with_open_tender()
+  state.awards.put("gate", held_by_ann(500))
+  cents = each(300, 301)
+  expect broken_rule(state, "", closes_at, s => {
+    close_roof(edit s)
+    s.awards.put("roof", held_by_ann(Cents(cents)))
+  }) == if cents == 300 { "" } else { "no firm is given a job past its capacity" }
+}

@@ -26,6 +26,7 @@ test "an old result stays as it was, an open tender gets the new rule, and no fi
     wait(day)
     expect [0, 1].map(i => result_of(open_tender).text_at("bids.{i}.verdict"))
       == ["lacks_experience", "won"]
-    expect result_of(closed_tender).bytes() == old_result
+    expect result_of(closed_tender).bytes()
+      == old_result.replace(`"capacity":2000`, `"capacity":2000,"committed":0`)
   })
 }

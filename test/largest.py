@@ -86,7 +86,8 @@ def check_result(result):
             verdicts[bid["id"]] = "not_examined"
         elif any(100 * p["experience"] < p["share"] * terms["min_experience"] for p in parties):
             verdicts[bid["id"]] = "lacks_experience"
-        elif any(100 * p["capacity"] < p["share"] * terms["min_capacity"] for p in parties):
+        elif any(100 * (p["capacity"] - p["committed"]) < p["share"] * terms["min_capacity"]
+                 for p in parties):
             verdicts[bid["id"]] = "lacks_capacity"
         else:
             winner, verdicts[bid["id"]] = bid["id"], "won"
