@@ -22,9 +22,14 @@ pub fn Job.committed_by(self, registration: Str) -> Int {
   @commitments.filter(each => each.registration == registration).sum(each => each.cents)
 }
 
-pub type Standing = held(Job) | unawarded
+pub type Standing = held(Job) | completed(bid: Text) | unawarded
 
-pub data Award { standing: Standing }
+pub type Event = | completed
+
+pub data Entry { at: Moment, bid: Text, event: Event }
+
+// The history has what has happened since closing, oldest first.
+pub data Award { standing: Standing, history: List<Entry> = [] }
 
 pub fn Award.new(outcome: Outcome, terms: Terms) -> Award {
   winner = outcome.winner() else return Award { standing: :unawarded }

@@ -13,6 +13,7 @@ import server/saved_state
 import ./access
 import ./accounts
 import ./award
+import ./awards
 import ./bids
 import ./closing
 import ./firms
@@ -35,6 +36,7 @@ claim never uses award.decide except [closing.close]
 
 fn add_routes(edit router: http.Router<Text>) {
   accounts.add_routes(edit router)
+  awards.add_routes(edit router)
   bids.add_routes(edit router)
   closing.add_routes(edit router)
   firms.add_routes(edit router)

@@ -4,7 +4,7 @@ import server/request_search
 import server/scenarios { anonymous }
 import server/two_worlds
 import ./scene {
-  agree_to, bid_alone, enroll, firm_record, log_in, propose, publish_roof, result_of,
+  agree_to, bid_alone, complete_bid, enroll, firm_record, log_in, propose, publish_roof, result_of,
   retire_account, with_server,
 }
 
@@ -12,6 +12,11 @@ import ./scene {
 fn renew_password(name: Str) {
   same = "password={name}+password&new_password={name}+password"
   expect log_in(name).post("/password", same, :form).status() == 200
+}
+
+// Nor can they guess a bid's id for the routes that end a job.
+fn try_to_end_job(outsiders: [scenarios.TestClient], tender: Str, bid: Str = "a guess") {
+  for outsider in outsiders { _ = complete_bid(outsider, tender, bid) }
 }
 
 fn set_up_customer(name: Str) -> Customer {
@@ -32,7 +37,12 @@ fn set_up_customer(name: Str) -> Customer {
   Customer {
     people: [firm.client, partner.client],
     staff: [admin],
-    staff_only: ["POST /tenders", "PUT /firms/:id", "PUT /firms/:id/retirement"],
+    staff_only: [
+      "POST /tenders",
+      "PUT /firms/:id",
+      "PUT /firms/:id/retirement",
+      "POST /tenders/:tender/award/completion",
+    ],
     leavers: [(spare, spare.new_request("POST", "/logout", ""))],
   }
 }
@@ -45,6 +55,7 @@ test "each route keeps firms apart" with scenarios {
     :shared("GET /firms/:id/jobs"),
     :shared("GET /tenders"),
     :shared("GET /tenders/:id"),
+    :shared("GET /tenders/:tender/award"),
     :shared("GET /tenders/:tender/result"),
     :outlives_removal("GET /tenders/:tender/result"),  // It needs no sign-in.
     :shared_input("/tenders/:tender/*", "tender"),  // Tenders are open to all, but bids aren't.
@@ -78,6 +89,7 @@ test "before closing, nobody else can tell whether a firm has bid" with scenario
     // Nor in whether her registration can move to another account.
     _ = admin.put("/firms/{ann.id}", firm_record("madeup"))
     _ = admin.put("/firms/{cy.id}", firm_record("ann"))
+    try_to_end_job([admin, bo.client, anonymous()], roof)
   })
 }
 
@@ -95,6 +107,7 @@ test "retiring an account doesn't show whether it has a bid" with scenarios {
     _ = retire_account(admin, ann)
     _ = propose(bo, roof, 910_000, [(ann, 50)])
     _ = admin.put("/firms/{bo.id}", firm_record("ann"))
+    try_to_end_job([admin, bo.client, anonymous()], roof)
   })
 }
 
@@ -112,6 +125,7 @@ test "before closing, nobody else can tell a partnership's amount or picks" with
     )
 
     _ = agree_to(bo, roof, proposal)
+    try_to_end_job([admin, cy.client, anonymous()], roof, proposal.text_at("id"))
   })
 }
 
@@ -128,6 +142,7 @@ test "before closing, nobody else can tell whether two firms have joined up" wit
     )
 
     _ = propose(cy, roof, 910_000, [(ann, 30), (bo, 30)])
+    try_to_end_job([admin, cy.client, anonymous()], roof)
   })
 }
 
@@ -153,5 +168,7 @@ test "even after closing, nobody else can tell what an unagreed proposal offered
       _ = outsider.put("{path}/agreement", "")
       _ = outsider.delete(path)
     }
+
+    try_to_end_job([admin, cy.client, anonymous()], roof, proposal.text_at("id"))
   })
 }

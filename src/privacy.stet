@@ -1,14 +1,16 @@
 // Proves that asking for someone else's bid by its id gives nothing away. Nothing calls this code.
 import error
 import server/saved_state { Tx }
+import ./awards
 import ./bid { Bid }
 import ./bids
+import ./job { Award }
 import ./state { InTender, State }
 
 // Each route that takes a bid's id. Add a case for each new one.
-pub type Attempt = agree | withdraw
+pub type Attempt = agree | withdraw | complete
 
-type Answer = agreed(Bid) | withdrawn | refused(error.Error)
+type Answer = agreed(Bid) | withdrawn | ended(Award) | refused(error.Error)
 
 fn make(edit state: State, tx: Tx, attempt: Attempt, tender: Str, id: Str) -> Answer {
   match attempt {
@@ -17,6 +19,7 @@ fn make(edit state: State, tx: Tx, attempt: Attempt, tender: Str, id: Str) -> An
       bids.remove_bid(edit state, tx, tender, id)
       :withdrawn
     }
+    :complete => :ended(awards.complete_job(edit state, tx, tender, id))
   }
 }
 

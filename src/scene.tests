@@ -122,3 +122,23 @@ pub fn jobs_of(firm: Account) -> List<(Text, Int)> {
     ("/tenders/{page.text_at("jobs.{i}.tender")}", page.int_at("jobs.{i}.committed"))
   })
 }
+
+// The ids of a result's bids, in its order.
+pub fn bid_ids(tender: Str) -> List<Text> {
+  result = result_of(tender)
+  List.filled_by(result.int_at("bids.size"), i => result.text_at("bids.{i}.id"))
+}
+
+pub fn award_at(tender: Str) -> Reply { anonymous().get("{tender}/award") }
+
+// Each entry's bid and event.
+pub fn history_of(tender: Str) -> List<(Text, Text)> {
+  award = award_at(tender)
+  List.filled_by(award.int_at("history.size"), i => {
+    (award.text_at("history.{i}.bid"), award.text_at("history.{i}.event"))
+  })
+}
+
+pub fn complete_bid(admin: TestClient, tender: Str, bid: Str) -> Reply {
+  admin.post("{tender}/award/completion", json.object().put("bid", bid).finish())
+}

@@ -298,6 +298,20 @@ pub State is saved_state.Stored {
       tx.keeps_rule("only the administrator changes an award", changed_by_admin)
     proved require kept_changed_by_admin
 
+    history_grows = awards.all_changes(before.awards, (_, was, now) => match (was, now) {
+      (some(earlier), some(later)) =>
+        later.history.first_items(earlier.history.size) == earlier.history
+      else => true
+    })
+
+    kept_history_grows = tx.keeps_rule("an award's history only grows", history_grows)
+    proved require kept_history_grows
+
+    ended_for_good = awards.all_old_rows(before.awards, award => award.standing is :held(_))
+    kept_ended_for_good =
+      tx.keeps_rule("an award that's completed or unawarded never changes", ended_for_good)
+    proved require kept_ended_for_good
+
     registered = awards.all_changes(before.awards, (_, _, now) => {
       if now is some(award) { after.has_current_registrations(award) } else { true }
     })

@@ -2,7 +2,7 @@
 // would notice if a rule were weakened or removed.
 import ./award
 import ./bid { Amount, Stake }
-import ./job { Commitment, Job }
+import ./job { Commitment, Entry, Job }
 import ./scene { roof_terms }
 import ./target
 import ./terms { Percent }
@@ -332,4 +332,20 @@ test "no firm is given a job that, with those it holds, takes it past its capaci
     close_roof(edit s)
     s.awards.put("roof", held_by_ann(Cents(cents)))
   }) == if cents == 300 { "" } else { "no firm is given a job past its capacity" }
+}
+
+test "an award's history only grows" {
+  first = Entry { at: closes_at, bid: "1", event: :completed }
+  second = Entry { ..first, bid: "2" }
+  state = with_award(Award { ..held_by_ann(), history: [first] })
+  history: List<Entry> = each([first, second], [], [second], [second, first])
+  expect broken_rule(state, "chair", closes_at, s => {
+    s.awards.put("roof", Award { ..held_by_ann(), history })
+  }) == if history == [first, second] { "" } else { "an award's history only grows" }
+}
+
+test "an award that's completed or unawarded never changes" {
+  state = with_award(Award { standing: each(:completed("1"), :unawarded) })
+  expect broken_rule(state, "chair", closes_at, s => s.awards.put("roof", held_by_ann()))
+    == "an award that's completed or unawarded never changes"
 }

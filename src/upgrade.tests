@@ -1,12 +1,22 @@
-// Opens data that was written before accounts could be retired, and while partners pooled their
-// experience. On each of its two tenders, "novice" has no experience and bid 930,000 for 99%,
-// "veteran" has the other 1%, and "bob" bid 950,000.
+// Opens data that earlier releases wrote.
 import server/scenarios { anonymous, day, wait }
 import ./main
-import ./scene { result_of }
+import ./scene { award_at, bid_ids, complete_bid, log_in, result_of, verdicts }
 
 with scenarios
 
+fn with_data(data: [(Str, [u8])], scene: fn()) {
+  paths = data.map(((name, _)) => "data/{name}")
+  files = List.filled_by(paths.size, i => (paths[i][..], data[i].1))
+
+  // A real password hash can't be checked in a scene, so this adds another administrator.
+  settings = ["ADMIN_NAME=deputy", "ADMIN_PASSWORD=deputy password"]
+  scenarios.run(main.main, settings: settings, files: files, scene)
+}
+
+// This was written before accounts could be retired, and while partners pooled their experience. On
+// each of its two tenders, "novice" has no experience and bid 930,000 for 99%, "veteran" has the
+// other 1%, and "bob" bid 950,000.
 const old_data = embed "../test/old_data/"
 const old_result: [u8] = embed "../test/old_result.json"
 
@@ -14,9 +24,7 @@ const closed_tender = "/tenders/2512e97307a10935fcac2c20c944b21b"
 const open_tender = "/tenders/469881c3081702398a0712c70b8e47bf"
 
 test "an old result stays as it was, an open tender gets the new rule, and no firm is retired" {
-  paths = old_data.map(((name, _)) => "data/{name}")
-  files = List.filled_by(paths.size, i => (paths[i][..], old_data[i].1))
-  scenarios.run(main.main, files: files, () => {
+  with_data(old_data, () => {
     expect result_of(closed_tender).text_at("bids.0.verdict") == "won"
     register = anonymous().get("/firms")
     expect register.int_at("firms.size") == 3
@@ -28,5 +36,30 @@ test "an old result stays as it was, an open tender gets the new rule, and no fi
       == ["lacks_experience", "won"]
     expect result_of(closed_tender).bytes()
       == old_result.replace(`"capacity":2000`, `"capacity":2000,"committed":0`)
+  })
+}
+
+// Here Ann has won one tender, ahead of Bob, and has bid on an open one. A third had no bids.
+const data_before_awards = embed "../test/data_before_awards/"
+const result_before_awards: [u8] = embed "../test/result_before_awards.json"
+
+test "a job that was won before awards were kept counts as completed, and uses no capacity" {
+  won = "/tenders/d189275c0db846a0c524683a6a4a8956"
+  empty = "/tenders/3847f2d6e6ef2b9a955ad023ca024c9d"
+  open = "/tenders/dc37a45611333da691b3133b58ac85b3"
+  ann = "/firms/m0664a316b8d72835c8b7a702d1ddd2b3"
+  with_data(data_before_awards, () => {
+    anns_bid = bid_ids(won)[0]
+    expect award_at(won).body
+      == `{"status":"completed","bid":"ID","history":[]}`.replace("ID", anns_bid)
+    expect award_at(empty).body == `{"status":"unawarded","bid":null,"history":[]}`
+    expect complete_bid(log_in("deputy"), won, anns_bid).text_at("error") == "not_held"
+    expect anonymous().get(ann).int_at("committed") == 0
+    expect award_at(open).text_at("error") == "not_closed"
+
+    wait(day)
+    expect verdicts(open) == ["won"] and anonymous().get(ann).int_at("committed") == 800
+    expect result_of(won).bytes()
+      == result_before_awards.replace(`"capacity":1000`, `"capacity":1000,"committed":0`)
   })
 }
