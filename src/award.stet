@@ -66,13 +66,13 @@ spec fn shares_a_firm(bid: OpenedBid, bids: [OpenedBid]) -> Bool {
   any party in bid.parties { bids.count(each => includes(each, party.firm)) > 1 }
 }
 
-spec fn has_experience(bid: OpenedBid, terms: Terms) -> Bool {
-  every party in bid.parties { 100 * party.experience >= party.share * terms.min_experience }
+spec fn has_experience(parties: [Party], terms: Terms) -> Bool {
+  every party in parties { 100 * party.experience >= party.share * terms.min_experience }
 }
 
 // What the job would tie up under this registration.
-spec fn needed_from(bid: OpenedBid, registration: Str, terms: Terms) -> Int {
-  bid.parties.sum(party => {
+spec fn needed_from(parties: [Party], registration: Str, terms: Terms) -> Int {
+  parties.sum(party => {
     if party.registration == registration {
       (party.share * terms.min_capacity + 99) / 100
     } else {
@@ -81,14 +81,24 @@ spec fn needed_from(bid: OpenedBid, registration: Str, terms: Terms) -> Int {
   })
 }
 
-spec fn has_capacity(bid: OpenedBid, terms: Terms) -> Bool {
-  every party in bid.parties {
-    party.committed + needed_from(bid, party.registration, terms) <= party.capacity
+spec fn has_capacity(parties: [Party], terms: Terms) -> Bool {
+  every party in parties {
+    party.committed + needed_from(parties, party.registration, terms) <= party.capacity
   }
 }
 
 spec fn qualifies(bid: OpenedBid, terms: Terms) -> Bool {
-  has_experience(bid, terms) and has_capacity(bid, terms)
+  has_experience(bid.parties, terms) and has_capacity(bid.parties, terms)
+}
+
+// Says that this is the verdict on a bid that's examined, at closing or after a forfeit.
+pub spec fn is_fair(verdict: Verdict, parties: [Party], terms: Terms) -> Bool {
+  match verdict {
+    :lacks_experience => not has_experience(parties, terms)
+    :lacks_capacity => has_experience(parties, terms) and not has_capacity(parties, terms)
+    :won => has_experience(parties, terms) and has_capacity(parties, terms)
+    :excluded | :below_floor | :above_ceiling | :not_examined => false
+  }
 }
 
 spec fn could_win(bid: OpenedBid, bids: [OpenedBid], band: Band, terms: Terms) -> Bool {
@@ -117,9 +127,8 @@ spec fn is_right(
     :excluded => is_doubled
     :below_floor => not is_doubled and bid.amount < band.floor
     :above_ceiling => not is_doubled and bid.amount > band.target
-    :lacks_experience => is_examined and not has_experience(bid, terms)
-    :lacks_capacity => is_examined and has_experience(bid, terms) and not has_capacity(bid, terms)
-    :won => is_examined and qualifies(bid, terms)
+    :lacks_experience | :lacks_capacity | :won =>
+      is_examined and is_fair(row.verdict, bid.parties, terms)
     :not_examined => is_inside and is_beaten
   }
 }
@@ -276,13 +285,18 @@ fn judge(
   if bid.amount < band.floor { return :below_floor }
   if bid.amount > band.target { return :above_ceiling }
   if has_winner { return :not_examined }
+  examine_firms(bid.parties, terms)
+}
 
-  // Each firm has to be fit for its own share of the work. A partner's surplus covers nobody else.
-  if bid.parties.any(party => 100 * party.experience < party.share * terms.min_experience) {
+// Each firm has to be fit for its own share of the work. A partner's surplus covers nobody else.
+pub fn examine_firms(parties: [Party], terms: Terms) -> Verdict {
+  claim is_fair(result, parties, terms)
+
+  if parties.any(party => 100 * party.experience < party.share * terms.min_experience) {
     return :lacks_experience
   }
 
-  if bid.parties.any(party => party.capacity - party.committed < bid.load_on(party, terms)) {
+  if parties.any(party => party.capacity - party.committed < load_on(party, parties, terms)) {
     return :lacks_capacity
   }
 
@@ -291,10 +305,10 @@ fn judge(
 
 // This is just the party's own commitment, unless a correction has left a partner with the same
 // registration. They're then one firm, which needs room for both shares.
-fn OpenedBid.load_on(self, party: Party, terms: Terms) -> i128 {
-  claim result == needed_from(self, party.registration, terms)
+fn load_on(party: Party, parties: [Party], terms: Terms) -> i128 {
+  claim result == needed_from(parties, party.registration, terms)
 
-  @parties.sum(each => {
+  parties.sum(each => {
     i128(if each.registration == party.registration { each.commitment(terms) } else { 0 })
   })
 }

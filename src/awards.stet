@@ -4,17 +4,25 @@ import json { Json }
 import server/http { Anyone, Request, Response, Staff }
 import server/saved_state { Tx }
 import server/verbs { Verbs }
-import ./job { Award, Entry }
+import ./award { OpenedBid, Party }
+import ./job { Award, Entry, Reason }
 import ./state { database, State }
 
 pub fn add_routes(edit router: http.Router<Text>) {
   router.read("GET /tenders/:tender/award", show)
   router.write("POST /tenders/:tender/award/completion", complete)
+  router.write("POST /tenders/:tender/award/forfeit", forfeit)
 }
 
 type Status = held | completed | unawarded
 
-data EntryView is Json { at: Moment, bid: Text, event: Text }
+data EntryView is Json {
+  at: Moment,
+  bid: Text,
+  event: Text,
+  reason: Text? = none,
+  parties: List<Party>? = none,
+}
 
 data AwardView { status: Status, bid: Text?, history: List<EntryView> }
 AwardView is Json { writes_null = true }
@@ -23,6 +31,8 @@ fn entry_view(entry: Entry) -> EntryView {
   Entry { at, bid, event } = entry
   match event {
     :completed => EntryView { at, bid, event: "completed" }
+    :forfeited(reason) => EntryView { at, bid, event: "forfeited", reason }
+    :examined(verdict, parties) => EntryView { at, bid, event: verdict.name, parties }
   }
 }
 
@@ -72,5 +82,38 @@ pub fn complete_job(edit state: State, tx: Tx, tender: Str, bid: Str) -> Award {
   award.standing = :completed(bid)
   award.history.push(Entry { at: tx.now, bid, event: :completed })
   state.awards.put(tender, award)
+  award
+}
+
+data Forfeit is Json { bid: Text, reason: Reason }
+
+fn forfeit(admin: Staff<Text>, request: Request, tender: Str, sent: Forfeit) -> Response {
+  database.write(request, admin, (state, tx) => {
+    http.json_of(200, view(forfeit_job(edit state, tx, tender, sent.bid, sent.reason)))
+  })
+}
+
+pub fn forfeit_job(edit state: State, tx: Tx, tender: Str, bid: Str, reason: Reason) -> Award {
+  var freed = award_held_by(state, tender, bid)
+  freed.standing = :unawarded
+  freed.history.push(Entry { at: tx.now, bid, event: :forfeited(reason) })
+
+  // This comes first, since a correction can leave a waiting bid with the holder's registration.
+  state.awards.put(tender, freed)
+  award = passed_on(state, tender, freed, tx.now)
+  state.awards.put(tender, award)
+  award
+}
+
+// Examines the waiting bids on their firms' records and commitments as they are now.
+fn passed_on(state: State, tender: Str, freed: Award, now: Moment) -> Award {
+  terms = state.tenders.get(tender)?.terms else panic("an award has a tender")
+  outcome = state.outcomes.get(tender) else panic("an award has a result")
+  waiting = freed.waiting(outcome).map(bid => {
+    OpenedBid { ..bid, parties: bid.parties.map(party => state.party(party.firm, party.share)) }
+  })
+
+  var award = freed
+  award.pass_on(waiting, terms, now)
   award
 }

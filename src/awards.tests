@@ -1,10 +1,11 @@
 import time
-import server/scenarios { anonymous, day, kill, start, wait }
+import server/scenarios { Reply, TestClient, anonymous, day, kill, start, wait }
 import ./scene {
-  Account, award_at, bid_alone, bid_ids, committed, complete_bid, enroll, firm_record, history_of,
-  jobs_of, log_in, publish_roof, result_of, retire_account, run_tender, sign_up, verdicts,
-  with_server,
+  Account, agree_to, forfeit_bid, propose, award_at, bid_alone, bid_ids, committed, complete_bid,
+  enroll, firm_record, history_of, jobs_of, log_in, publish_roof, result_of, retire_account,
+  run_tender, sign_up, verdicts, with_server,
 }
+import ./terms { Cents }
 
 with scenarios
 
@@ -13,7 +14,11 @@ fn enroll_all(names: [Str]) -> List<Account> {
   names.map(name => enroll(admin, name, 900, 1_000))
 }
 
-fn is_not_held(reply: scenarios.Reply) -> Bool {
+fn end_both_ways(client: TestClient, tender: Str, bid: Str) -> List<Reply> {
+  [complete_bid(client, tender, bid), forfeit_bid(client, tender, bid)]
+}
+
+fn is_not_held(reply: Reply) -> Bool {
   reply.status() == 409 and reply.text_at("error") == "not_held"
 }
 
@@ -39,6 +44,7 @@ test "completing a job frees its capacity for good, and reopens no earlier decis
     kill()
     start([])
     expect is_not_held(complete_bid(admin, roof, anns_bid))
+    expect is_not_held(forfeit_bid(admin, roof, anns_bid))
     expect award_at(roof).body == done.body
     expect verdicts(run_tender(admin, [ann])) == ["won"]
   })
@@ -63,33 +69,117 @@ test "replacing an account frees nothing, and both accounts show the firm's jobs
   })
 }
 
+test "a forfeit passes the job to the cheapest waiting bid that qualifies, and none gets two tries" {
+  with_server(() => {
+    (admin, firms) = (log_in("chair"), enroll_all(["dee", "ann", "bob", "cy", "eve", "fay"]))
+    (ann, bob, cy, eve) = (firms[1], firms[2], firms[3], firms[4])
+    roof = publish_roof(admin)
+    for at, amount in [800_000, 920_000, 930_000, 940_000, 950_000, 1_100_000] {
+      _ = bid_alone(firms[at], roof, amount)
+    }
+
+    wait(day)
+    (result, bids) = (result_of(roof), bid_ids(roof))
+    expect result.text_at("winner") == bids[1]
+    _ = admin.put("/firms/{bob.id}", firm_record("bob", 499, 1_000))
+    _ = run_tender(admin, [cy])
+    _ = retire_account(admin, eve)
+
+    passed = forfeit_bid(admin, roof, bids[1])
+    expect passed.status() == 200
+    expect passed.text_at("status") == "held" and passed.text_at("bid") == bids[4]
+    history: List<(Text, Text)> = [
+      (bids[1], "forfeited"),
+      (bids[2], "lacks_experience"),
+      (bids[3], "lacks_capacity"),
+      (bids[4], "won"),
+    ]
+
+    expect passed.text_at("history.0.reason") == "won't sign"
+    expect passed.int_at("history.1.parties.0.experience") == 499
+    expect passed.int_at("history.2.parties.0.committed") == 800
+    expect passed.json_at("history.3.parties") == result.json_at("bids.4.parties")
+    for _ in 0..2 {
+      expect is_not_held(forfeit_bid(admin, roof, bids[1]))
+      expect award_at(roof).body == passed.body and history_of(roof) == history
+      expect committed(ann) == 0 and committed(eve) == 800
+      expect result_of(roof).body == result.body
+      kill()
+      start([])
+    }
+
+    _ = admin.put("/firms/{bob.id}", firm_record("bob", 900, 1_000))
+    ended = forfeit_bid(admin, roof, bids[4])
+    expect ended.text_at("status") == "unawarded" and ended.json_at("bid") == "null"
+    expect history_of(roof) == history + [(bids[4], "forfeited")]
+    expect firms.map(firm => committed(firm)) == [0, 0, 0, 800, 0, 0]
+  })
+}
+
+test "a waiting bid can use the capacity that the same forfeit frees" {
+  with_server(() => {
+    (admin, firms) = (log_in("chair"), enroll_all(["ann", "bob"]))
+    roof = run_tender(admin, firms)
+    _ = retire_account(admin, firms[0])
+    expect admin.put("/firms/{firms[1].id}", firm_record("ann")).int_at("committed") == 800
+    expect forfeit_bid(admin, roof, bid_ids(roof)[0]).text_at("bid") == bid_ids(roof)[1]
+    expect committed(firms[1]) == 800
+  })
+}
+
+test "two waiting partners that now show one registration can't take it past its capacity" {
+  with_server(() => {
+    (admin, firms) = (log_in("chair"), enroll_all(["ann", "bob", "cy"]))
+    (bob, cy, roof) = (firms[1], firms[2], publish_roof(admin))
+    _ = bid_alone(firms[0], roof, 920_000)
+    _ = agree_to(cy, roof, propose(bob, roof, 930_000, [(cy, 50)]))
+    wait(day)
+    held = each(200, 201)
+    _ = run_tender(admin, [bob], Cents(held))
+    _ = retire_account(admin, bob)
+    expect admin.put("/firms/{cy.id}", firm_record("bob", 900, 1_000)).status() == 200
+
+    expect forfeit_bid(admin, roof, bid_ids(roof)[0]).text_at("history.1.event")
+      == if held == 200 { "won" } else { "lacks_capacity" }
+    expect committed(cy) == if held == 200 { 1_000 } else { 201 }
+  })
+}
+
 test "only the administrator ends a job, and only the holder's" {
   with_server(() => {
     (admin, firms) = (log_in("chair"), enroll_all(["ann", "bob"]))
     roof = run_tender(admin, firms)
     (bids, before) = (bid_ids(roof), award_at(roof).body)
     for firm in firms {
-      expect complete_bid(firm.client, roof, bids[0]).status() == 403
+      expect end_both_ways(firm.client, roof, bids[0]).all(reply => reply.status() == 403)
     }
 
-    expect complete_bid(anonymous(), roof, bids[0]).status() == 401
-    for other in [bids[1], "nothing", ""] { expect is_not_held(complete_bid(admin, roof, other)) }
+    expect end_both_ways(anonymous(), roof, bids[0]).all(reply => reply.status() == 401)
+    for other in [bids[1], "nothing", ""] {
+      expect end_both_ways(admin, roof, other).all(reply => is_not_held(reply))
+    }
+
     expect admin.post("{roof}/award/completion", "\{}").status() == 400
+    longest = "é".repeat(1_000)
+    for reason in ["", " ", "\n\u{3000}", "{longest}."] {
+      expect forfeit_bid(admin, roof, bids[0], reason).status() == 400
+    }
+
     expect award_at(roof).body == before and committed(firms[0]) == 800
+    expect forfeit_bid(admin, roof, bids[0], longest).text_at("history.0.reason") == longest
   })
 }
 
 test "there's no award before there's a result, and nobody has it if nobody won" {
   with_server(() => {
     (admin, ann) = (log_in("chair"), enroll_all(["ann"])[0])
-    (roof, gate) = (publish_roof(admin), publish_roof(admin))
+    (roof, gate, unknown) = (publish_roof(admin), publish_roof(admin), "/tenders/nothing")
     bid = bid_alone(ann, roof, 800_000).text_at("id")
-    for reply in [award_at(roof), complete_bid(admin, roof, bid)] {
+    for reply in end_both_ways(admin, roof, bid) + [award_at(roof)] {
       expect reply.status() == 409 and reply.text_at("error") == "not_closed"
     }
 
-    unknown = "/tenders/nothing"
-    for reply in [award_at(unknown), complete_bid(admin, unknown, bid)] {
+    for reply in end_both_ways(admin, unknown, bid) + [award_at(unknown)] {
       expect reply.status() == 404
     }
 
@@ -97,7 +187,7 @@ test "there's no award before there's a result, and nobody has it if nobody won"
     for tender in [roof, gate] {
       _ = result_of(tender)
       expect award_at(tender).body == `{"status":"unawarded","bid":null,"history":[]}`
-      expect is_not_held(complete_bid(admin, tender, bid))
+      expect end_both_ways(admin, tender, bid).all(reply => is_not_held(reply))
     }
   })
 }

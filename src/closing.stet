@@ -8,7 +8,7 @@ import server/saved_state { Tx }
 import server/store
 import server/verbs { Verbs }
 import ./access
-import ./award { JudgedBid, OpenedBid, Outcome, Party, Verdict }
+import ./award { JudgedBid, OpenedBid, Outcome, Verdict }
 import ./bid { Bid }
 import ./job { Award }
 import ./state { database, State, Tender }
@@ -89,19 +89,7 @@ pub fn due_tender_closes(edit state: State, edit tx: Tx, id: Str) {
 fn opened(state: State, id: Str, bid: Bid) -> OpenedBid {
   claim result.id == id and state.is_true_copy(result, bid)
 
-  parties = bid.stakes.map(stake => {
-    firm = state.firms.get(stake.firm) else panic("a firm is never removed from the register")
-    Party {
-      firm: stake.firm,
-      name: firm.name,
-      share: stake.share,
-      experience: firm.experience,
-      capacity: firm.capacity,
-      committed: state.committed(firm.registration),
-      registration: firm.registration,
-    }
-  })
-
+  parties = bid.stakes.map(stake => state.party(stake.firm, stake.share))
   OpenedBid { id, amount: bid.amount, picks: bid.picks, sealed_at: bid.sealed_at, parties }
 }
 

@@ -1,5 +1,5 @@
 // What becomes of a job once its tender has closed.
-import ./award { OpenedBid, Outcome }
+import ./award { OpenedBid, Outcome, Party, Verdict, examine_firms }
 import ./terms { Cents, Terms }
 
 // What one account has tied up in a job. It counts under the registration that the account shows
@@ -24,7 +24,10 @@ pub fn Job.committed_by(self, registration: Str) -> Int {
 
 pub type Standing = held(Job) | completed(bid: Text) | unawarded
 
-pub type Event = | completed
+pub type Reason = Text
+  where not it.is_blank() and it.size <= 2_000, "must be 1 to 2,000 bytes, and not blank"
+
+pub type Event = completed | forfeited(Reason) | examined(Verdict, List<Party>)
 
 pub data Entry { at: Moment, bid: Text, event: Event }
 
@@ -38,6 +41,26 @@ pub fn Award.new(outcome: Outcome, terms: Terms) -> Award {
 
 pub fn Award.job(self) -> read Job? {
   if @standing is :held(job) { job } else { none }
+}
+
+// The bids that the job could still pass to, in the result's order.
+pub fn Award.waiting(self, outcome: Outcome) -> List<OpenedBid> {
+  examined = Set.of(@history.map(entry => entry.bid))
+  outcome.bids
+    .filter(row => row.verdict is :not_examined and not examined.has(row.bid.id))
+    .map(row => row.bid)
+}
+
+// Examines these bids in turn, until one qualifies and takes the job.
+pub fn Award.pass_on(edit self, bids: [OpenedBid], terms: Terms, now: Moment) {
+  for bid in bids {
+    verdict = examine_firms(bid.parties, terms)
+    @history.push(Entry { at: now, bid: bid.id, event: :examined(verdict, bid.parties) })
+    if verdict is :won {
+      @standing = :held(job_for(bid, terms))
+      return
+    }
+  }
 }
 
 pub fn Award.correct_registration(edit self, firm: Str, registration: Str) {

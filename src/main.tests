@@ -4,8 +4,8 @@ import server/request_search
 import server/scenarios { anonymous }
 import server/two_worlds
 import ./scene {
-  agree_to, bid_alone, complete_bid, enroll, firm_record, log_in, propose, publish_roof, result_of,
-  retire_account, with_server,
+  agree_to, bid_alone, complete_bid, enroll, firm_record, forfeit_bid, log_in, propose,
+  publish_roof, result_of, retire_account, with_server,
 }
 
 // The searches can't guess a password, so this shows them a change that works.
@@ -16,7 +16,10 @@ fn renew_password(name: Str) {
 
 // Nor can they guess a bid's id for the routes that end a job.
 fn try_to_end_job(outsiders: [scenarios.TestClient], tender: Str, bid: Str = "a guess") {
-  for outsider in outsiders { _ = complete_bid(outsider, tender, bid) }
+  for outsider in outsiders {
+    _ = complete_bid(outsider, tender, bid)
+    _ = forfeit_bid(outsider, tender, bid)
+  }
 }
 
 fn set_up_customer(name: Str) -> Customer {
@@ -42,6 +45,7 @@ fn set_up_customer(name: Str) -> Customer {
       "PUT /firms/:id",
       "PUT /firms/:id/retirement",
       "POST /tenders/:tender/award/completion",
+      "POST /tenders/:tender/award/forfeit",
     ],
     leavers: [(spare, spare.new_request("POST", "/logout", ""))],
   }

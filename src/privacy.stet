@@ -4,11 +4,11 @@ import server/saved_state { Tx }
 import ./awards
 import ./bid { Bid }
 import ./bids
-import ./job { Award }
+import ./job { Award, Reason }
 import ./state { InTender, State }
 
 // Each route that takes a bid's id. Add a case for each new one.
-pub type Attempt = agree | withdraw | complete
+pub type Attempt = agree | withdraw | complete | forfeit(Reason)
 
 type Answer = agreed(Bid) | withdrawn | ended(Award) | refused(error.Error)
 
@@ -20,6 +20,7 @@ fn make(edit state: State, tx: Tx, attempt: Attempt, tender: Str, id: Str) -> An
       :withdrawn
     }
     :complete => :ended(awards.complete_job(edit state, tx, tender, id))
+    :forfeit(reason) => :ended(awards.forfeit_job(edit state, tx, tender, id, reason))
   }
 }
 

@@ -142,3 +142,7 @@ pub fn history_of(tender: Str) -> List<(Text, Text)> {
 pub fn complete_bid(admin: TestClient, tender: Str, bid: Str) -> Reply {
   admin.post("{tender}/award/completion", json.object().put("bid", bid).finish())
 }
+
+pub fn forfeit_bid(admin: TestClient, tender: Str, bid: Str, reason: Str = "won't sign") -> Reply {
+  admin.post("{tender}/award/forfeit", json.object().put("bid", bid).put("reason", reason).finish())
+}

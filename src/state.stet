@@ -4,11 +4,11 @@ import json { Json }
 import server/private_rows { Private }
 import server/saved_state { Tx }
 import server/store
-import ./award { OpenedBid, Outcome }
+import ./award { OpenedBid, Outcome, Party }
 import ./bid { Bid, max_parties }
 import ./job { Award }
 import ./target
-import ./terms { Cents, Name, Terms }
+import ./terms { Cents, Name, Percent, Terms }
 
 pub const admin_role = 1
 
@@ -123,6 +123,29 @@ pub fn State.committed(self, registration: Str) -> Size {
   @awards.sum_by(it => it.held, registration)
 }
 
+// Says that the party has its own account's record and its firm's commitments, as they are now.
+pub spec fn State.is_current(self, party: Party) -> Bool {
+  @firms.row(party.firm) is some(firm)
+    and (party.name, party.registration, party.experience, party.capacity)
+      == (firm.name, firm.registration, firm.experience, firm.capacity)
+    and party.committed == @committed(firm.registration)
+}
+
+pub fn State.party(self, id: Str, share: Percent) -> Party {
+  claim (result.firm, result.share) == (id, share) and @is_current(result)
+
+  firm = @firms.get(id) else panic("a firm is never removed from the register")
+  Party {
+    firm: id,
+    name: firm.name,
+    share,
+    experience: firm.experience,
+    capacity: firm.capacity,
+    committed: @committed(firm.registration),
+    registration: firm.registration,
+  }
+}
+
 // Says that no tender that's still open comes before this one, by closing time and then by id.
 pub spec fn State.is_first_in_line(self, id: Str) -> Bool {
   @tenders.row(id) is some(first) and not first.is_closed and every other: Text {
@@ -176,10 +199,7 @@ pub spec fn State.is_true_copy(self, opened: OpenedBid, bid: Bid) -> Bool {
     and opened.parties.size == bid.stakes.size
     and every at, party in opened.parties {
       (party.firm, party.share) == (bid.stakes[at].firm, bid.stakes[at].share)
-        and @firms.row(party.firm) is some(firm)
-        and (party.name, party.registration, party.experience, party.capacity)
-          == (firm.name, firm.registration, firm.experience, firm.capacity)
-        and party.committed == @committed(firm.registration)
+        and @is_current(party)
     }
 }
 

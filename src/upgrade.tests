@@ -1,7 +1,7 @@
 // Opens data that earlier releases wrote.
 import server/scenarios { anonymous, day, wait }
 import ./main
-import ./scene { award_at, bid_ids, complete_bid, log_in, result_of, verdicts }
+import ./scene { award_at, bid_ids, complete_bid, forfeit_bid, log_in, result_of, verdicts }
 
 with scenarios
 
@@ -53,7 +53,11 @@ test "a job that was won before awards were kept counts as completed, and uses n
     expect award_at(won).body
       == `{"status":"completed","bid":"ID","history":[]}`.replace("ID", anns_bid)
     expect award_at(empty).body == `{"status":"unawarded","bid":null,"history":[]}`
-    expect complete_bid(log_in("deputy"), won, anns_bid).text_at("error") == "not_held"
+    admin = log_in("deputy")
+    for reply in [complete_bid(admin, won, anns_bid), forfeit_bid(admin, won, anns_bid)] {
+      expect reply.text_at("error") == "not_held"
+    }
+
     expect anonymous().get(ann).int_at("committed") == 0
     expect award_at(open).text_at("error") == "not_closed"
 
