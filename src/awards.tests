@@ -1,5 +1,6 @@
+import tasks
 import time
-import server/scenarios { Reply, TestClient, anonymous, day, kill, start, wait }
+import server/scenarios { Reply, TestClient, anonymous, day, kill, power_loss, start, wait }
 import ./scene {
   Account, agree_to, forfeit_bid, propose, award_at, bid_alone, bid_ids, committed, complete_bid,
   enroll, firm_record, history_of, jobs_of, log_in, publish_roof, result_of, retire_account,
@@ -189,5 +190,59 @@ test "there's no award before there's a result, and nobody has it if nobody won"
       expect award_at(tender).body == `{"status":"unawarded","bid":null,"history":[]}`
       expect end_both_ways(admin, tender, bid).all(reply => is_not_held(reply))
     }
+  })
+}
+
+test "of several requests to end one job at once, just one is taken" {
+  with_server(() => {
+    (admin, firms) = (log_in("chair"), enroll_all(["ann", "bob", "cy"]))
+    roof = run_tender(admin, firms)
+    bids = bid_ids(roof)
+    statuses = simulate(only: [], () => tasks.map_index(3, i => match i {
+      0 => complete_bid(admin, roof, bids[0]).status()
+      else => forfeit_bid(admin, roof, bids[0]).status()
+    }))
+
+    expect statuses.sorted() == [200, 409, 409]
+    expect history_of(roof).map(entry => entry.1)
+      == if statuses[0] == 200 { ["completed"] } else { ["forfeited", "won"] }
+  })
+}
+
+test "a firm with room for one job gets just one, when two forfeits race a closing" {
+  with_server(() => {
+    (admin, firms) = (log_in("chair"), enroll_all(["ann", "bob", "cy"]))
+    cy = firms[2]
+    tenders = [0, 1].map(i => run_tender(admin, [firms[i], cy]))
+    holders = tenders.map(tender => bid_ids(tender)[0])
+    wall = publish_roof(admin, open_for: 1s)
+    _ = bid_alone(cy, wall, 930_000)
+    wait(each(980ms, 995ms, 1s))
+    statuses = simulate(
+      only: [],
+      () => tasks.map_index(2, i => forfeit_bid(admin, tenders[i], holders[i]).status()),
+    )
+
+    _ = result_of(wall)
+    expect statuses == [200, 200] and committed(cy) == 800
+    expect (tenders + [wall]).count(tender => award_at(tender).text_at("status") == "held") == 1
+  })
+}
+
+// This runs many times, each with a different crash, power loss, full disk or failed sync.
+test "whatever fails, a forfeit is saved whole or not at all, and a retry strikes out nobody else" {
+  with_server(() => {
+    (admin, firms) = (log_in("chair"), enroll_all(["ann", "bob", "cy"]))
+    roof = run_tender(admin, firms)
+    bids = bid_ids(roof)
+    reply = simulate(() => forfeit_bid(admin, roof, bids[0]))
+
+    power_loss()
+    start([])
+    is_saved = not history_of(roof).is_empty()
+    if reply.end is :status(200) { expect award_at(roof).body == reply.body }
+    expect firms.map(firm => committed(firm)) == if is_saved { [0, 800, 0] } else { [800, 0, 0] }
+    expect forfeit_bid(admin, roof, bids[0]).status() == if is_saved { 409 } else { 200 }
+    expect history_of(roof) == [(bids[0], "forfeited"), (bids[1], "won")]
   })
 }
