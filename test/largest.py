@@ -1,6 +1,7 @@
 #!/usr/bin/env python3
 """Runs the built server with a full register, retires every firm and kills it while the bids are
-sealed, and then works each result out again from what's published, as an outsider would."""
+sealed, and then works each result out again from what's published, as an outsider would.
+Then it forfeits jobs and checks their histories. FORFEITS=1000 takes one to its very last bid."""
 import http.client
 import json
 import os
@@ -15,6 +16,7 @@ from datetime import datetime, timezone
 MAX_FIRMS = 1000
 MAX_PARTIES = 10
 ESTIMATE = 10**13
+FORFEITS = int(os.environ.get("FORFEITS", 100))
 ADMIN = {"name": "chair", "password": "a long password"}
 
 local = threading.local()
@@ -59,6 +61,15 @@ def join(i):
     return call(200, "POST", "/join", login, connection=connect(f"127.0.0.{2 + i % 4}"))
 
 
+def examine(parties, terms):
+    if any(100 * p["experience"] < p["share"] * terms["min_experience"] for p in parties):
+        return "lacks_experience"
+    if any(100 * (p["capacity"] - p["committed"]) < p["share"] * terms["min_capacity"]
+           for p in parties):
+        return "lacks_capacity"
+    return "won"
+
+
 def check_result(result):
     """Follows README.md's account of closing, and returns how many bids got each verdict."""
     terms, prices, bids = result["terms"], result["prices"], result["bids"]
@@ -77,23 +88,38 @@ def check_result(result):
     winner, verdicts = None, {}
     counted.sort(key=lambda b: (b["amount"], datetime.fromisoformat(b["sealed_at"]), b["id"]))
     for bid in counted:
-        parties = bid["parties"]
         if bid["amount"] < floor:
             verdicts[bid["id"]] = "below_floor"
         elif bid["amount"] > target:
             verdicts[bid["id"]] = "above_ceiling"
         elif winner:
             verdicts[bid["id"]] = "not_examined"
-        elif any(100 * p["experience"] < p["share"] * terms["min_experience"] for p in parties):
-            verdicts[bid["id"]] = "lacks_experience"
-        elif any(100 * (p["capacity"] - p["committed"]) < p["share"] * terms["min_capacity"]
-                 for p in parties):
-            verdicts[bid["id"]] = "lacks_capacity"
         else:
-            winner, verdicts[bid["id"]] = bid["id"], "won"
+            verdicts[bid["id"]] = examine(bid["parties"], terms)
+            winner = bid["id"] if verdicts[bid["id"]] == "won" else None
     assert result["winner"] == winner
     assert all(bid["verdict"] == verdicts.get(bid["id"], "excluded") for bid in bids)
     return Counter(bid["verdict"] for bid in bids)
+
+
+def check_award(award, result):
+    """Follows README.md's account of forfeits, from the result's winner to today's holder."""
+    waiting = [bid["id"] for bid in result["bids"] if bid["verdict"] == "not_examined"]
+    holder, status = result["winner"], "held"
+    for entry in award["history"]:
+        assert status == "held"
+        if entry["event"] in ("completed", "forfeited"):
+            assert entry["bid"] == holder
+            if entry["event"] == "completed":
+                status = "completed"
+            else:
+                holder = None
+        else:
+            assert holder is None and entry["bid"] == waiting.pop(0)
+            assert entry["event"] == examine(entry["parties"], result["terms"])
+            holder = entry["bid"] if entry["event"] == "won" else None
+    assert holder or not waiting
+    assert (award["bid"], award["status"]) == (holder, status if holder else "unawarded")
 
 
 server = start()
@@ -114,15 +140,23 @@ try:
     assert refusal["error"] == "too_many_firms"
     call(200, "PUT", f"/firms/{firms[0]['id']}", records[0], admin)
 
-    # The bids and retirements take about 13,500 writes. This allows them three times as long as
+    # The bids and retirements take about 15,500 writes. This allows them three times as long as
     # this machine needs.
-    closes_at = time.time() + 10 + 3 * 13_500 * seconds_per_write
+    closes_at = time.time() + 10 + 3 * 15_500 * seconds_per_write
     terms = {
         "title": "t" * 200, "description": "d" * 20_000, "estimate": ESTIMATE,
         "min_experience": 8 * 10**13, "min_capacity": 8 * 10**13,
         "closes_at": datetime.fromtimestamp(closes_at, timezone.utc).isoformat(),
     }
-    crowded, mixed = (f"/tenders/{call(201, 'POST', '/tenders', terms, admin)['id']}" for _ in "ab")
+
+    def publish(**changes):
+        return f"/tenders/{call(201, 'POST', '/tenders', dict(terms, **changes), admin)['id']}"
+
+    # Every firm qualifies for `easy`, and only the most experienced one for `hard`.
+    best = max(range(MAX_FIRMS), key=lambda i: records[i]["experience"])
+    crowded, mixed = publish(), publish()
+    easy = publish(min_experience=0, min_capacity=1)
+    hard = publish(min_experience=records[best]["experience"], min_capacity=1)
 
     # The amounts are round, so that many of them tie.
     offers = [
@@ -138,10 +172,17 @@ try:
             call(200, "PUT", f"{tender}/bids/{bid_id}/agreement", token=partner["token"])
         return bid_id, offers[lead]["amount"], offers[lead]["picks"]
 
+    def bid_inside(tender, i):
+        body = dict(offers[i], amount=ESTIMATE * 9 // 10 + (i != best))
+        bid_id = call(201, "POST", f"{tender}/bids", body, firms[i]["token"])["id"]
+        return bid_id, body["amount"], body["picks"]
+
     sent = {
         crowded: for_each_firm(lambda i: bid(crowded, i, 0))
         + for_each_firm(lambda i: bid(crowded, i, MAX_PARTIES - 1)),
         mixed: for_each_firm(lambda i: bid(mixed, i, int(i % 10 == 0))),
+        easy: for_each_firm(lambda i: bid_inside(easy, i)),
+        hard: for_each_firm(lambda i: bid_inside(hard, i)),
     }
     retired = for_each_firm(
         lambda i: call(200, "PUT", f"/firms/{firms[i]['id']}/retirement", token=admin)
@@ -164,6 +205,28 @@ try:
         print(f"{time.time() - closes_at:.2f} s after closing: {dict(counts[tender])}")
     assert counts[crowded] == {"excluded": 2 * MAX_FIRMS}
     assert counts[mixed]["excluded"] == 200 and counts[mixed]["won"] == 1
+
+    # One forfeit examines every other bid on `hard`, and each on `easy` examines one.
+    for tender, forfeits, entries in [(hard, 1, MAX_FIRMS), (easy, FORFEITS, 2 * FORFEITS)]:
+        award, slowest = call(200, "GET", f"{tender}/award"), 0
+        for _ in range(forfeits):
+            began, body = time.time(), {"bid": award["bid"], "reason": "\x01" * 2000}
+            award = call(200, "POST", f"{tender}/award/forfeit", body, admin)
+            slowest = max(slowest, time.time() - began)
+        print(f"{len(award['history'])} entries, and the slowest forfeit took {slowest:.2f} s")
+        assert len(award["history"]) == min(entries, 2 * MAX_FIRMS - 1)
+        if award["bid"]:
+            award = call(200, "POST", f"{tender}/award/completion", {"bid": award["bid"]}, admin)
+        assert call(200, "GET", f"{tender}/award") == award
+        check_award(award, call(200, "GET", f"{tender}/result"))
+
+    # Only `mixed` is still held.
+    won = next(b for b in call(200, "GET", f"{mixed}/result")["bids"] if b["verdict"] == "won")
+    job = {"tender": mixed.split("/")[2], "bid": won["id"], "committed": terms["min_capacity"]}
+    for firm in firms:
+        jobs = [job] if firm["id"] == won["parties"][0]["firm"] else []
+        assert call(200, "GET", f"/firms/{firm['id']}/jobs") == {"jobs": jobs, "next": None}
+        assert call(200, "GET", f"/firms/{firm['id']}")["committed"] == len(jobs) * job["committed"]
 
     # A retired account can still change its password. This is the longest that's allowed.
     longest = "\x01" * 4096
