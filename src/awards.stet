@@ -5,7 +5,7 @@ import server/http { Anyone, Request, Response, Staff }
 import server/saved_state { Tx }
 import server/verbs { Verbs }
 import ./award { OpenedBid, Party }
-import ./job { Award, Entry, Reason }
+import ./job { Award, Entry, Reason, Standing }
 import ./state { database, State }
 
 pub fn add_routes(edit router: http.Router<Text>) {
@@ -50,6 +50,17 @@ fn show(_: Anyone, request: Request, tender: Str) -> AwardView {
 }
 
 fn award_of(state: State, tender: Str) -> Award {
+  claim if state.awards.row(tender) is some(saved) { succeeds and result == saved }
+  claim if succeeds and state.awards.row(tender) is none {
+    state.outcomes.row(tender) is some(outcome)
+      and result.history.size == 0
+      and match result.standing {
+        :completed(bid) => any row in outcome.bids { row.verdict == :won and row.bid.id == bid }
+        :unawarded => every row in outcome.bids { row.verdict != :won }
+        :held(_) => false
+      }
+  }
+
   if state.awards.get(tender) is some(award) { return award }
   if not state.tenders.has(tender) { fail error.not_found() }
   outcome = state.outcomes.get(tender)
@@ -57,6 +68,30 @@ fn award_of(state: State, tender: Str) -> Award {
 
   // It closed before awards were kept.
   Award { standing: if outcome.winner() is some(won) { :completed(won.id) } else { :unawarded } }
+}
+
+spec fn is_holder(state: State, tender: Str, bid: Str) -> Bool {
+  state.awards.row(tender) is some(award) and award.standing is :held(job) and job.bid == bid
+}
+
+// Says that the job's holder is gone, with one more entry to say so, and that nothing else changed.
+spec fn is_ended(
+  before: State,
+  after: State,
+  tender: Str,
+  standing: Standing,
+  entry: Entry,
+) -> Bool {
+  before.awards.row(tender) is some(was)
+    and after.awards.row(tender) is some(award)
+    and award.standing == standing
+    and award.history == was.history + [entry]
+    and changes_only_award(before, after, tender)
+}
+
+spec fn changes_only_award(before: State, after: State, tender: Str) -> Bool {
+  after.awards.differs_only_at(before.awards, tender)
+    and identical(after, State { ..before, awards: after.awards })
 }
 
 // A request names the holder, so that a repeat of it can't strike out the next one.
@@ -78,6 +113,15 @@ fn complete(admin: Staff<Text>, request: Request, tender: Str, sent: Completion)
 }
 
 pub fn complete_job(edit state: State, tx: Tx, tender: Str, bid: Str) -> Award {
+  claim succeeds == is_holder(old state, tender, bid)
+  claim if succeeds {
+    is_ended(old state, state, tender, :completed(bid), Entry {
+      at: tx.now,
+      bid,
+      event: :completed,
+    }) and state.awards.row(tender) == some(result)
+  }
+
   var award = award_held_by(state, tender, bid)
   award.standing = :completed(bid)
   award.history.push(Entry { at: tx.now, bid, event: :completed })
@@ -94,6 +138,26 @@ fn forfeit(admin: Staff<Text>, request: Request, tender: Str, sent: Forfeit) -> 
 }
 
 pub fn forfeit_job(edit state: State, tx: Tx, tender: Str, bid: Str, reason: Reason) -> Award {
+  claim succeeds == is_holder(old state, tender, bid)
+  claim if succeeds {
+    state.awards.row(tender) == some(result) and changes_only_award(old state, state, tender)
+  }
+
+  // What's saved is what `passed_on` makes of the state that's left once the holder is gone.
+  claim if succeeds {
+    any passed_on(between, id, freed, now) returned award {
+      is_ended(old state, between, tender, :unawarded, Entry {
+        at: tx.now,
+        bid,
+        event: :forfeited(reason),
+      })
+        and between.awards.row(tender) == some(freed)
+        and id == tender
+        and now == tx.now
+        and award == result
+    }
+  }
+
   var freed = award_held_by(state, tender, bid)
   freed.standing = :unawarded
   freed.history.push(Entry { at: tx.now, bid, event: :forfeited(reason) })
@@ -105,15 +169,38 @@ pub fn forfeit_job(edit state: State, tx: Tx, tender: Str, bid: Str, reason: Rea
   award
 }
 
+// Says that it's the same bid with the same firms and shares, and their records as they are now.
+spec fn is_up_to_date(state: State, bid: OpenedBid, opened: OpenedBid) -> Bool {
+  bid.id == opened.id
+    and bid.parties.size == opened.parties.size
+    and every at, party in bid.parties {
+      (party.firm, party.share) == (opened.parties[at].firm, opened.parties[at].share)
+        and state.is_current(party)
+    }
+}
+
+fn up_to_date(state: State, bid: OpenedBid) -> OpenedBid {
+  claim is_up_to_date(state, result, bid)
+
+  OpenedBid { ..bid, parties: bid.parties.map(party => state.party(party.firm, party.share)) }
+}
+
 // Examines the waiting bids on their firms' records and commitments as they are now.
 fn passed_on(state: State, tender: Str, freed: Award, now: Moment) -> Award {
+  proved require freed.standing is :unawarded
+  claim state.tenders.row(tender) is some(closed)
+    and state.outcomes.row(tender) is some(outcome)
+    and result.is_passed_on(
+      freed,
+      outcome.bids.filter(row => freed.is_waiting(row)).map(row => up_to_date(state, row.bid)),
+      closed.terms,
+      now,
+    )
+  claim if result.standing is :held(job) { state.has_room_for(job) }
+
   terms = state.tenders.get(tender)?.terms else panic("an award has a tender")
   outcome = state.outcomes.get(tender) else panic("an award has a result")
-  waiting = freed.waiting(outcome).map(bid => {
-    OpenedBid { ..bid, parties: bid.parties.map(party => state.party(party.firm, party.share)) }
-  })
-
   var award = freed
-  award.pass_on(waiting, terms, now)
+  award.pass_on(freed.waiting(outcome).map(bid => up_to_date(state, bid)), terms, now)
   award
 }

@@ -38,6 +38,45 @@ pub inline fn close(edit state: State, edit tx: Tx, id: Str) {
       }
   }
 
+  claim if succeeds {
+    state.outcomes.row(id) is some(outcome) and every row in outcome.bids {
+      every party in row.bid.parties { (old state).is_current(party) }
+    }
+  }
+
+  // The winner is given the job, and has room for it.
+  claim if succeeds {
+    state.awards.row(id) is some(given)
+      and state.outcomes.row(id) is some(outcome)
+      and state.tenders.row(id) is some(closed)
+      and given.starts_from(outcome, closed.terms)
+      and if given.standing is :held(job) { (old state).has_room_for(job) }
+  }
+
+  claim succeeds
+    == ((old state).is_first_in_line(id)
+      and (old state).tenders.row(id) is some(due)
+      and tx.now >= due.terms.closes_at)
+
+  // Only this tender's rows change. The proofs of `State.rules` go by this, and not by the code.
+  claim identical(tx, old tx)
+  claim if succeeds {
+    (old state).next_to_close() == some(id)
+      and (old state).tenders.row(id) is some(due)
+      and state.tenders.row(id) == some(Tender { ..due, is_closed: true })
+      and (old state).awards.row(id) is none
+      and (old state).outcomes.row(id) is none
+      and state.awards.differs_only_at(old state.awards, id)
+      and state.outcomes.differs_only_at(old state.outcomes, id)
+      and state.tenders.differs_only_at(old state.tenders, id)
+      and identical(state, State {
+        ..old state,
+        awards: state.awards,
+        outcomes: state.outcomes,
+        tenders: state.tenders,
+      })
+  }
+
   tender = state.tenders.get(id) else panic("a tender that's due is there")
   if tender.is_closed or tx.now < tender.terms.closes_at {
     fail error.other("the tender isn't due")
@@ -61,7 +100,7 @@ pub inline fn close(edit state: State, edit tx: Tx, id: Str) {
   prove state.are_bids_on(id, decided.bids.map(row => row.bid))
   prove state.leads_to(id, decided)
 
-  state.awards.put(id, Award(decided, tender.terms))
+  state.awards.insert(id, first_award(state, decided, tender.terms))
   state.outcomes.insert(id, decided)
   state.tenders.put(id, Tender { ..tender, is_closed: true })
 }
@@ -79,15 +118,35 @@ pub fn due_tender_closes(edit state: State, edit tx: Tx, id: Str) {
     store.panic_too_many_rows,
     store.panic_missing_row,
     store.panic_key_has_wrong_type,
+    store.panic_index_is_not_built,
+    store.panic_row_is_left_out,
+    store.RawIndexes.check_has_all_entries,
   ]
   claim succeeds
 
   close(edit state, edit tx, id)
 }
 
+// This is apart from `close`, whose proof is too large to follow the winner's shares as well.
+fn first_award(state: State, outcome: Outcome, terms: Terms) -> Award {
+  proved require every row in outcome.bids {
+    if row.verdict == :won {
+      award.is_fair(:won, row.bid.parties, terms)
+        and every party in row.bid.parties { state.is_current(party) }
+    }
+  }
+
+  claim result.starts_from(outcome, terms)
+  claim if result.standing is :held(job) { state.has_room_for(job) }
+
+  Award(outcome, terms)
+}
+
 // Copies the firms' records into the bid, so that a later edit to the register changes no result.
 fn opened(state: State, id: Str, bid: Bid) -> OpenedBid {
+  require bid.stakes.all(stake => state.firms.has(stake.firm))
   claim result.id == id and state.is_true_copy(result, bid)
+  claim every party in result.parties { state.is_current(party) }
 
   parties = bid.stakes.map(stake => state.party(stake.firm, stake.share))
   OpenedBid { id, amount: bid.amount, picks: bid.picks, sealed_at: bid.sealed_at, parties }

@@ -6,7 +6,7 @@ import server/saved_state { Tx }
 import server/store
 import ./award { OpenedBid, Outcome, Party }
 import ./bid { Bid, max_parties }
-import ./job { Award }
+import ./job { Award, Job }
 import ./target
 import ./terms { Cents, Name, Percent, Terms }
 
@@ -123,12 +123,16 @@ pub fn State.committed(self, registration: Str) -> Size {
   @awards.sum_by(it => it.held, registration)
 }
 
-// Says that the party has its own account's record and its firm's commitments, as they are now.
-pub spec fn State.is_current(self, party: Party) -> Bool {
+spec fn State.has_own_record(self, party: Party) -> Bool {
   @firms.row(party.firm) is some(firm)
     and (party.name, party.registration, party.experience, party.capacity)
       == (firm.name, firm.registration, firm.experience, firm.capacity)
-    and party.committed == @committed(firm.registration)
+}
+
+// Says that the party has its own account's record and its firm's commitments, as they are now. The
+// rules can't use this, since a proof there doesn't know that the index has been built.
+pub spec fn State.is_current(self, party: Party) -> Bool {
+  @has_own_record(party) and party.committed == @committed(party.registration)
 }
 
 pub fn State.party(self, id: Str, share: Percent) -> Party {
@@ -146,8 +150,27 @@ pub fn State.party(self, id: Str, share: Percent) -> Party {
   }
 }
 
+// Says that the job, with those that they already hold, takes none of its firms past its capacity.
+pub spec fn State.has_room_for(self, job: Job) -> Bool {
+  opaque
+
+  every commitment in job.commitments {
+    @firms.row(commitment.firm) is some(firm)
+      and commitment.registration == firm.registration
+      and @committed(firm.registration)
+          + job.commitments.sum(each => if each.registration == firm.registration {
+            each.cents
+          } else {
+            0
+          })
+        <= firm.capacity
+  }
+}
+
 // Says that no tender that's still open comes before this one, by closing time and then by id.
 pub spec fn State.is_first_in_line(self, id: Str) -> Bool {
+  opaque
+
   @tenders.row(id) is some(first) and not first.is_closed and every other: Text {
     if @tenders.row(other) is some(tender) and not tender.is_closed {
       first.terms.closes_at < tender.terms.closes_at
@@ -179,7 +202,7 @@ pub spec fn State.is_valid(self) -> Bool {
     if @bids.row(key) is some(stored) { @can_open(contents(stored)) }
   })
     and every id: Text {
-      @outcomes.row(id) is none or @tenders.row(id)?.is_closed == true
+      (@outcomes.row(id) is none and @awards.row(id) is none) or @tenders.row(id)?.is_closed == true
     }
 }
 
@@ -199,7 +222,7 @@ pub spec fn State.is_true_copy(self, opened: OpenedBid, bid: Bid) -> Bool {
     and opened.parties.size == bid.stakes.size
     and every at, party in opened.parties {
       (party.firm, party.share) == (bid.stakes[at].firm, bid.stakes[at].share)
-        and @is_current(party)
+        and @has_own_record(party)
     }
 }
 
