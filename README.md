@@ -42,7 +42,8 @@ Bodies are JSON, money is in whole cents, and times are RFC 3339. A refusal has 
 | `POST /password` | Signed in | Changes your own password. Takes `password` and `new_password`, ends all of the account's sessions, and answers as logging in does |
 | `PUT /firms/:id` | Administrator | Records the firm behind an account, which lets it bid: `name`, `registration`, `experience` (the value of its completed work) and `capacity` (the value that it can take on) |
 | `PUT /firms/:id/retirement` | Administrator | Retires a recorded account for good, and returns its record, which can't be edited from then on. It takes no body |
-| `GET /firms`, `GET /firms/:id` | Anyone | The register, where each record also shows whether it's `retired` |
+| `GET /firms`, `GET /firms/:id` | Anyone | The register, where each record also shows whether it's `retired`, and the capacity that it has `committed` |
+| `GET /firms/:id/jobs` | Anyone | The `jobs` that the firm holds, each with its `tender`, its `bid` and what the firm has `committed` to it |
 | `POST /tenders` | Administrator | Takes `title`, `estimate`, `min_experience`, `min_capacity` and `closes_at`, and optionally `description`, `spread_percent` (2) and `floor_percent` (88) |
 | `GET /tenders`, `GET /tenders/:id` | Anyone | The terms, and a `status` of `open`, `closing` or `closed` |
 | `POST /tenders/:tender/bids` | A firm | Seals an `amount` and two `picks` from 1 to 15. A partnership adds `partners`, as in `[{"firm": ID, "share": 40}]`, and the sender has the rest of the 100% |
@@ -50,6 +51,9 @@ Bodies are JSON, money is in whole cents, and times are RFC 3339. A refusal has 
 | `PUT /tenders/:tender/bids/:id/agreement` | A partner | Agrees to a bid, which counts only once all of its partners have |
 | `DELETE /tenders/:tender/bids/:id` | A firm in the bid | Withdraws or declines it |
 | `GET /tenders/:tender/result` | Anyone, after closing | The `terms`, `prices`, `chosen_slots`, `target`, `ceiling`, `floor`, the `winner` (a bid's id, or null), and the `bids`, each with its picks, its firms' records and a `verdict` |
+| `GET /tenders/:tender/award` | Anyone, after closing | A `status` of `held`, `completed` or `unawarded`, the `bid` that holds or completed the job (or null), and the `history` since closing |
+| `POST /tenders/:tender/award/completion` | Administrator | Takes the holder's `bid`, records the job as completed for good, and returns the award |
+| `POST /tenders/:tender/award/forfeit` | Administrator | Takes the holder's `bid` and a `reason` of up to 2,000 bytes, passes the job on, and returns the award |
 | `GET /healthz` | Anyone | Whether the server is ready |
 
 ## Replacing an account
@@ -65,14 +69,16 @@ nobody can reset a lost one, since they could then read the firm's sealed bids. 
 3. The administrator records the new account under the same registration. That gets 409
    `registration_reserved` until every tender that was open at the retirement has reached its closing time.
 
+This frees no capacity, since accounts that show the same registration have the same jobs.
+
 The service tells firms apart by their registrations, so **it's up to the administrator not to record
 one firm under two.** It could then get two bids to count. Retire any old account that was given a
 made-up registration.
 
 ## Closing
 
-A tender closes by itself. Anyone can repeat steps 2 to 5 from its result, as `check_result` in
-test/largest.py does.
+Tenders close by themselves, in order of `closes_at` and then of id. Anyone can repeat steps 2 to 5 from
+a result, as `check_result` in test/largest.py does.
 
 1. Each slot gets a random price within `spread_percent` of the estimate. Slot 1's is listed first.
 2. If a firm is in more than one bid, all of those are `excluded`, and their picks don't count.
@@ -82,11 +88,30 @@ test/largest.py does.
    equals either is inside.
 5. The rest are examined from the cheapest up, and equal ones by `sealed_at` and then `id`. A bid
    `lacks_experience` if any of its firms has less than its share of `min_experience`, with no rounding.
-   Otherwise it `lacks_capacity` if any has less than its share of `min_capacity`. The first that lacks
-   neither has `won`, and those after it are `not_examined`.
+   Otherwise it `lacks_capacity` if any firm's `capacity`, less what it had `committed` just before this
+   closing, is under its share of `min_capacity`. The first that lacks neither has `won`, and those after
+   it are `not_examined`. NOTES.md's question 13 has the one case that also takes the register to check.
 
 A result is never worked out again. One that an earlier release published may have added the partners'
-experience up in step 5.
+experience up in step 5. One from before jobs used capacity shows `committed` as 0.
+
+## After the award
+
+The winning bid holds the job. While it does, each of its firms has committed its share of
+`min_capacity`, rounded up to a cent. A completion or a forfeit frees that. Both have to name the bid that
+holds the job right then, or they get 409 `not_held`, so a repeat never strikes out a second firm.
+
+At a forfeit, the bids that the result left `not_examined` are examined in its order, until one qualifies
+and holds the job. That's step 5 again, on each account's record and commitments as they are now. No bid
+is examined twice, and if none is left the award is `unawarded`. The result still names the first winner.
+
+Each entry in the `history` has `at`, `bid` and an `event`. That's `completed`, `forfeited` with its
+`reason`, or a verdict with the `parties` that were examined. Anyone can check it against the result, as
+`check_award` in test/largest.py does. But **the service can't tell whether the administrator's reason, or
+a completion, is true.**
+
+A tender that closed before awards were kept counts as `completed` if it had a winner, and otherwise as
+`unawarded`.
 
 ## What's proved
 
@@ -102,7 +127,10 @@ hold for every route and job.
   to 100, and the sender is one of them.
 - Nothing in a bid changes except that a firm adds its own agreement, and only its firms can withdraw it.
 - No bid is made, changed or withdrawn from closing time on, and a closed tender never reopens.
-- A result is saved only once the tender's closing time has come, and never changes.
+- A result is saved only once the tender's closing time has come, and never changes. No tender closes
+  while an earlier one, by closing time and then by id, has yet to close.
+- A tender gets its award as it closes, and only the administrator can change that. Its history only
+  grows, and once it's completed or unawarded it never changes. It has room for just one holder.
 
 **Proved of each result when it's saved,** but not checked again as the server runs:
 - It has each agreed bid on that tender once, just as it was sealed, and no others. Each firm in it has
@@ -113,16 +141,25 @@ hold for every route and job.
   steps 2, 4 and 5 give it on that tender's terms, whether it won or lost.
 - So a bid that's excluded, below the floor, above the ceiling or unqualified never wins. If any others
   are left, exactly one wins, which is the first of them.
-- Each of the winner's firms has the experience and the capacity for its own share.
+- Each of the winner's firms has the experience for its own share, and the capacity beyond what the result
+  shows as committed.
 
 **Proved of the functions that the routes and the closing job call:**
 - Prices are drawn only once closing time has come. Closing draws once, and saves that draw. Each
   slot's price comes from a random number of its own, and each price in the spread from just one value
   of that number.
-- A tender that's due can be closed, whatever has been bid on it. This leaves out running short of
-  memory, time or disk, and the store's checks on its own tables. It rests on every stored bid having
-  at most 10 firms, all recorded, and on no open tender having a result. Every change is proved to keep
-  those true, but data that was edited by other means isn't checked.
+- A tender that's due can be closed in its turn, whatever has been bid on it. This leaves out running
+  short of memory, time or disk, the store's checks on its own tables and indexes, and the two checks
+  under the next heading. It rests on every stored bid having at most 10 firms, all recorded, and on no
+  open tender having a result or an award. Every change is proved to keep those true, but data that was
+  edited by other means isn't checked.
+- Closing gives the job to the bid that won, and a forfeit gives it to the first waiting bid that qualifies
+  on its accounts' present records, or to nobody if none does. Each bid that's examined on the way gets an
+  entry with those records and its true verdict. A bid that has an entry is no longer waiting.
+- Each of the new holder's firms commits its share, rounded up, and has room for that on top of its
+  total. That total is the one that the result or the entry shows. Adding it up is only tested.
+- A completion or a forfeit is taken just if it names the holder. It adds its own entry, and changes
+  nothing but that tender's award. A tender from before awards were kept reads as described above.
 - A bid that's taken is stored with the amount, the picks, the partners and the shares that were sent.
   While the tender is open, any of its firms can withdraw it, and any that isn't retired can agree to
   it. Sealing, agreeing to or withdrawing a bid changes no other bid.
@@ -130,16 +167,25 @@ hold for every route and job.
   marked as retired.
 - Before closing time, a route can open a bid only for a firm that it names. This leaves out who has
   bid with whom, which the store's indexes hold, and anything else that's later put in an index. Trying
-  to agree to or withdraw someone else's bid gets the same refusal as if it weren't there.
+  to agree to, withdraw, forfeit or complete someone else's sealed bid gets the same answer as if it
+  weren't there.
 - The published result has the saved terms, prices, slots, target, floor, bids and verdicts. Its
   ceiling is the target, and its `winner` is the bid that won.
 
+## What's checked at each change, but not proved
+
+- Once a firm has been given a job, its total is within its capacity.
+- Each job counts under the registrations that its accounts show now, even after a correction.
+
 ## What's only tested
 
+- That a firm's `committed` and its list of jobs are those of the jobs held under its registration, and
+  that correcting a registration changes nothing else in a job. src/jobs_model.tests compares the server
+  with a plain list of jobs.
 - That the handlers pass each request to those functions and send back the answer, that the JSON reads
   as described above, and that a tender's terms and a firm's record are stored as they were sent.
-- That no registration can bid on one tender from two accounts. The proofs take each account to be a
-  different firm.
+- That no registration can bid on one tender from two accounts. Except for capacity, the proofs take
+  each account to be a different firm.
 - That changing a password needs the old one, ends the earlier sessions and affects no other account.
 - That closing is started on time, and tried again if it fails.
 - That a valid bid is taken, that a firm can lead only one bid of each kind on a tender, and that its
@@ -149,8 +195,10 @@ hold for every route and job.
 - That no other reply tells a rival or the administrator whether a firm has bid, or what, even once
   it's retired. How long a reply takes is neither proved nor tested.
 - The other refusals, requests that race each other or the deadline, crashes, and a full disk.
-- That data from the release before retirements opens, with its results unchanged and no firm retired.
-- A full register: 1,000 firms, with 2,000 bids on one tender, and all retired before it closes.
+- That data from the releases before retirements and before awards opens, with its results unchanged but
+  for `committed`, and no firm retired or committed.
+- A full register: 1,000 firms, with 2,000 bids on one tender, and all retired before it closes. Also a
+  forfeit that examines 999 bids, and 100 forfeits of one job.
 
 The data files hold sealed bids unencrypted, and the log shows which accounts have bid, so keep both
 from anyone who shouldn't know. NOTES.md has the open questions and the smaller rules.
