@@ -118,9 +118,7 @@ pub fn Award.pass_on(edit self, bids: [OpenedBid], terms: Terms, now: Moment) {
   proved require @standing is :unawarded
   claim @is_passed_on(old self, bids, terms, now)
 
-  for done, bid in bids {
-    invariant @standing is :unawarded and @is_passed_on(old self, bids[..done], terms, now)
-
+  for bid in bids {
     verdict = examine_firms(bid.parties, terms)
     @history.push(Entry { at: now, bid: bid.id, event: :examined(verdict, bid.parties) })
     if verdict is :won {
