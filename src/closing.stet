@@ -82,8 +82,8 @@ pub inline fn close(edit state: State, edit tx: Tx, id: Str) {
     fail error.other("the tender isn't due")
   }
 
-  // Each result depends on the jobs that earlier ones gave out. `when_due` goes on to later tenders
-  // if one fails to close, so they're refused here, and tried again.
+  // Each result depends on the jobs that earlier ones gave out. `when_due` may skip ahead after a
+  // failure or in a long backlog, so a tender that's out of turn is refused here, and tried again.
   if state.next_to_close() != some(id) { fail error.other("an earlier tender has to close first") }
 
   agreed = access.unseal_agreed_bids(state, tx, id)
