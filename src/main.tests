@@ -4,8 +4,8 @@ import server/request_search
 import server/scenarios { anonymous }
 import server/two_worlds
 import ./scene {
-  agree_to, bid_alone, complete_bid, enroll, firm_record, forfeit_bid, log_in, propose,
-  publish_roof, result_of, retire_account, with_server,
+  agree_to, bid_alone, bid_ids, run_tender, complete_bid, enroll, firm_record, forfeit_bid, log_in,
+  propose, publish_roof, result_of, retire_account, with_server,
 }
 
 // The searches can't guess a password, so this shows them a change that works.
@@ -30,10 +30,13 @@ fn set_up_customer(name: Str) -> Customer {
   _ = bid_alone(firm, roof, 900_000)
   _ = propose(partner, roof, 910_000, [(firm, 40)])
   _ = publish_roof(admin)
-  won = publish_roof(admin, open_for: 1s)
-  _ = bid_alone(firm, won, 900_000)
-  _ = bid_alone(partner, won, 910_000)
-  _ = result_of(won)
+
+  // One job is passed on and completed, and another is left with a bid waiting.
+  ended = run_tender(admin, [firm, partner])
+  expect forfeit_bid(admin, ended, bid_ids(ended)[0]).status() == 200
+  expect complete_bid(admin, ended, bid_ids(ended)[1]).status() == 200
+  _ = run_tender(admin, [firm, partner])
+
   _ = retire_account(admin, enroll(admin, "{name}3"))
   renew_password("{name}3")
   spare = log_in(name)

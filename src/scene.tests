@@ -103,12 +103,12 @@ pub fn verdicts(tender: Str) -> List<Text> {
 
 // Runs a tender on which these firms each bid alone, from the cheapest up, and returns its path.
 pub fn run_tender(admin: TestClient, firms: [Account], min_capacity: Cents = 800) -> Text {
-  tender = publish_roof(admin, 1m, min_capacity)
+  tender = publish_roof(admin, 1s, min_capacity)
   for at, firm in firms {
     expect bid_alone(firm, tender, 920_000 + 10_000 * at).status() == 201
   }
 
-  scenarios.wait(1m)
+  scenarios.wait(1s)
   _ = result_of(tender)
   tender
 }
