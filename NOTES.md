@@ -1,17 +1,14 @@
 # Notes
 
 ## Open questions
-SPEC.md leaves these open. Each says what the service does until the owner decides otherwise.
+SPEC.md and the tickets leave these open. Each says what the service does until the owner decides otherwise.
 
-- **Question 12: Do a firm's jobs go with it when its registration is corrected?** Yes. A job belongs to the
-  accounts in its bid, and counts under the registration that each shows now, so mending a typo frees
-  nothing. But an account that's given a made-up registration takes its jobs away from the real one, so
-  replace an account only by retiring it.
-- **Question 13: What if two partners in one bid come to show the same registration?** That takes a
-  correction after the deadline, which gives one of them a retired partner's. They're then one firm, which
-  needs room for both shares, or it could be taken past its capacity. Such a bid can be told
-  `lacks_capacity` although each share fits by itself, and only the register shows why. Experience still
-  goes by each account's own share.
+- **Question 14: Does putting a tender off also put off the replacement of an account?** Yes, if the tender
+  was open when the account gave up its registration. The old account's bid on it would stand, so a new
+  one could otherwise bid there too, against rule 6. The new account can't bid on any tender while it
+  waits, and the wait is the same whether or not the firm has bid. A tender that was published later
+  doesn't lengthen it. The exception is where both happened before deadlines could move: their order
+  wasn't saved, so the tender counts unless it was published to close after the wait was to end.
 
 ## Rules that must always hold
 1. Nobody, including the administrator, can read a tender's prices before it closes. They're drawn at
@@ -45,13 +42,23 @@ SPEC.md leaves these open. Each says what the service does until the owner decid
 18. Only the administrator records a forfeit or a completion, and only of the bid that holds the job right
     then. A completion is final, and freed capacity reopens no earlier decision.
 19. A published result never changes, and an award's history only grows.
+20. A deadline only ever moves later, only by the administrator, and only while the tender is open.
+21. No other term of a published tender ever changes, and nor does its `original_closes_at`.
 
 ## Other rules
 - The estimate is public, and so is the register, with each firm's experience and capacity.
 - A registration is up to 40 capital letters and digits, and belongs to one account at a time. An
   account gives it up when it's corrected, or when the account is retired. No other account can have it
-  until every tender that was then open has reached its closing time, whether or not the firm has bid.
-  That goes by the machine's clock, so don't set it back past the deadline of a tender that's still `closing`.
+  until every tender that was then open has reached its closing time, however far that's put off, and
+  whether or not the firm has bid. That goes by the machine's clock, so don't set it back past the deadline
+  of a tender that's still `closing`.
+- A job belongs to the accounts in its bid, and counts under the registration that each shows now, so
+  mending a typo frees nothing. But an account that's given a made-up registration takes its jobs away from
+  the real one, so replace an account only by retiring it.
+- Two partners in one bid can come to show the same registration, if a correction after the deadline gives
+  one of them a retired partner's. They're then one firm, which needs room for both shares. Such a bid can
+  be told `lacks_capacity` although each share fits by itself, and only the register shows why. Experience
+  still goes by each account's own share.
 - An administrator's account can't be a firm. No account can be deleted.
 - A wrong `password` at `POST /password` gets 403 `bad_password`. A new one gets 400 `bad_password` if
   it's under 8 characters, over 4,096 bytes, well known, or the account's name, just as at joining.
@@ -62,13 +69,17 @@ SPEC.md leaves these open. Each says what the service does until the owner decid
 - An estimate is from 10,000 to 10^13 cents, and no other amount may be over 10^14. A spread is from 1%
   to 99%, and a floor from 1% to 100%.
 - A closing time is cut to whole milliseconds, and must be in the future and before the year 10000. A
-  bid at that very moment is too late.
+  bid at that very moment is too late, and so is putting the tender off.
+- There's no limit on how often or how far a tender is put off, and a mistake can't be taken back. Firms
+  aren't told, and only the first and the present closing times are kept.
+- Tenders are listed by their present closing times, latest first. So someone who's paging through the
+  list can miss one that's put off meanwhile.
 - On each tender, a firm may send one bid alone and one for a partnership. To change one, it withdraws
   it and sends another, which has a new `sealed_at` and needs its partners' agreement again.
 - A bid's `sealed_at` is the machine's time, so if that's set back, a later bid can win a tie.
 - For a tie, a partnership's bid is sealed when it was proposed, however late its partners agree. So it
   beats an equal bid that was complete before it was.
-- The deadline stands, even if firms can't bid because the server is down or full. No tender, bid or
+- A deadline that wasn't put off in time stands, even if the server was down or full. No tender, bid or
   result is removed after closing, and there's no quota on accounts or tenders. At 75% of the memory limit
   new bids get 507, and a large tender may stay `closing` until the server has more memory. Those after it
   wait too, and then may take up to a minute each to close, unless the server is restarted.

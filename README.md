@@ -90,7 +90,8 @@ a result, as `check_result` in test/largest.py does.
    `lacks_experience` if any of its firms has less than its share of `min_experience`, with no rounding.
    Otherwise it `lacks_capacity` if any firm's `capacity`, less what it had `committed` just before this
    closing, is under its share of `min_capacity`. The first that lacks neither has `won`, and those after
-   it are `not_examined`. NOTES.md's question 13 has the one case that also takes the register to check.
+   it are `not_examined`. Only a bid whose partners have come to show the same registration also takes the
+   register to check (see NOTES.md).
 
 A result is never worked out again. One that an earlier release published may have added the partners'
 experience up in step 5. One from before jobs used capacity shows `committed` as 0.
