@@ -8,7 +8,7 @@ import ./award { OpenedBid, Outcome, Party }
 import ./bid { Bid, max_parties }
 import ./job { Award, Job }
 import ./target
-import ./terms { Cents, Name, Percent, Terms }
+import ./terms { Cents, Deadline, Name, Percent, Terms }
 
 pub const admin_role = 1
 
@@ -41,7 +41,13 @@ pub FirmIndexes is store.Indexes<Text, Firm> {
 // A registration that an account has given up, and that no other may have yet.
 pub data Reservation { firm: Text, until: Moment }
 
-pub data Tender { terms: Terms, is_closed: Bool = false }
+pub data Tender {
+  terms: Terms,
+  is_closed: Bool = false,
+  put_off_from: Deadline? = none,  // the closing time that it was published with, if that has moved
+}
+
+pub fn Tender.original_closes_at(self) -> Deadline { @put_off_from else @terms.closes_at }
 
 // The time alone isn't enough, since the clock could be set back after the prices are published.
 pub fn Tender.takes_bids(self, now: Moment) -> Bool { not @is_closed and now < @terms.closes_at }
@@ -294,12 +300,35 @@ pub State is saved_state.Stored {
       tx.keeps_rule("only the administrator publishes a tender", published_by_admin)
     proved require kept_published_by_admin
 
-    terms_fixed = tenders.all_changes(before.tenders, (_, was, now) => {
-      was is none or now?.terms == was?.terms
+    terms_fixed = tenders.all_changes(before.tenders, (_, was, now) => match (was, now) {
+      (some(earlier), some(later)) => later.terms
+        == Terms { ..earlier.terms, closes_at: later.terms.closes_at }
+      (some(_), none) => false
+      (none, _) => true
     })
 
-    kept_terms_fixed = tx.keeps_rule("a published tender keeps its terms", terms_fixed)
+    kept_terms_fixed = tx.keeps_rule("a published tender keeps its other terms", terms_fixed)
     proved require kept_terms_fixed
+
+    // This doesn't call `takes_bids`, so that a slip there can't change the rule too.
+    only_put_off = tenders.all_changes(before.tenders, (_, was, now) => match (was, now) {
+      (some(earlier), some(later)) if later.terms.closes_at != earlier.terms.closes_at => tx.role
+          >= admin_role
+        and not earlier.is_closed
+        and tx.now < earlier.terms.closes_at < later.terms.closes_at
+      else => true
+    })
+
+    kept_only_put_off =
+      tx.keeps_rule("a deadline moves only later, by the administrator, while open", only_put_off)
+    proved require kept_only_put_off
+
+    original_kept = tenders.all_changes(before.tenders, (_, was, now) => {
+      now?.original_closes_at() == (was?.original_closes_at() else now?.terms.closes_at)
+    })
+
+    kept_original_kept = tx.keeps_rule("a tender keeps its original closing time", original_kept)
+    proved require kept_original_kept
 
     saved_at_closing = outcomes.all_changes(before.outcomes, (id, was, _) => {
       was is none

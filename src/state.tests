@@ -81,11 +81,56 @@ test "only the administrator publishes a tender" {
     == "only the administrator publishes a tender"
 }
 
-test "a published tender keeps its terms" {
-  (state, rule) = (with_open_tender(), "a published tender keeps its terms")
-  sooner = Tender { terms: roof_terms(just_before) }
-  expect broken_rule(state, "chair", just_before, s => s.tenders.put("roof", sooner)) == rule
+test "a published tender keeps its other terms" {
+  (state, rule) = (with_open_tender(), "a published tender keeps its other terms")
+  terms = roof_terms(each(closes_at, closes_at + 1h))
+  edited = each(
+    Terms { ..terms, title: "A gate" },
+    Terms { ..terms, description: "Slate" },
+    Terms { ..terms, estimate: 1_000_001 },
+    Terms { ..terms, spread_percent: 3 },
+    Terms { ..terms, floor_percent: 87 },
+    Terms { ..terms, min_experience: 0 },
+    Terms { ..terms, min_capacity: 0 },
+  )
+  tender = Tender { terms: edited, put_off_from: closes_at }
+  expect broken_rule(state, "chair", just_before, s => s.tenders.put("roof", tender)) == rule
   expect broken_rule(state, "chair", just_before, s => s.tenders.remove("roof")) == rule
+}
+
+fn move_roof(edit state: State, to: Moment, original: Deadline? = closes_at) {
+  _ = state.tenders.update("roof", tender => {
+    tender.terms.closes_at = to
+    tender.put_off_from = original
+  })
+}
+
+test "a deadline moves only later, only by the administrator, and only while the tender is open" {
+  rule = "a deadline moves only later, by the administrator, while open"
+  (open, later) = (with_open_tender(), closes_at + 1ms)
+  expect broken_rule(open, "chair", just_before, s => move_roof(edit s, later)) == ""
+  expect broken_rule(open, each("ann", ""), just_before, s => move_roof(edit s, later)) == rule
+  expect broken_rule(open, "chair", closes_at, s => move_roof(edit s, later)) == rule
+  expect broken_rule(open, "chair", closes_at - 1h, s => move_roof(edit s, just_before)) == rule
+
+  // Setting the clock back doesn't help.
+  var closed = copy open
+  close_roof(edit closed)
+  expect broken_rule(closed, "chair", just_before, s => move_roof(edit s, later)) == rule
+}
+
+test "a tender keeps its original closing time" {
+  rule = "a tender keeps its original closing time"
+  (second, third) = (closes_at + 1h, closes_at + 2h)
+  var state = with_open_tender()
+  expect broken_rule(state, "chair", just_before, s => move_roof(edit s, second, none)) == rule
+
+  move_roof(edit state, second)
+  expect broken_rule(state, "chair", closes_at, s => move_roof(edit s, third)) == ""
+  expect broken_rule(state, "chair", closes_at, s => move_roof(edit s, third, second)) == rule
+
+  backdated = Tender { terms: roof_terms(second), put_off_from: closes_at }
+  expect broken_rule(state, "chair", just_before, s => s.tenders.insert("gate", backdated)) == rule
 }
 
 const key: InTender = ("roof", "1")

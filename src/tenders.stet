@@ -17,7 +17,12 @@ pub fn add_routes(edit router: http.Router<Text>) {
 // A tender is `closing` for the moment between its deadline and its result.
 type Status = open | closing | closed
 
-data TenderView is Json { id: Text, status: Status, terms: format.Flat<Terms> }
+data TenderView is Json {
+  id: Text,
+  status: Status,
+  terms: format.Flat<Terms>,
+  original_closes_at: Moment,
+}
 
 fn view(id: Str, tender: Tender, now: Moment) -> TenderView {
   status = if tender.is_closed {
@@ -28,7 +33,12 @@ fn view(id: Str, tender: Tender, now: Moment) -> TenderView {
     :closing
   }
 
-  TenderView { id, status, terms: format.Flat(tender.terms) }
+  TenderView {
+    id,
+    status,
+    terms: format.Flat(tender.terms),
+    original_closes_at: tender.original_closes_at(),
+  }
 }
 
 fn publish(admin: Staff<Text>, request: Request, asked: Terms) -> Response {

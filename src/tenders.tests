@@ -12,6 +12,7 @@ test "only the administrator publishes a tender" {
     published = log_in("chair").post("/tenders", body)
     expect published.status() == 201
     expect published.int_at("estimate") == 1_000_000
+    expect published.text_at("original_closes_at") == published.text_at("closes_at")
   })
 }
 

@@ -67,3 +67,24 @@ test "a job that was won before awards were kept counts as completed, and uses n
       == result_before_awards.replace(`"capacity":1000`, `"capacity":1000,"committed":0`)
   })
 }
+
+// Here Bob has won one tender. Ann bid on a second and was retired, and then a third was published.
+const data_before_putting_off = embed "../test/data_before_putting_off/"
+const result_before_putting_off: [u8] = embed "../test/result_before_putting_off.json"
+
+const won_by_bob = "/tenders/8ccb9871f805af6a431b3a4258583e3d"
+const bid_on_by_ann = "/tenders/611e20b86cf549a2c32df635ebad6bb6"   // It closes on 2 March.
+const published_last = "/tenders/a78e793a3c7477aeb4684ddbe396ad6b"  // It closes on 3 March.
+
+test "a tender from before deadlines could move shows its closing time as the original one" {
+  with_data(data_before_putting_off, () => {
+    listed = anonymous().get("/tenders")
+    for at, tender in [published_last, bid_on_by_ann, won_by_bob] {
+      shown = anonymous().get(tender)
+      expect shown.text_at("original_closes_at") == shown.text_at("closes_at")
+      expect listed.json_at("tenders.{at}") == shown.body
+    }
+
+    expect result_of(won_by_bob).bytes() == result_before_putting_off
+  })
+}

@@ -1,0 +1,2 @@
+
+4019583621 8908 18 2 4844
