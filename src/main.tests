@@ -4,8 +4,8 @@ import server/request_search
 import server/scenarios { anonymous }
 import server/two_worlds
 import ./scene {
-  agree_to, bid_alone, bid_ids, run_tender, complete_bid, enroll, firm_record, forfeit_bid, log_in,
-  propose, publish_roof, result_of, retire_account, with_server,
+  agree_to, bid_alone, bid_ids, run_tender, complete_bid, deadline_of, enroll, firm_record,
+  forfeit_bid, log_in, propose, publish_roof, put_off_to, result_of, retire_account, with_server,
 }
 
 // The searches can't guess a password, so this shows them a change that works.
@@ -22,6 +22,12 @@ fn try_to_end_job(outsiders: [scenarios.TestClient], tender: Str, bid: Str = "a 
   }
 }
 
+// Nor a time that's later than a tender's deadline.
+fn try_to_put_off(outsiders: [scenarios.TestClient], tender: Str) {
+  later = deadline_of(tender) + 1s
+  for outsider in outsiders { _ = put_off_to(outsider, tender, later) }
+}
+
 fn set_up_customer(name: Str) -> Customer {
   admin = log_in("chair")
   firm = enroll(admin, name)
@@ -29,7 +35,7 @@ fn set_up_customer(name: Str) -> Customer {
   roof = publish_roof(admin)
   _ = bid_alone(firm, roof, 900_000)
   _ = propose(partner, roof, 910_000, [(firm, 40)])
-  _ = publish_roof(admin)
+  expect put_off_to(admin, publish_roof(admin), Clock.now() + 48h).status() == 200
 
   // One job is passed on and completed, and another is left with a bid waiting.
   ended = run_tender(admin, [firm, partner])
@@ -45,6 +51,7 @@ fn set_up_customer(name: Str) -> Customer {
     staff: [admin],
     staff_only: [
       "POST /tenders",
+      "PUT /tenders/:id/deadline",
       "PUT /firms/:id",
       "PUT /firms/:id/retirement",
       "POST /tenders/:tender/award/completion",
@@ -96,6 +103,7 @@ test "before closing, nobody else can tell whether a firm has bid" with scenario
     // Nor in whether her registration can move to another account.
     _ = admin.put("/firms/{ann.id}", firm_record("madeup"))
     _ = admin.put("/firms/{cy.id}", firm_record("ann"))
+    try_to_put_off([admin, bo.client, anonymous()], roof)
     try_to_end_job([admin, bo.client, anonymous()], roof)
   })
 }
@@ -114,6 +122,7 @@ test "retiring an account doesn't show whether it has a bid" with scenarios {
     _ = retire_account(admin, ann)
     _ = propose(bo, roof, 910_000, [(ann, 50)])
     _ = admin.put("/firms/{bo.id}", firm_record("ann"))
+    try_to_put_off([admin, bo.client, anonymous()], roof)
     try_to_end_job([admin, bo.client, anonymous()], roof)
   })
 }
@@ -132,6 +141,7 @@ test "before closing, nobody else can tell a partnership's amount or picks" with
     )
 
     _ = agree_to(bo, roof, proposal)
+    try_to_put_off([admin, cy.client, anonymous()], roof)
     try_to_end_job([admin, cy.client, anonymous()], roof, proposal.text_at("id"))
   })
 }
@@ -149,6 +159,7 @@ test "before closing, nobody else can tell whether two firms have joined up" wit
     )
 
     _ = propose(cy, roof, 910_000, [(ann, 30), (bo, 30)])
+    try_to_put_off([admin, cy.client, anonymous()], roof)
     try_to_end_job([admin, cy.client, anonymous()], roof)
   })
 }
@@ -176,6 +187,7 @@ test "even after closing, nobody else can tell what an unagreed proposal offered
       _ = outsider.delete(path)
     }
 
+    try_to_put_off([admin, cy.client, anonymous()], roof)
     try_to_end_job([admin, cy.client, anonymous()], roof, proposal.text_at("id"))
   })
 }

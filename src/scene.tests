@@ -1,5 +1,6 @@
 // Helpers for the tests that run the real server on a simulated network, disk and clock.
 import json
+import time
 import server/scenarios { Reply, TestClient, anonymous, as_user, day }
 import ./main
 import ./terms { Cents, Terms }
@@ -63,6 +64,18 @@ pub fn publish_roof(
   id = admin.post("/tenders", json.encode(terms)).text_at("id")
   "/tenders/{id}"
 }
+
+pub fn put_off_to(client: TestClient, tender: Str, closes_at: Moment) -> Reply {
+  client.put("{tender}/deadline", json.object().put("closes_at", closes_at).finish())
+}
+
+pub fn time_at(reply: Reply, path: Str) -> Moment {
+  time.parse(reply.text_at(path)) else panic("the server writes RFC 3339")
+}
+
+pub fn deadline_of(tender: Str) -> Moment { time_at(anonymous().get(tender), "closes_at") }
+
+pub fn wait_until(moment: Moment) { scenarios.wait(moment - Clock.now()) }
 
 pub fn bid_alone(firm: Account, tender: Str, amount: Int, picks: [Int] = [1, 2]) -> Reply {
   firm.client.post(

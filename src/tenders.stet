@@ -1,15 +1,16 @@
-// The routes for publishing and reading tenders.
+// The routes for publishing, putting off and reading tenders.
 import error
 import format
 import json { Json }
 import server/http { Anyone, Created, Reply, Request, Response, Staff }
 import server/verbs { Verbs }
 import ./paging { WantedPage }
-import ./state { database, new_id, Tender }
-import ./terms { Terms }
+import ./state { database, new_id, State, Tender }
+import ./terms { Deadline, Terms }
 
 pub fn add_routes(edit router: http.Router<Text>) {
   router.write("POST /tenders", publish)
+  router.write("PUT /tenders/:id/deadline", put_off)
   router.read("GET /tenders", list)
   router.read("GET /tenders/:id", show)
 }
@@ -41,15 +42,41 @@ fn view(id: Str, tender: Tender, now: Moment) -> TenderView {
   }
 }
 
+// A change's time is in whole milliseconds, so a finer deadline couldn't be kept exactly.
+fn cut_to_ms(asked: Deadline) -> Deadline { Moment.from_ms(asked.ms()) }
+
 fn publish(admin: Staff<Text>, request: Request, asked: Terms) -> Response {
-  // A change's time is in whole milliseconds, so a finer deadline couldn't be kept exactly.
-  terms = Terms { ..asked, closes_at: Moment.from_ms(asked.closes_at.ms()) }
+  terms = Terms { ..asked, closes_at: cut_to_ms(asked.closes_at) }
   database.write(request, admin, (state, tx) => {
     error.check(tx.now < terms.closes_at, "closes_at must be in the future", code: "in_the_past")
     (id, tender) = (new_id(), Tender { terms })
     state.tenders.insert(id, tender)
     Created(view(id, tender, tx.now)).respond()
   })
+}
+
+data NewDeadline is Json { closes_at: Deadline }
+
+fn put_off(admin: Staff<Text>, request: Request, id: Str, asked: NewDeadline) -> Response {
+  database.write(request, admin, (state, tx) => {
+    tender = move_deadline(edit state, tx.now, id, cut_to_ms(asked.closes_at))
+    http.json_of(200, view(id, tender, tx.now))
+  })
+}
+
+fn move_deadline(edit state: State, now: Moment, id: Str, closes_at: Deadline) -> Tender {
+  var tender = error.found(state.tenders.get(id))
+  if not tender.takes_bids(now) { fail error.conflict("bidding has ended", code: "closed") }
+  if closes_at < tender.terms.closes_at {
+    fail error.bad_request("closes_at can only be moved later", code: "not_later")
+  }
+
+  if closes_at == tender.terms.closes_at { return tender }
+
+  tender.put_off_from = tender.original_closes_at()
+  tender.terms.closes_at = closes_at
+  state.tenders.put(id, tender)
+  tender
 }
 
 data TenderPage { tenders: List<TenderView>, next: Text? }

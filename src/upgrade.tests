@@ -1,7 +1,10 @@
 // Opens data that earlier releases wrote.
 import server/scenarios { anonymous, day, wait }
 import ./main
-import ./scene { award_at, bid_ids, complete_bid, forfeit_bid, log_in, result_of, verdicts }
+import ./scene {
+  award_at, bid_ids, complete_bid, deadline_of, forfeit_bid, log_in, put_off_to, result_of, time_at,
+  verdicts, wait_until,
+}
 
 with scenarios
 
@@ -85,6 +88,21 @@ test "a tender from before deadlines could move shows its closing time as the or
       expect listed.json_at("tenders.{at}") == shown.body
     }
 
+    expect result_of(won_by_bob).bytes() == result_before_putting_off
+  })
+}
+
+test "a tender from before deadlines could move can be put off, and its bid stands" {
+  with_data(data_before_putting_off, () => {
+    (admin, first) = (log_in("deputy"), deadline_of(bid_on_by_ann))
+    expect put_off_to(admin, won_by_bob, first).text_at("error") == "closed"
+    expect time_at(put_off_to(admin, bid_on_by_ann, first + 3s), "original_closes_at") == first
+
+    wait_until(first + 2900ms)
+    expect anonymous().get(bid_on_by_ann).text_at("status") == "open"
+    wait_until(first + 3s)
+    expect verdicts(bid_on_by_ann) == ["won"]
+    expect result_of(bid_on_by_ann).text_at("bids.0.parties.0.name") == "ann"
     expect result_of(won_by_bob).bytes() == result_before_putting_off
   })
 }
