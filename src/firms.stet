@@ -54,7 +54,7 @@ fn record(admin: Staff<Text>, request: Request, id: Str, sent: SentRecord) -> Re
 
     if state.reservations.get(firm.registration) is some(reserved)
         and reserved.firm != id
-        and tx.now < reserved.until {
+        and is_in_force(state, reserved, tx.now) {
       fail error.conflict(
         "another account has had that registration during a tender that's still open",
         code: "registration_reserved",
@@ -109,8 +109,20 @@ fn retire_firm(edit state: State, id: Str) -> Firm {
 fn reserve(edit state: State, id: Str, registration: Str) {
   last_to_close = state.tenders.all_by(it => it.closes_at).reversed().limit(1).values()
   if last_to_close.first() is some(tender) {
-    state.reservations.put(registration, Reservation { firm: id, until: tender.terms.closes_at })
+    state.reservations.put(registration, Reservation {
+      firm: id,
+      until: tender.terms.closes_at,
+      last_tender: state.tenders.size(),
+    })
   }
+}
+
+fn is_in_force(state: State, reserved: Reservation, now: Moment) -> Bool {
+  now < reserved.until
+    or state.tenders
+      .all_by(it => it.put_off_to)
+      .after(now)
+      .any(row => reserved.waits_for(row.value()))
 }
 
 // An account's jobs go with it, or correcting its registration would free its capacity.

@@ -1,8 +1,8 @@
 import tasks
 import server/scenarios { anonymous, day, hour, kill, start, wait }
 import ./scene {
-  bid_alone, enroll, firm_record, log_in, publish_roof, result_of, retire_account, sign_up,
-  with_server,
+  bid_alone, deadline_of, enroll, firm_record, log_in, publish_roof, put_off_to, wait_until,
+  result_of, retire_account, sign_up, with_server,
 }
 
 with scenarios
@@ -53,6 +53,50 @@ test "a registration moves to another account once the tenders that it could bid
     expect admin.put(path, firm_record("ann")).text_at("error") == "registration_reserved"
     wait(1s)
     expect admin.put(path, firm_record("ann")).status() == 200
+  })
+}
+
+test "putting a tender off keeps a registration reserved, if it was open when that was given up" {
+  with_server(() => {
+    admin = log_in("chair")
+    (ann, path) = (enroll(admin, "ann"), "/firms/{sign_up("second").id}")
+    (roof, _) = (publish_roof(admin), publish_roof(admin, open_for: day * 2))
+    if each(true, false) { expect bid_alone(ann, roof, 950_000).status() == 201 }
+    given_up = if each(true, false) {
+      retire_account(admin, ann)
+    } else {
+      admin.put("/firms/{ann.id}", firm_record("madeup"))
+    }
+
+    // Her old account can't bid on the gate as ANN, so that makes no difference.
+    expect given_up.status() == 200
+    (gate, last) = (publish_roof(admin, open_for: hour), deadline_of(roof) + day * 3)
+    for (tender, closes_at) in [(gate, last + day), (roof, last - day), (roof, last)] {
+      expect put_off_to(admin, tender, closes_at).status() == 200
+    }
+
+    kill()
+    start([])
+    wait_until(last - 1s)
+    expect admin.put(path, firm_record("ann")).text_at("error") == "registration_reserved"
+    wait(1s)
+    expect admin.put(path, firm_record("ann")).status() == 200
+  })
+}
+
+test "a registration stays reserved when it's given up just as a tender is put off" {
+  with_server(() => {
+    admin = log_in("chair")
+    (ann, second, roof) = (enroll(admin, "ann"), sign_up("second"), publish_roof(admin, 5s))
+    first = deadline_of(roof)
+    statuses = simulate(only: [], () => tasks.map_index(2, i => match i {
+      0 => retire_account(admin, ann).status()
+      else => put_off_to(admin, roof, first + day).status()
+    }))
+
+    expect statuses == [200, 200]
+    wait(5s)
+    expect admin.put("/firms/{second.id}", firm_record("ann")).status() == 409
   })
 }
 
@@ -140,12 +184,21 @@ test "only an ordinary account can be a firm" {
 type Holder = ann | bo | cy | di
 type Number = r1 | r2 | r3 | r4
 type Days = Int where 1 <= it <= 3
-type Step = record(Holder, Number) | retire(Holder) | publish(Days) | next_day | crash
-type Steps = List<Step> where 12 <= it.size <= 30
+type Position = Int where 0 <= it <= 3
+
+type Step =
+  | record(Holder, Number)
+  | retire(Holder)
+  | publish(Days)
+  | put_off(Position, Days)
+  | next_day
+  | crash
+
+type Steps = List<Step> where 12 <= it.size <= 36
 
 // `could_bid` has each account that has been a firm while the tender was open, under each of its
 // registrations.
-data OpenTender { closes_at: Moment, could_bid: List<(Holder, Number)> }
+data OpenTender { path: Text, closes_at: Moment, could_bid: List<(Holder, Number)> }
 
 test "no registration can bid on a tender from two accounts, and no other record is refused" (
   steps: Steps,
@@ -154,6 +207,7 @@ test "no registration can bid on a tender from two accounts, and no other record
   with_server(() => {
     admin = log_in("chair")
     paths = Holder.all.map(holder => "/firms/{sign_up(holder.name).id}")
+    newcomer = "/firms/{sign_up("newcomer").id}"
     var register = List<(Holder, Number)>(), retired = List<(Holder, Number)>()
     var tenders = List<OpenTender>()
     for step in steps {
@@ -180,13 +234,25 @@ test "no registration can bid on a tender from two accounts, and no other record
         }
         :publish(days) => {
           open_for = day * days - hour
-          _ = publish_roof(admin, open_for)
-          tenders.push(OpenTender { closes_at: Clock.now() + open_for, could_bid: register })
+          path = publish_roof(admin, open_for)
+          tenders.push(OpenTender { path, closes_at: Clock.now() + open_for, could_bid: register })
+        }
+        :put_off(position, days) => if not tenders.is_empty() {
+          edit tender = tenders[position % tenders.size]
+          tender.closes_at += day * days
+          expect put_off_to(admin, tender.path, tender.closes_at).status() == 200
         }
         :next_day => {
           wait(day)
           now = Clock.now()
           tenders.retain(tender => now < tender.closes_at)
+
+          // The drawn steps seldom ask for a registration just after an original closing time.
+          for number in Number.all {
+            if tenders.any(tender => tender.could_bid.any(held => held.1 == number)) {
+              expect admin.put(newcomer, firm_record(number.name)).status() == 409
+            }
+          }
         }
         :crash => {
           kill()

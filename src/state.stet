@@ -39,12 +39,23 @@ pub FirmIndexes is store.Indexes<Text, Firm> {
 }
 
 // A registration that an account has given up, and that no other may have yet.
-pub data Reservation { firm: Text, until: Moment }
+pub data Reservation {
+  firm: Text,
+  until: Moment,         // the latest closing time at that point, which may have been put off since
+  last_tender: Int = 0,  // the number of the last tender that had been published
+}
+
+// Says whether the tender had been published when the registration was given up. If both are from
+// before tenders were numbered, then only the times can rule that out.
+pub fn Reservation.waits_for(self, tender: Tender) -> Bool {
+  tender.number <= @last_tender and tender.original_closes_at() <= @until
+}
 
 pub data Tender {
   terms: Terms,
   is_closed: Bool = false,
   put_off_from: Deadline? = none,  // the closing time that it was published with, if that has moved
+  number: Int = 0,  // from 1, in order of publishing, or 0 if it's from before they were numbered
 }
 
 pub fn Tender.original_closes_at(self) -> Deadline { @put_off_from else @terms.closes_at }
@@ -56,11 +67,13 @@ pub data TenderIndexes {
   closes_at: store.Index<Moment>,
   due: store.Due,
   in_line: store.Index<(Moment, Text)>,  // the order in which they have to close
+  put_off_to: store.Index<Moment>,
 }
 
 pub TenderIndexes is store.Indexes<Text, Tender> {
   fn add_keys(edit self, id: Text, tender: Tender) {
     @closes_at.add(tender.terms.closes_at)
+    if tender.put_off_from is not none { @put_off_to.add(tender.terms.closes_at) }
     if not tender.is_closed {
       @due.add(tender.terms.closes_at)
       @in_line.add((tender.terms.closes_at, id))

@@ -49,7 +49,7 @@ fn publish(admin: Staff<Text>, request: Request, asked: Terms) -> Response {
   terms = Terms { ..asked, closes_at: cut_to_ms(asked.closes_at) }
   database.write(request, admin, (state, tx) => {
     error.check(tx.now < terms.closes_at, "closes_at must be in the future", code: "in_the_past")
-    (id, tender) = (new_id(), Tender { terms })
+    (id, tender) = (new_id(), Tender { terms, number: state.tenders.size() + 1 })
     state.tenders.insert(id, tender)
     Created(view(id, tender, tx.now)).respond()
   })

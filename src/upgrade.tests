@@ -2,8 +2,8 @@
 import server/scenarios { anonymous, day, wait }
 import ./main
 import ./scene {
-  award_at, bid_ids, complete_bid, deadline_of, forfeit_bid, log_in, put_off_to, result_of, time_at,
-  verdicts, wait_until,
+  award_at, bid_ids, complete_bid, deadline_of, firm_record, forfeit_bid, publish_roof, sign_up,
+  log_in, put_off_to, result_of, time_at, verdicts, wait_until,
 }
 
 with scenarios
@@ -104,5 +104,21 @@ test "a tender from before deadlines could move can be put off, and its bid stan
     expect verdicts(bid_on_by_ann) == ["won"]
     expect result_of(bid_on_by_ann).text_at("bids.0.parties.0.name") == "ann"
     expect result_of(won_by_bob).bytes() == result_before_putting_off
+  })
+}
+
+test "a reservation from before deadlines could move waits for its tender, and not for later ones" {
+  with_data(data_before_putting_off, () => {
+    (admin, path) = (log_in("deputy"), "/firms/{sign_up("second").id}")
+    last = deadline_of(bid_on_by_ann) + 3s
+    expect put_off_to(admin, bid_on_by_ann, last).status() == 200
+    for tender in [published_last, publish_roof(admin, open_for: 1m)] {
+      expect put_off_to(admin, tender, last + day * 7).status() == 200
+    }
+
+    wait_until(last - 1s)
+    expect admin.put(path, firm_record("ann")).text_at("error") == "registration_reserved"
+    wait(1s)
+    expect admin.put(path, firm_record("ann")).status() == 200
   })
 }
