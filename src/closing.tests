@@ -1,8 +1,8 @@
 import tasks
 import server/scenarios { anonymous, day, hour, kill, move_clock, power_loss, start, wait }
 import ./scene {
-  agree_to, bid_alone, enroll, firm_record, log_in, propose, publish_roof, result_of,
-  retire_account, sign_up, verdicts, with_server,
+  agree_to, bid_alone, deadline_of, enroll, firm_record, log_in, propose, publish_roof, put_off_to,
+  time_at, wait_until, result_of, retire_account, sign_up, verdicts, with_server,
 }
 
 with scenarios
@@ -325,5 +325,66 @@ test "a tender that failed to close isn't overtaken, and each is tried again wit
       expect are_closed.is_sorted()
       are_closed[0]
     })
+  })
+}
+
+test "a tender that's put off at the last moment closes at the new time just if that was taken" {
+  with_server(() => {
+    admin = log_in("chair")
+    (ann, roof) = (enroll(admin, "ann"), publish_roof(admin, open_for: 1s))
+    (first, lead) = (deadline_of(roof), each(20ms, 4ms, 2ms, 1ms, 0ms))
+    wait_until(first - lead)
+    (moved, late_bid) = simulate(only: [], () => {
+      reply = put_off_to(admin, roof, first + 3s)
+      wait(50ms)
+      (reply, bid_alone(ann, roof, 900_000))
+    })
+
+    is_taken = moved.status() == 200
+    expect is_taken or moved.text_at("error") == "closed"
+    expect late_bid.status() == if is_taken { 201 } else { 409 }
+    if is_taken { wait_until(first + 3s) }
+    expect time_at(result_of(roof), "terms.closes_at") == if is_taken { first + 3s } else { first }
+    expect verdicts(roof).size == if is_taken { 1 } else { 0 }
+  })
+}
+
+test "of several new deadlines that are sent at once, the latest stands" {
+  with_server(() => {
+    admin = log_in("chair")
+    roof = publish_roof(admin)
+    first = deadline_of(roof)
+    replies = simulate(
+      only: [],
+      () => tasks.map_index(3, i => put_off_to(admin, roof, first + hour * (3 - i))),
+    )
+
+    expect replies[0].status() == 200 and anonymous().get(roof).body == replies[0].body
+    expect time_at(replies[0], "original_closes_at") == first
+    for reply in replies {
+      expect reply.status() == 200 or reply.text_at("error") == "not_later"
+    }
+  })
+}
+
+// This runs many times, each with a different crash, power loss, full disk or failed sync.
+test "whatever fails, a tender doesn't close before a new deadline that was acknowledged" {
+  with_server(() => {
+    admin = log_in("chair")
+    roof = publish_roof(admin, open_for: hour)
+    first = deadline_of(roof)
+    reply = simulate(() => put_off_to(admin, roof, first + hour))
+
+    power_loss()
+    start([])
+    is_saved = deadline_of(roof) != first
+    if reply.end is :status(200) { expect is_saved }
+    wait_until(first + 1m)
+    expect anonymous().get(roof).text_at("status") == if is_saved { "open" } else { "closed" }
+    expect time_at(anonymous().get(roof), "original_closes_at") == first
+
+    wait(hour)
+    expect time_at(result_of(roof), "terms.closes_at")
+      == if is_saved { first + hour } else { first }
   })
 }

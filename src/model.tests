@@ -3,8 +3,8 @@
 import json
 import server/scenarios { Reply, TestClient, day, kill, start, wait }
 import ./scene {
-  Account, enroll, firm_record, log_in, propose, publish_roof, result_of, retire_account,
-  with_server,
+  Account, deadline_of, enroll, firm_record, log_in, propose, publish_roof, put_off_to, time_at,
+  wait_until, result_of, retire_account, with_server,
 }
 
 with scenarios
@@ -13,6 +13,7 @@ with scenarios
 type Member = ann | bo | cy | di
 type Site = roof | gate
 type Position = Int where 0 <= it <= 3
+type Shift = Int where -1 <= it <= 2
 type FirstSlot = Int where 1 <= it <= 15
 
 // `near_floor` and `near_ceiling` can fall on either side, depending on the draw.
@@ -38,9 +39,10 @@ type Action =
   | withdraw(Member, Position)
   | record(Member, Standing)
   | retire(Member)
+  | put_off(Site, Shift)
   | crash
 
-type Actions = List<Action> where it.size <= 28
+type Actions = List<Action> where it.size <= 32
 
 data ModelBid { id: Text, sent: NewBid, sealed_at: Text, is_agreed: Bool }
 
@@ -56,6 +58,8 @@ type World {
   admin: TestClient,
   accounts: List<Account>,
   paths: List<Text>,
+  published: List<Moment>,  // each site's first closing time
+  deadlines: List<Moment>,
   standings: List<Standing>,
   committed: List<Int>,
   retired: List<Member> = [],
@@ -64,10 +68,14 @@ type World {
 
 fn World.new() -> World {
   admin = log_in("chair")
+  paths = Site.all.map(site => publish_roof(admin, day + 1s * Int(site)))
+  published = paths.map(path => deadline_of(path))
   World {
     admin,
     accounts: Member.all.map(member => enroll(admin, member.name)),
-    paths: Site.all.map(site => publish_roof(admin, day + 1s * Int(site))),
+    paths,
+    published,
+    deadlines: published,
     standings: Member.all.map(_ => Standing.able),
     committed: Member.all.map(_ => 0),
   }
@@ -130,6 +138,12 @@ fn World.perform(edit self, action: Action) {
       expect retire_account(@admin, @accounts[Int(member)]).status() == 200
       @retired.push(member)
     }
+    :put_off(site, shift) => {
+      asked = @deadlines[Int(site)] + 2s * shift  // So the two sites never tie.
+      expect put_off_to(@admin, @paths[Int(site)], asked).status()
+        == if shift < 0 { 400 } else { 200 }
+      if shift > 0 { @deadlines[Int(site)] = asked }
+    }
     :crash => {
       kill()
       start([])
@@ -183,7 +197,13 @@ fn World.examine(self, sent: NewBid) -> Str {
 
 // The sites have to be checked in the order in which they close.
 fn World.check_result(edit self, site: Site) {
+  wait_until(@deadlines[Int(site)] - 100ms)
+  shown = @admin.get(@paths[Int(site)])
+  expect shown.text_at("status") == "open"
+  expect time_at(shown, "original_closes_at") == @published[Int(site)]
+
   result = result_of(@paths[Int(site)])
+  expect time_at(result, "terms.closes_at") == @deadlines[Int(site)]
   bids = @bids
     .filter(bid => bid.sent.site == site and bid.is_agreed)
     .sorted_by(bid => bid.sent.offer.amount)
@@ -230,7 +250,7 @@ test "the server agrees with a plain list of bids, up to the results" (actions: 
     }
 
     for site in Site.all { world.check_lists(site) }
-    wait(day)
-    for site in Site.all { world.check_result(site) }
+    closing_order = Site.all.sorted_by(site => world.deadlines[Int(site)])
+    for site in closing_order { world.check_result(site) }
   })
 }
