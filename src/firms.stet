@@ -118,6 +118,13 @@ fn reserve(edit state: State, id: Str, registration: Str) {
 }
 
 fn is_in_force(state: State, reserved: Reservation, now: Moment) -> Bool {
+  // It lasts as long as any tender that it waits for takes bids, however often that's put off.
+  claim result or every id: Text {
+    if state.tenders.row(id) is some(tender) and reserved.waits_for(tender) {
+      not tender.takes_bids(now)
+    }
+  }
+
   now < reserved.until
     or state.tenders
       .all_by(it => it.put_off_to)

@@ -65,6 +65,26 @@ fn put_off(admin: Staff<Text>, request: Request, id: Str, asked: NewDeadline) ->
 }
 
 fn move_deadline(edit state: State, now: Moment, id: Str, closes_at: Deadline) -> Tender {
+  claim succeeds
+    == ((old state).tenders.row(id) is some(was)
+      and not was.is_closed
+      and now < was.terms.closes_at <= closes_at)
+  claim if succeeds {
+    state.tenders.row(id) == some(result)
+      and (old state).tenders.row(id) is some(was)
+      and result == Tender {
+        ..was,
+        terms: Terms { ..was.terms, closes_at },
+        put_off_from: result.put_off_from,
+      }
+      and result.original_closes_at() == was.original_closes_at()
+      and if closes_at == was.terms.closes_at { result == was }
+  }
+
+  // No bid, result or other tender changes.
+  claim state.tenders.differs_only_at(old state.tenders, id)
+  claim identical(state, State { ..old state, tenders: state.tenders })
+
   var tender = error.found(state.tenders.get(id))
   if not tender.takes_bids(now) { fail error.conflict("bidding has ended", code: "closed") }
   if closes_at < tender.terms.closes_at {
