@@ -1,6 +1,6 @@
 #!/usr/bin/env python3
-"""Runs the built server with a full register, retires every firm and kills it while the bids are
-sealed, and then works each result out again from what's published, as an outsider would.
+"""Runs the built server with a full register, retires every firm, puts the tenders off and kills it
+while the bids are sealed, and then works each result out again as an outsider would.
 Then it forfeits jobs and checks their histories. FORFEITS=1000 takes one to its very last bid."""
 import http.client
 import json
@@ -136,7 +136,8 @@ try:
     began = time.time()
     for_each_firm(lambda i: call(200, "PUT", f"/firms/{firms[i]['id']}", records[i], admin))
     seconds_per_write = (time.time() - began) / MAX_FIRMS
-    refusal = call(409, "PUT", f"/firms/{join(MAX_FIRMS)['id']}", records[MAX_FIRMS], admin)
+    newcomer = f"/firms/{join(MAX_FIRMS)['id']}"
+    refusal = call(409, "PUT", newcomer, records[MAX_FIRMS], admin)
     assert refusal["error"] == "too_many_firms"
     call(200, "PUT", f"/firms/{firms[0]['id']}", records[0], admin)
 
@@ -188,10 +189,18 @@ try:
         lambda i: call(200, "PUT", f"/firms/{firms[i]['id']}/retirement", token=admin)
     )
     assert all(firm["retired"] for firm in retired)
-    call(409, "GET", f"{crowded}/result", token=admin)
+
+    original, closes_at = closes_at, closes_at + 5
+    later = {"closes_at": datetime.fromtimestamp(closes_at, timezone.utc).isoformat()}
+    moved = {tender: call(200, "PUT", f"{tender}/deadline", later, admin) for tender in sent}
     server.kill()
     server.wait()
     server = start()
+
+    time.sleep(max(0, original + 0.1 - time.time()))
+    call(409, "GET", f"{crowded}/result", token=admin)
+    assert all(call(200, "GET", tender) == moved[tender] for tender in sent)
+    assert call(409, "PUT", newcomer, records[0], admin)["error"] == "registration_reserved"
 
     time.sleep(max(0, closes_at - time.time()))
     counts = {}
@@ -201,6 +210,7 @@ try:
             time.sleep(0.05)
         result = call(200, "GET", f"{tender}/result")
         assert sorted((b["id"], b["amount"], b["picks"]) for b in result["bids"]) == sorted(bids)
+        assert result["terms"]["closes_at"] == moved[tender]["closes_at"]
         counts[tender] = check_result(result)
         print(f"{time.time() - closes_at:.2f} s after closing: {dict(counts[tender])}")
     assert counts[crowded] == {"excluded": 2 * MAX_FIRMS}
