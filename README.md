@@ -45,7 +45,8 @@ Bodies are JSON, money is in whole cents, and times are RFC 3339. A refusal has 
 | `GET /firms`, `GET /firms/:id` | Anyone | The register, where each record also shows whether it's `retired`, and the capacity that it has `committed` |
 | `GET /firms/:id/jobs` | Anyone | The `jobs` that the firm holds, each with its `tender`, its `bid` and what the firm has `committed` to it |
 | `POST /tenders` | Administrator | Takes `title`, `estimate`, `min_experience`, `min_capacity` and `closes_at`, and optionally `description`, `spread_percent` (2) and `floor_percent` (88) |
-| `GET /tenders`, `GET /tenders/:id` | Anyone | The terms, and a `status` of `open`, `closing` or `closed` |
+| `PUT /tenders/:id/deadline` | Administrator | Takes a later `closes_at` for an open tender, and returns the tender |
+| `GET /tenders`, `GET /tenders/:id` | Anyone | The terms, a `status` of `open`, `closing` or `closed`, and the `original_closes_at` that it was published with |
 | `POST /tenders/:tender/bids` | A firm | Seals an `amount` and two `picks` from 1 to 15. A partnership adds `partners`, as in `[{"firm": ID, "share": 40}]`, and the sender has the rest of the 100% |
 | `GET /tenders/:tender/bids` | Signed in | The bids that name your firm |
 | `PUT /tenders/:tender/bids/:id/agreement` | A partner | Agrees to a bid, which counts only once all of its partners have |
@@ -68,12 +69,22 @@ nobody can reset a lost one, since they could then read the firm's sealed bids. 
 2. The firm joins under a new name.
 3. The administrator records the new account under the same registration. That gets 409
    `registration_reserved` until every tender that was open at the retirement has reached its closing time.
+   Putting one of those off makes this wait longer too.
 
 This frees no capacity, since accounts that show the same registration have the same jobs.
 
 The service tells firms apart by their registrations, so **it's up to the administrator not to record
 one firm under two.** It could then get two bids to count. Retire any old account that was given a
 made-up registration.
+
+## Putting off a deadline
+
+The administrator can move an open tender's `closes_at` later, any number of times. It stays `open` until
+the new time, and takes its place in the closing order by that. Sealed bids stand, with their `sealed_at`,
+and the result's `terms` show the closing time that finally applied.
+
+Sending the present closing time changes nothing, and an earlier one gets 400 `not_later`. Once the closing
+time has come, any valid time gets 409 `closed`, even if there's no result yet.
 
 ## Closing
 
@@ -120,8 +131,9 @@ These trust the server library's sign-in and storage, and the machine's clock. T
 hold for every route and job.
 
 **Proved, and also checked at each change** (`State.rules` in src/state.stet):
-- Only the administrator can record a firm or publish a tender. No firm is removed, and a tender's
-  terms never change.
+- Only the administrator can record a firm or publish a tender. No firm or tender is removed.
+- A deadline only ever moves later, only by the administrator, and only while the tender is open. No other
+  term of a tender ever changes, and its original closing time is always the one that it was published with.
 - Only the administrator can retire an account, and then its record never changes. No new bid names a
   retired account, and it agrees to none.
 - A new bid has the time when it was made. Its firms are different recorded firms, whose shares add up
@@ -164,6 +176,8 @@ hold for every route and job.
 - A bid that's taken is stored with the amount, the picks, the partners and the shares that were sent.
   While the tender is open, any of its firms can withdraw it, and any that isn't retired can agree to
   it. Sealing, agreeing to or withdrawing a bid changes no other bid.
+- An open tender can be put off to any later time, and then has just that deadline. Its present time is
+  taken too, and changes nothing. No bid, result or other tender changes.
 - Any recorded account can be retired. That changes no bid, and the answer is just the firm's own record,
   marked as retired.
 - Before closing time, a route can open a bid only for a firm that it names. This leaves out who has
@@ -185,8 +199,9 @@ hold for every route and job.
   with a plain list of jobs.
 - That the handlers pass each request to those functions and send back the answer, that the JSON reads
   as described above, and that a tender's terms and a firm's record are stored as they were sent.
-- That no registration can bid on one tender from two accounts. Except for capacity, the proofs take
-  each account to be a different firm.
+- That no registration can bid on one tender from two accounts, even if the tender is put off. A reservation
+  is proved to last while any tender that it waits for is open, but which those are is only tested. Except
+  for capacity, the proofs take each account to be a different firm.
 - That changing a password needs the old one, ends the earlier sessions and affects no other account.
 - That closing is started on time, and tried again if it fails.
 - That a valid bid is taken, that a firm can lead only one bid of each kind on a tender, and that its
@@ -197,9 +212,10 @@ hold for every route and job.
   it's retired. How long a reply takes is neither proved nor tested.
 - The other refusals, requests that race each other or the deadline, crashes, and a full disk.
 - That data from the releases before retirements and before awards opens, with its results unchanged but
-  for `committed`, and no firm retired or committed.
-- A full register: 1,000 firms, with 2,000 bids on one tender, and all retired before it closes. Also a
-  forfeit that examines 999 bids, and 100 forfeits of one job.
+  for `committed`, and no firm retired or committed. Also that tenders from before deadlines could move
+  show their original closing times, and can be put off.
+- A full register: 1,000 firms, with 2,000 bids on one tender, and all retired before it's put off and
+  closes. Also a forfeit that examines 999 bids, and 100 forfeits of one job.
 
 The data files hold sealed bids unencrypted, and the log shows which accounts have bid, so keep both
 from anyone who shouldn't know. NOTES.md has the open questions and the smaller rules.
