@@ -314,8 +314,10 @@ pub State is saved_state.Stored {
     proved require kept_published_by_admin
 
     terms_fixed = tenders.all_changes(before.tenders, (_, was, now) => match (was, now) {
-      (some(earlier), some(later)) => later.terms
-        == Terms { ..earlier.terms, closes_at: later.terms.closes_at }
+      (some(earlier), some(later)) => {
+        moved = Terms { ..earlier.terms, closes_at: later.terms.closes_at }
+        later.terms == moved
+      }
       (some(_), none) => false
       (none, _) => true
     })
@@ -325,10 +327,10 @@ pub State is saved_state.Stored {
 
     // This doesn't call `takes_bids`, so that a slip there can't change the rule too.
     only_put_off = tenders.all_changes(before.tenders, (_, was, now) => match (was, now) {
-      (some(earlier), some(later)) if later.terms.closes_at != earlier.terms.closes_at => tx.role
-          >= admin_role
-        and not earlier.is_closed
-        and tx.now < earlier.terms.closes_at < later.terms.closes_at
+      (some(earlier), some(later)) if later.terms.closes_at != earlier.terms.closes_at => {
+        is_open = not earlier.is_closed and tx.now < earlier.terms.closes_at
+        tx.role >= admin_role and is_open and later.terms.closes_at > earlier.terms.closes_at
+      }
       else => true
     })
 
