@@ -127,10 +127,15 @@ A tender that closed before awards were kept counts as `completed` if it had a w
 
 ## What's proved
 
-These trust the server library's sign-in and storage, and the machine's clock. The first two lists
-hold for every route and job.
+The proofs trust the server library's sign-in and storage, and the machine's clock. They share three limits:
+- **A firm means one account,** except where capacity is counted. That a firm can't bid on one tender from
+  two accounts is only tested.
+- **Adding up a firm's `committed` is only tested.** Whatever is proved about capacity, or about a bid that
+  `lacks_capacity`, takes that total as given.
+- **Where something "can" be done,** the server may still run short of memory, time or disk.
 
-**Proved, and also checked at each change** (`State.rules` in src/state.stet):
+**Proved of every change that the server can make, and also checked as it runs** (`State.rules` in
+src/state.stet):
 - Only the administrator can record a firm or publish a tender. No firm or tender is removed.
 - A deadline only ever moves later, only by the administrator, and only while the tender is open. No other
   term of a tender ever changes, and its original closing time is always the one that it was published with.
@@ -140,68 +145,68 @@ hold for every route and job.
   to 100, and the sender is one of them.
 - Nothing in a bid changes except that a firm adds its own agreement, and only its firms can withdraw it.
 - No bid is made, changed or withdrawn from closing time on, and a closed tender never reopens.
-- A result is saved only once the tender's closing time has come, and never changes. No tender closes
-  while an earlier one, by closing time and then by id, has yet to close.
-- A tender gets its award as it closes, and only the administrator can change that. Its history only
-  grows, and once it's completed or unawarded it never changes. It has room for just one holder.
+- A result is saved only once the tender's closing time has come, and never changes. Tenders close in order
+  of closing time, and then of id.
+- A tender gets its award as it closes, and only the administrator can change that. At most one bid holds
+  the job. The history only grows, and an award that's completed or unawarded never changes.
 
-**Proved of each result when it's saved,** but not checked again as the server runs:
+**Proved of every result that the server can save,** but not checked again as it runs:
 - It has each agreed bid on that tender once, just as it was sealed, and no others. Each firm in it has
   its own record from the register.
 - Its prices are within that tender's spread, and the target and the floor follow from them and the
-  picks, by steps 3 and 4.
+  picks, by steps 3 and 4 under Closing.
 - Its bids are in the order of step 5, down to the tie-break by `id`, and each has the verdict that
   steps 2, 4 and 5 give it on that tender's terms, whether it won or lost.
 - So a bid that's excluded, below the floor, above the ceiling or unqualified never wins. If any others
   are left, exactly one wins, which is the first of them.
-- Each of the winner's firms has the experience for its own share, and the capacity beyond what the result
-  shows as committed.
+- Each of the winner's firms has the experience and the spare capacity for its own share.
 
-**Proved of the functions that the routes and the closing job call:**
+**Proved of the code behind each action.** That a request reaches that code, and gets its answer back, is
+only tested.
 - Prices are drawn only once closing time has come. Closing draws once, and saves that draw. Each
-  slot's price comes from a random number of its own, and each price in the spread from just one value
-  of that number.
-- A tender that's due can be closed in its turn, whatever has been bid on it. This leaves out running
-  short of memory, time or disk, the store's checks on its own tables and indexes, and the two checks
-  under the next heading. It rests on every stored bid having at most 10 firms, all recorded, and on no
-  open tender having a result or an award. Every change is proved to keep those true, but data that was
-  edited by other means isn't checked.
-- Closing gives the job to the bid that won, and a forfeit gives it to the first waiting bid that qualifies
-  on its accounts' present records, or to nobody if none does. Each bid that's examined on the way gets an
-  entry with those records and its true verdict. A bid that has an entry is no longer waiting.
-- Each of the new holder's firms commits its share, rounded up, and has room for that on top of its
-  total. That total is the one that the result or the entry shows. Adding it up is only tested.
-- A completion or a forfeit is taken just if it names the holder. It adds its own entry, and changes
-  nothing but that tender's award. A tender from before awards were kept reads as described above.
+  slot has a random number of its own, and if those are fair, every price in the spread is equally likely.
+- Whatever has been bid, a tender that's due can close in its turn. The proof leaves out the store's own
+  checks, the two checks under the next heading, and data that was edited outside the server. **How soon it
+  closes isn't proved,** and that can take minutes if many close together on a busy server (see REVIEWS.md).
+- Closing gives the job to the bid that won.
+- A forfeit gives the job to the first waiting bid that qualifies on its accounts' present records, or to
+  nobody if none does. Each bid that it examines gets an entry in the history, with those records and its
+  true verdict, and is then no longer waiting.
+- When a bid is given a job, each of its firms commits its share, rounded up. That fits within its capacity,
+  on top of the `committed` that the result or the history shows.
+- A completion or a forfeit is taken if it names the bid that holds the job, and otherwise refused. It adds
+  its own entry, and changes nothing but that tender's award.
+- A tender from before awards were kept counts as completed if it had a winner, and otherwise as unawarded.
 - A bid that's taken is stored with the amount, the picks, the partners and the shares that were sent.
   While the tender is open, any of its firms can withdraw it, and any that isn't retired can agree to
   it. Sealing, agreeing to or withdrawing a bid changes no other bid.
-- An open tender can be put off to any later time, and then has just that deadline. Its present time is
-  taken too, and changes nothing. No bid, result or other tender changes.
-- Any recorded account can be retired. That changes no bid, and the answer is just the firm's own record,
-  marked as retired.
-- Before closing time, a route can open a bid only for a firm that it names. This leaves out who has
-  bid with whom, which the store's indexes hold, and anything else that's later put in an index. Trying
-  to agree to, withdraw, forfeit or complete someone else's sealed bid gets the same answer as if it
-  weren't there.
+- An open tender can be put off to any later time, and then has just that deadline. Sending the deadline
+  that it already has changes nothing. No bid, result or other tender changes.
+- Any recorded account can be retired. That changes no bid, and returns the same record, marked as retired.
+- Before closing time, a bid's amount and picks can be read only for a firm that's in it. Trying to agree
+  to, withdraw, forfeit or complete someone else's sealed bid gets the same answer as if it weren't there.
+  **Hiding who has bid, and with whom, is only tested.** The store's indexes hold that, and the proof
+  covers nothing that's copied into an index.
 - The published result has the saved terms, prices, slots, target, floor, bids and verdicts. Its
   ceiling is the target, and its `winner` is the bid that won.
 
 ## What's checked at each change, but not proved
 
-- Once a firm has been given a job, its total is within its capacity.
-- Each job counts under the registrations that its accounts show now, even after a correction.
+- When a firm is given a job, its `committed` ends up within its capacity.
+- Each job counts under the registrations that its accounts show now, even after a correction. So a retired
+  account's jobs stay under the registration that it was retired with. If its replacement's is corrected,
+  they no longer count against the firm (see REVIEWS.md).
 
 ## What's only tested
 
 - That a firm's `committed` and its list of jobs are those of the jobs held under its registration, and
   that correcting a registration changes nothing else in a job. src/jobs_model.tests compares the server
   with a plain list of jobs.
-- That the handlers pass each request to those functions and send back the answer, that the JSON reads
-  as described above, and that a tender's terms and a firm's record are stored as they were sent.
-- That no registration can bid on one tender from two accounts, even if the tender is put off. A reservation
-  is proved to last while any tender that it waits for is open, but which those are is only tested. Except
-  for capacity, the proofs take each account to be a different firm.
+- That requests and replies have the JSON that's described above, and that a tender's terms and a firm's
+  record are stored as they were sent.
+- That no registration can bid on one tender from two accounts, even if the tender is put off. One part is
+  proved: a wait for a registration doesn't count as over while a tender that it's waiting for is open.
+  Starting that wait, choosing those tenders and refusing the new account are only tested.
 - That changing a password needs the old one, ends the earlier sessions and affects no other account.
 - That closing is started on time, and tried again if it fails.
 - That a valid bid is taken, that a firm can lead only one bid of each kind on a tender, and that its
