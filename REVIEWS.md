@@ -73,3 +73,46 @@ README.md or NOTES.md names each of these, and I saw each happen.
 - Data files that were cut short, removed, linked or replaced while in use, and two servers on one folder. Cutting
   the end off the journal after a kill loses the last change, and the log says that it dropped those bytes.
 - README.md's example, and the full register in test/largest.py.
+
+## 2027-01-09, second review, at b126de4
+I looked where the review above didn't, and found no new bug in the built server. The code hasn't changed
+since then, so its two bugs are still open. I didn't run them again.
+
+### More gaps that could hurt a user, for the owner to decide
+I saw each of these happen. README.md or NOTES.md allows all but the first, which neither mentions.
+- **An administrator can't be removed.** A thief changed the administrator's password. Restarting with a new
+  `ADMIN_NAME` added a second administrator, but no route let that one stop the first, and retiring it got 404.
+  The thief logged in again and retired a firm, which can't be undone.
+- **A partner can take the job for itself.** Ann and Bob had agreed on 930,000. With 50 ms left, Bob withdrew
+  it and bid 929,999 alone, and won. Ann had no bid left, and the result shows no trace of theirs. She couldn't
+  have kept one of her own in reserve, since both would be excluded.
+- **The administrator can steer the first award too,** without seeing a bid. I set two firms' capacities to 0
+  before closing and put them back afterward. A third firm won at 970,000, over 920,000 and 930,000. Another
+  edit made a firm's bid win under a different name. The result does show the records that were used.
+- **A typo that's retired can never be mended,** which has two effects besides bug 1.
+  - An account won a job under a mistyped registration, and was retired. When the firm that really has that
+    number was recorded, it began with `committed` 800, and its bid was told `lacks_capacity`.
+  - An account bid alone under a typo, and was retired. Its replacement was recorded under the right number
+    with no wait, and won the same tender in a partnership. Neither bid was excluded.
+- **A tender that was published by mistake still gives out a job.** It can't be cancelled, and a forfeit only
+  passes the job to the next bid that qualifies.
+- **In a full register, a lost password shuts a firm out for good.** The retirement got 200 with no warning,
+  and the replacement then got 409 `too_many_firms`.
+
+### Tried, with no bug found
+- **Upgrades.** I built four earlier releases, and opened each one's data with this one, directly and through
+  those in between, after a kill and after a clean stop. Results, open bids and idempotency keys were kept.
+  Each of the four refuses newer data, and leaves it whole.
+- **Changes to the register.** Random corrections, retirements and replacements, among 1,051 tenders, 1,477
+  forfeits and 268 restarts. Each verdict, holder, `committed` and list of jobs matched a separate model, which
+  counts jobs by registration as README.md does, so it doesn't look for bug 1.
+- **Requests that are held half sent** across a new password, a logout, a retirement or the deadline. All were
+  refused. Also odd names and passwords, and another firm's cursor.
+- **Secrecy.** Account ids, headers and refusals showed nothing about others' bids, and nor did the median time
+  to name a rival as a partner. In 4,000 real draws, across restarts, prices were even and uncorrelated.
+- **Crowding others out at a deadline,** by wrong passwords, large reads, 900 stalled connections, or filling a
+  128 MB server with one firm's idempotency keys. Rivals' bids were still taken. The worst was an 8 s login.
+- **Storage.** Eight kills while the journal was being rewritten, writes that fail across a deadline and then
+  work again, and a shutdown or a pause during a last-second rush. No acknowledged bid was lost.
+- **Size.** 1,000 forfeits of one job, correcting a firm that holds 20,000 jobs, and paging through 450
+  tenders that share three closing times.
