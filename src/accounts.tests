@@ -1,7 +1,10 @@
 import json
 import tasks
 import server/scenarios { Reply, TestClient, anonymous, as_user, kill, start }
-import ./scene { bid_alone, enroll, publish_roof, sign_up, with_server }
+import ./scene {
+  bid_alone, deadline_of, enroll, publish_roof, put_off_to, restart_with_admin, retire_account,
+  sign_up, with_server,
+}
 
 with scenarios
 
@@ -115,6 +118,26 @@ test "of two changes at once, one is taken, and a login that races them keeps no
 
     if replies[2].status() == 200 {
       expect as_user("bob").with_login(replies[2]).get("{roof}/bids").status() == 401
+    }
+  })
+}
+
+test "a start that adds an administrator shuts the earlier one out, and what it recorded stands" {
+  with_server(() => {
+    owner = scene.log_in("chair")
+    (ann, roof) = (enroll(owner, "ann"), publish_roof(owner))
+    thief = as_user("chair").with_login(change(owner, "chair password", "a stolen one"))
+
+    restart_with_admin("chair2")
+    admin = scene.log_in("chair2")
+    expect bid_alone(ann, roof, 950_000).status() == 201
+    for name in ["chair2", "chair", "ann", ""] {
+      restart_with_admin(name)
+      for session in [owner, thief] { expect retire_account(session, ann).status() == 401 }
+      expect enter("/login", "chair", "chair password").status() == 401
+      expect enter("/login", "chair", "a stolen one").text_at("error") == "shut_out"
+      expect retire_account(scene.log_in("ann"), ann).status() == 403
+      expect put_off_to(admin, roof, deadline_of(roof) + 1h).status() == 200
     }
   })
 }

@@ -14,6 +14,11 @@ pub fn log_in(name: Str) -> TestClient {
     .with_login(anonymous().post("/login", "name={name}&password={name}+password", :form))
 }
 
+// Starts the server again, with this ADMIN_NAME and the password that `log_in` would send.
+pub fn restart_with_admin(name: Str) {
+  scenarios.start(["ADMIN_NAME={name}", "ADMIN_PASSWORD={name} password"])
+}
+
 pub data Account { id: Text, client: TestClient }
 
 pub fn sign_up(name: Str) -> Account {

@@ -3,18 +3,17 @@ import server/scenarios { anonymous, day, wait }
 import ./main
 import ./scene {
   award_at, bid_ids, complete_bid, deadline_of, firm_record, forfeit_bid, publish_roof, sign_up,
-  log_in, put_off_to, result_of, time_at, verdicts, wait_until,
+  log_in, put_off_to, restart_with_admin, result_of, time_at, verdicts, wait_until,
 }
 
 with scenarios
 
-fn with_data(data: [(Str, [u8])], scene: fn()) {
+// A real password hash can't be checked in a scene, so by default this adds another administrator.
+fn with_data(data: [(Str, [u8])], admin: Str = "deputy", scene: fn()) {
   paths = data.map(((name, _)) => "data/{name}")
   files = List.filled_by(paths.size, i => (paths[i][..], data[i].1))
-
-  // A real password hash can't be checked in a scene, so this adds another administrator.
-  settings = ["ADMIN_NAME=deputy", "ADMIN_PASSWORD=deputy password"]
-  scenarios.run(main.main, settings: settings, files: files, scene)
+  settings = ["ADMIN_NAME={admin}", "ADMIN_PASSWORD={admin} password"]
+  scenarios.run(main.main, settings: settings.map(each => each[..]), files: files, scene)
 }
 
 // This was written before accounts could be retired, and while partners pooled their experience. On
@@ -120,5 +119,25 @@ test "a reservation from before deadlines could move waits for its tender, and n
     expect admin.put(path, firm_record("ann")).text_at("error") == "registration_reserved"
     wait(1s)
     expect admin.put(path, firm_record("ann")).status() == 200
+  })
+}
+
+// An earlier release wrote this in a scene, so its passwords work. "chair" published a tender that
+// closes in 2072, and then "treasurer" was added as a second administrator.
+const data_with_two_admins = embed "../test/data_with_two_admins/"
+
+test "two earlier administrators both work, until a start adds a third" {
+  with_data(data_with_two_admins, each("chair", "treasurer"), () => {
+    names = ["chair", "treasurer"]
+    sessions = names.map(name => log_in(name))
+    for session in sessions { _ = publish_roof(session) }
+
+    restart_with_admin("deputy")
+    _ = publish_roof(log_in("deputy"))
+    for session in sessions { expect session.post("/logout", "").status() == 401 }
+    for name in names {
+      login = anonymous().post("/login", "name={name}&password={name}+password", :form)
+      expect login.text_at("error") == "shut_out"
+    }
   })
 }
