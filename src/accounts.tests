@@ -1,6 +1,6 @@
 import json
 import tasks
-import server/scenarios { Reply, TestClient, anonymous, as_user, kill, start }
+import server/scenarios { Reply, TestClient, anonymous, as_user, kill, power_loss, start }
 import ./scene {
   bid_alone, deadline_of, enroll, publish_roof, put_off_to, restart_with_admin, retire_account,
   sign_up, with_server,
@@ -139,5 +139,72 @@ test "a start that adds an administrator shuts the earlier one out, and what it 
       expect retire_account(scene.log_in("ann"), ann).status() == 403
       expect put_off_to(admin, roof, deadline_of(roof) + 1h).status() == 200
     }
+  })
+}
+
+// There are few, so that a start often names someone who's there already.
+type Person = chair | deputy | ann | bo
+
+type Step = start(Person?) | join(Person) | log_in(Person) | renew_password(Person) | power_loss
+
+type Steps = List<Step> where 4 <= it.size <= 16
+
+test "only the administrator who was added last can act as one, and nobody else is shut out" (
+  steps: Steps,
+) {
+  set_time_limit(120s)
+  with_server(() => {
+    var admins: List<Person> = [:chair], others = List<Person>()
+    var sessions: List<(Person, TestClient)> = [(:chair, scene.log_in("chair"))]
+    for step in steps {
+      match step {
+        :start(none) => restart_with_admin("")
+        :start(some(person)) => {
+          restart_with_admin(person.name)
+          if not (admins + others).has(person) { admins.push(person) }
+        }
+        :join(person) => if not (admins + others).has(person) {
+          sessions.push((person, sign_up(person.name).client))
+          others.push(person)
+        }
+        :log_in(person) => {
+          login = enter("/login", person.name, "{person.name} password")
+          expect (login.status() == 200) == (admins.last() == some(person) or others.has(person))
+          if login.status() == 200 {
+            sessions.push((person, as_user(person.name).with_login(login)))
+          }
+        }
+        :renew_password(person) => if sessions.last_where(held => held.0 == person) is some(held) {
+          renewed = change(held.1, "{person.name} password", "{person.name} password")
+          if renewed.status() == 200 {
+            sessions.retain(each => each.0 != person)
+            sessions.push((person, as_user(person.name).with_login(renewed)))
+          }
+        }
+        :power_loss => {
+          power_loss()
+          start([])
+        }
+      }
+
+      // Only an administrator gets as far as looking for the firm.
+      for (person, session) in sessions {
+        is_admin = admins.last() == some(person)
+        status = if is_admin { 404 } else if others.has(person) { 403 } else { 401 }
+        expect session.put("/firms/nobody/retirement", "").status() == status
+      }
+    }
+  })
+}
+
+// This runs many times, each with a different crash, power loss, full disk or failed sync.
+test "whatever fails while an administrator is added, there's just one afterward" {
+  with_server(() => {
+    simulate(() => restart_with_admin("deputy"))
+
+    power_loss()
+    restart_with_admin("")
+    names = ["chair", "deputy"]
+    expect names.count(name => enter("/login", name, "{name} password").status() == 200) == 1
   })
 }
