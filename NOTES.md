@@ -44,6 +44,7 @@ SPEC.md and the tickets leave these open. Each says what the service does until 
 19. A published result never changes, and an award's history only grows.
 20. A deadline only ever moves later, only by the administrator, and only while the tender is open.
 21. No other term of a published tender ever changes, and nor does its `original_closes_at`.
+22. An administrator who has been replaced can never act again.
 
 ## Other rules
 - The estimate is public, and so is the register, with each firm's experience and capacity.
@@ -59,7 +60,7 @@ SPEC.md and the tickets leave these open. Each says what the service does until 
   one of them a retired partner's. They're then one firm, which needs room for both shares. Such a bid can
   be told `lacks_capacity` although each share fits by itself, and only the register shows why. Experience
   still goes by each account's own share.
-- An administrator's account can't be a firm. No account can be deleted.
+- An administrator's account can't be a firm, even once it's replaced. No account can be deleted.
 - A wrong `password` at `POST /password` gets 403 `bad_password`. A new one gets 400 `bad_password` if
   it's under 8 characters, over 4,096 bytes, well known, or the account's name, just as at joining.
 - Whoever knows a firm's password can change it, and shut the firm out. Retiring the account stops them

@@ -77,6 +77,15 @@ The service tells firms apart by their registrations, so **it's up to the admini
 one firm under two.** It could then get two bids to count. Retire any old account that was given a
 made-up registration.
 
+## Replacing the administrator
+
+If the administrator's password is lost or stolen, start the server with a new `ADMIN_NAME` and its
+`ADMIN_PASSWORD`. That shuts out every earlier administrator for good. Their sessions end, and logging in
+gets 403 `shut_out` even with the right password. What they recorded stands.
+
+A name that any account has already adds nobody, and changes nothing. **So log in under the new name to
+check,** since anyone could have joined under it first.
+
 ## Putting off a deadline
 
 The administrator can move an open tender's `closes_at` later, any number of times. It stays `open` until
@@ -208,6 +217,7 @@ only tested.
   proved: a wait for a registration doesn't count as over while a tender that it's waiting for is open.
   Starting that wait, choosing those tenders and refusing the new account are only tested.
 - That changing a password needs the old one, ends the earlier sessions and affects no other account.
+- That adding an administrator shuts out the earlier ones and nobody else, even if the server crashes.
 - That closing is started on time, and tried again if it fails.
 - That a valid bid is taken, that a firm can lead only one bid of each kind on a tender, and that its
   list has all of its bids. src/model.tests compares the server with a plain list of bids.

@@ -1,12 +1,12 @@
-// Signing up, logging in and changing a password. An account can't be deleted, since bids and
-// results refer to it.
+// Signing up, logging in, changing a password and replacing the administrator. An account can't be
+// deleted, since bids and results refer to it.
 import error
 import unicode
 import server/account
 import server/http { Anyone, NoLimit, Request, Response, SignedIn }
 import server/members
 import server/verbs { Verbs }
-import ./state { database }
+import ./state { admin_role, database }
 
 pub fn add_routes(edit router: http.Router<Text>) {
   router.write("POST /logout", log_out)
@@ -48,4 +48,22 @@ fn change_password(caller: SignedIn<Text>, request: Request) -> Response {
     )
     member.to_response()
   })
+}
+
+// Adds the administrator that ADMIN_NAME names, unless an account has that name already. The
+// earlier ones are shut out in the same change, so that a crash can't leave them in.
+pub fn add_admin() {
+  members.add_admin_from_env_with(
+    "ADMIN_NAME",
+    "ADMIN_PASSWORD",
+    database,
+    admin_role,
+    (draft, added) => {
+      for member in draft.tx.members.list().items {
+        if member.role >= admin_role and member.id != added.id {
+          members.disable(edit draft.tx, member.id, members.allowed_by_app(), database)
+        }
+      }
+    },
+  )
 }
