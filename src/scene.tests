@@ -43,6 +43,43 @@ pub fn enroll(admin: TestClient, name: Str, experience: Int = 500, capacity: Int
   account
 }
 
+// Unlike `firm_record`, this keeps a firm's name when its registration changes.
+pub data SentFirm {
+  name: Text = "A firm",
+  registration: Text,
+  experience: Int = 900,
+  capacity: Int = 1_000,
+  all_accounts: Bool? = none,
+}
+
+pub SentFirm is json.Json
+
+pub fn send_record(admin: TestClient, account: Account, sent: SentFirm) -> Reply {
+  admin.put("/firms/{account.id}", json.encode(sent))
+}
+
+pub fn enroll_as(admin: TestClient, name: Str, registration: Str, capacity: Int = 1_000) -> Account {
+  account = sign_up(name)
+  expect send_record(admin, account, SentFirm { registration, capacity }).status() == 200
+  account
+}
+
+// This is for an account from `enroll_as`.
+pub fn correct_to(
+  admin: TestClient,
+  account: Account,
+  registration: Str,
+  all_accounts: Bool? = none,
+) -> Reply {
+  send_record(admin, account, SentFirm { registration, all_accounts })
+}
+
+pub fn record_of(account: Account) -> Reply { anonymous().get("/firms/{account.id}") }
+
+pub fn is_refused(reply: Reply, status: Int, code: Str) -> Bool {
+  reply.status() == status and reply.text_at("error") == code
+}
+
 pub fn retire_account(admin: TestClient, account: Account) -> Reply {
   admin.put("/firms/{account.id}/retirement", "")
 }

@@ -1,6 +1,6 @@
 import server/scenarios { anonymous, day, kill, start, wait }
 import ./scene {
-  Account, agree_to, bid_alone, bid_ids, deadline_of, enroll, log_in, propose, publish_roof,
+  Account, agree_to, bid_alone, bid_ids, deadline_of, enroll, is_refused, log_in, propose, publish_roof,
   put_off_to, result_of, roof_terms, run_tender, sign_up, time_at, verdicts, wait_until,
   with_server,
 }
@@ -77,10 +77,6 @@ test "a tender may close in the far future" {
 }
 
 fn enroll_able(name: Str) -> Account { enroll(log_in("chair"), name, 900, 1_000) }
-
-fn is_refused(reply: scenarios.Reply, status: Int, code: Str) -> Bool {
-  reply.status() == status and reply.text_at("error") == code
-}
 
 test "a tender that's put off takes bids until the new time, and its earlier bids stand" {
   with_server(() => {

@@ -1,0 +1,95 @@
+// Tests of correcting a registration that a retired account shows.
+import server/scenarios { anonymous, day, kill, start, wait }
+import ./scene {
+  SentFirm, agree_to, bid_alone, committed, correct_to, enroll_as, is_refused, jobs_of, log_in,
+  propose, publish_roof, record_of, result_of, retire_account, run_tender, send_record, verdicts,
+  with_server,
+}
+
+with scenarios
+
+test "a typo that two of a firm's accounts show is corrected in both, and frees nothing" {
+  with_server(() => {
+    admin = log_in("chair")
+    (old_ann, bob) = (enroll_as(admin, "ann", "R1010"), enroll_as(admin, "bob", "R2002"))
+    roof = run_tender(admin, [old_ann])
+    _ = retire_account(admin, old_ann)
+    ann = enroll_as(admin, "second", "R1010")
+    expect committed(ann) == 800
+
+    (accounts, register, result) = ([old_ann, ann], anonymous().get("/firms"), result_of(roof))
+    for account in accounts {
+      expect is_refused(correct_to(admin, account, "R1001"), 409, "shared_registration")
+      expect is_refused(correct_to(admin, account, "R2002", true), 409, "registration_taken")
+      expect anonymous().get("/firms").body == register.body
+    }
+
+    expect correct_to(admin, each(ann, old_ann), "R1001", true).status() == 200
+    for _ in 0..2 {
+      for account in accounts {
+        expect record_of(account).text_at("registration") == "R1001"
+        expect committed(account) == 800 and jobs_of(account) == [(roof, 800)]
+      }
+
+      kill()
+      start([])
+    }
+
+    expect verdicts(run_tender(admin, [ann, bob])) == ["lacks_capacity", "won"]
+    expect result_of(roof).body == result.body
+  })
+}
+
+test "correcting just a retired record takes its job off the firm that really has that number" {
+  with_server(() => {
+    admin = log_in("chair")
+    ann = enroll_as(admin, "ann", "R1010")
+    roof = run_tender(admin, [ann])
+    _ = retire_account(admin, ann)
+    cy = enroll_as(admin, "cy", "R1010")
+    expect committed(cy) == 800
+    gate = publish_roof(admin)
+    _ = bid_alone(cy, gate, 930_000)
+
+    corrected = correct_to(admin, ann, "R1001", false)
+    expect corrected.status() == 200 and corrected.json_at("retired") == "true"
+    expect corrected.int_at("committed") == 800 and jobs_of(ann) == [(roof, 800)]
+    expect record_of(cy).text_at("registration") == "R1010"
+    expect committed(cy) == 0 and jobs_of(cy) == []
+    expect send_record(admin, cy, SentFirm { name: "Cy's", registration: "R1010" }).status() == 200
+
+    same = SentFirm { registration: "R1001" }
+    expect send_record(admin, ann, same).body == corrected.body
+    for edited in [
+      SentFirm { ..same, name: "Ann's" },
+      SentFirm { ..same, experience: 901 },
+      SentFirm { ..same, capacity: 999 },
+      SentFirm { registration: "R1002", capacity: 999, all_accounts: true },
+    ] {
+      expect is_refused(send_record(admin, ann, edited), 409, "retired")
+    }
+
+    expect record_of(ann).body == corrected.body
+    expect is_refused(bid_alone(ann, gate, 920_000), 403, "retired")
+    wait(day)
+    expect verdicts(gate) == ["won"]
+  })
+}
+
+test "a firm that bid alone under a typo, and then in a partnership, has both bids excluded" {
+  with_server(() => {
+    admin = log_in("chair")
+    (old_ann, roof) = (enroll_as(admin, "ann", "R1010"), publish_roof(admin))
+    (bob, cy) = (enroll_as(admin, "bob", "R2002"), enroll_as(admin, "cy", "R3003"))
+    _ = bid_alone(old_ann, roof, 940_000, [8, 9])
+    _ = retire_account(admin, old_ann)
+    ann = enroll_as(admin, "second", "R1001")
+    _ = agree_to(bob, roof, propose(ann, roof, 930_000, [(bob, 50)], [8, 9]))
+    _ = bid_alone(cy, roof, 960_000, [14, 15])
+    expect correct_to(admin, old_ann, "R1001").status() == 200
+
+    wait(day)
+    expect verdicts(roof) == ["excluded", "excluded", "won"]
+    expect result_of(roof).json_at("chosen_slots") == "[14,15,1,2]"
+  })
+}
