@@ -58,12 +58,12 @@ pub Outcome is Equal, store.Row
 
 pub fn Outcome.winner(self) -> OpenedBid? { @bids.first_where(row => row.verdict is :won)?.bid }
 
-spec fn includes(bid: OpenedBid, firm: Str) -> Bool {
-  any party in bid.parties { party.firm == firm }
+spec fn includes(bid: OpenedBid, registration: Str) -> Bool {
+  any party in bid.parties { party.registration == registration }
 }
 
 spec fn shares_a_firm(bid: OpenedBid, bids: [OpenedBid]) -> Bool {
-  any party in bid.parties { bids.count(each => includes(each, party.firm)) > 1 }
+  any party in bid.parties { bids.count(each => includes(each, party.registration)) > 1 }
 }
 
 spec fn has_experience(parties: [Party], terms: Terms) -> Bool {
@@ -156,6 +156,11 @@ pub fn decide(terms: Terms, prices: Prices, bids: [OpenedBid]) -> Outcome {
 
   // The rest say what must never happen, and don't rest on `is_right`.
   claim every row in result.bids { (row.verdict == :excluded) == shares_a_firm(row.bid, bids) }
+
+  // No registration has two bids that count.
+  claim every registration: Text {
+    result.bids.count(row => row.verdict != :excluded and includes(row.bid, registration)) <= 1
+  }
 
   // There's one winner if any bid could win, and otherwise none.
   claim result.bids.count(row => row.verdict == :won)

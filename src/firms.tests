@@ -1,8 +1,8 @@
 import tasks
 import server/scenarios { anonymous, day, hour, kill, start, wait }
 import ./scene {
-  bid_alone, deadline_of, enroll, firm_record, log_in, publish_roof, put_off_to, wait_until,
-  result_of, retire_account, sign_up, with_server,
+  bid_alone, correct_to, is_refused, record_of, deadline_of, enroll, firm_record, log_in,
+  publish_roof, put_off_to, wait_until, result_of, retire_account, sign_up, with_server,
 }
 
 with scenarios
@@ -187,7 +187,7 @@ type Days = Int where 1 <= it <= 3
 type Position = Int where 0 <= it <= 3
 
 type Step =
-  | record(Holder, Number)
+  | record(Holder, Number, all_accounts: Bool?)
   | retire(Holder)
   | publish(Days)
   | put_off(Position, Days)
@@ -206,28 +206,43 @@ test "no registration can bid on a tender from two accounts, and no other record
   set_time_limit(120s)
   with_server(() => {
     admin = log_in("chair")
-    paths = Holder.all.map(holder => "/firms/{sign_up(holder.name).id}")
+    accounts = Holder.all.map(holder => sign_up(holder.name))
     newcomer = "/firms/{sign_up("newcomer").id}"
     var register = List<(Holder, Number)>(), retired = List<(Holder, Number)>()
     var tenders = List<OpenTender>()
     for step in steps {
       match step {
-        :record(holder, number) => {
+        :record(holder, number, all_accounts) => {
+          shown = register + retired
+          sharing = match shown.first_where(held => held.0 == holder)?.1 {
+            some(was) if was != number => shown.filter(held => held.1 == was).map(held => held.0)
+            else => List.filled(1, holder)
+          }
+
+          moved = sharing.filter(each => each == holder or all_accounts == true)
+          active = moved.filter(each => not retired.any(held => held.0 == each))
           is_anothers = (register + tenders.flat_map(tender => tender.could_bid)).any(
-            held => held.0 != holder and held.1 == number
+            held => held.1 == number and active.any(each => each != held.0)
           )
-          is_retired = retired.any(held => held.0 == holder)
-          status = admin.put(paths[Int(holder)], firm_record(number.name)).status()
-          expect status == if is_anothers or is_retired { 409 } else { 200 }
-          if status == 200 {
-            register.retain(held => held.0 != holder)
-            register.push((holder, number))
-            for edit tender in tenders { tender.could_bid.push((holder, number)) }
+          is_unclear = sharing.size > 1 and all_accounts is none
+          reply = correct_to(admin, accounts[Int(holder)], number.name.upper_ascii(), all_accounts)
+          expect reply.status() == if is_anothers or is_unclear { 409 } else { 200 }
+          expect is_refused(reply, 409, "shared_registration") == is_unclear
+          if reply.status() == 200 {
+            for edit held in retired {
+              if moved.has(held.0) { held.1 = number }
+            }
+
+            for each in active {
+              register.retain(held => held.0 != each)
+              register.push((each, number))
+              for edit tender in tenders { tender.could_bid.push((each, number)) }
+            }
           }
         }
         :retire(holder) => {
           is_recorded = (register + retired).any(held => held.0 == holder)
-          status = admin.put("{paths[Int(holder)]}/retirement", "").status()
+          status = retire_account(admin, accounts[Int(holder)]).status()
           expect status == if is_recorded { 200 } else { 404 }
           retired += register.filter(held => held.0 == holder)
           register.retain(held => held.0 != holder)
@@ -262,8 +277,8 @@ test "no registration can bid on a tender from two accounts, and no other record
     }
 
     for (holder, number) in register + retired {
-      shown = anonymous().get(paths[Int(holder)])
-      expect shown.text_at("name") == number.name
+      shown = record_of(accounts[Int(holder)])
+      expect shown.text_at("registration") == number.name.upper_ascii()
       expect shown.json_at("retired") == "{retired.has((holder, number))}"
     }
   })

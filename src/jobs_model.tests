@@ -4,7 +4,7 @@
 import json
 import server/scenarios { Reply, TestClient, kill, start, wait }
 import ./scene {
-  Account, agree_to, award_at, committed, complete_bid, enroll, firm_record, forfeit_bid,
+  Account, SentFirm, send_record, agree_to, award_at, committed, complete_bid, enroll, forfeit_bid,
   history_of, jobs_of, log_in, propose, publish_roof, result_of, retire_account, with_server,
 }
 import ./terms { Cents }
@@ -38,12 +38,13 @@ type Action =
   | forfeit_latest
   | complete(Position)
   | record(Member, Standing)
-  | take_registration(Member, from: Member)  // which retires the account that had it
+  | take_registration(Member, from: Member)          // which retires the account that had it
+  | correct(Member, to: Member, all_accounts: Bool)  // to the registration that `to` began with
   | crash
 
 type Actions = List<Action> where 8 <= it.size <= 20
 
-data Record { registration: Text, standing: Standing = :able, is_retired: Bool = false }
+data Record { registration: Member, standing: Standing = :able, is_retired: Bool = false }
 data ModelBid { id: Text, shares: List<(Member, Int)> }
 
 data ModelTender {
@@ -68,7 +69,7 @@ fn World.new() -> World {
   World {
     admin,
     accounts: Member.all.map(member => enroll(admin, member.name, 500, 1_000)),
-    records: Member.all.map(member => Record { registration: member.name }),
+    records: Member.all.map(member => Record { registration: member }),
   }
 }
 
@@ -174,11 +175,32 @@ fn World.end_job(edit self, back: Int, is_completed: Bool) {
   @tenders[at] = tender
 }
 
-fn World.record(edit self, member: Member, take record: Record) {
-  if @records[Int(member)].is_retired { return }
-  body = firm_record(record.registration, record.standing.experience, record.standing.capacity)
-  expect @admin.put("/firms/{@accounts[Int(member)].id}", body).status() == 200
-  @records[Int(member)] = record
+// Changes nothing if the server ought to refuse it.
+fn World.record(edit self, member: Member, record: Record, all_accounts: Bool = false) {
+  was = @records[Int(member)]
+  records = List.filled_by(@records.size, at => {
+    if at == Int(member) { return record }
+    goes_too = all_accounts and @records[at].registration == was.registration
+    if goes_too {
+      Record { ..@records[at], registration: record.registration }
+    } else {
+      @records[at]
+    }
+  })
+
+  is_taken =
+    records.count(each => not each.is_retired and each.registration == record.registration) > 1
+  is_frozen = was.is_retired and record.standing != was.standing
+  reply = send_record(@admin, @accounts[Int(member)], SentFirm {
+    name: member.name,
+    registration: record.registration.name.upper_ascii(),
+    experience: record.standing.experience,
+    capacity: record.standing.capacity,
+    all_accounts,
+  })
+
+  expect reply.status() == if is_taken or is_frozen { 409 } else { 200 }
+  if reply.status() == 200 { @records = records }
 }
 
 fn World.perform(edit self, action: Action) {
@@ -199,6 +221,8 @@ fn World.perform(edit self, action: Action) {
 
       @record(member, Record { ..@records[Int(member)], registration })
     }
+    :correct(member, to, all_accounts) =>
+      @record(member, Record { ..@records[Int(member)], registration: to }, all_accounts)
     :crash => {
       kill()
       start([])

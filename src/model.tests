@@ -3,8 +3,8 @@
 import json
 import server/scenarios { Reply, TestClient, day, kill, start, wait }
 import ./scene {
-  Account, deadline_of, enroll, firm_record, log_in, propose, publish_roof, put_off_to, time_at,
-  wait_until, result_of, retire_account, with_server,
+  Account, SentFirm, send_record, deadline_of, enroll, log_in, propose, publish_roof, put_off_to,
+  time_at, wait_until, result_of, retire_account, with_server,
 }
 
 with scenarios
@@ -39,6 +39,8 @@ type Action =
   | withdraw(Member, Position)
   | record(Member, Standing)
   | retire(Member)
+  // which retires it, and gives it the registration that `to` began with
+  | correct(Member, to: Member)
   | put_off(Site, Shift)
   | crash
 
@@ -61,7 +63,8 @@ type World {
   published: List<Moment>,  // each site's first closing time
   deadlines: List<Moment>,
   standings: List<Standing>,
-  committed: List<Int>,
+  registrations: List<Member>,
+  committed: List<Int>,  // by registration
   retired: List<Member> = [],
   bids: List<ModelBid> = [],  // in the order in which they were sealed
 }
@@ -77,11 +80,19 @@ fn World.new() -> World {
     published,
     deadlines: published,
     standings: Member.all.map(_ => Standing.able),
+    registrations: Member.all.map(member => member),
     committed: Member.all.map(_ => 0),
   }
 }
 
 fn World.path_of(self, bid: ModelBid) -> Text { "{@paths[Int(bid.sent.site)]}/bids/{bid.id}" }
+
+fn World.firm_of(self, member: Member) -> Member { @registrations[Int(member)] }
+
+// The share of the bid that's held by the accounts which show this member's registration.
+fn World.share_in(self, sent: NewBid, member: Member) -> Int {
+  sent.shares().filter(held => @firm_of(held.0) == @firm_of(member)).sum(held => held.1)
+}
 
 // Returns whether the bid was taken.
 fn World.seal(edit self, sent: NewBid) -> Bool {
@@ -118,6 +129,19 @@ fn World.agree(edit self, member: Member, at: Int) {
   if status == 200 and bid.sent.partner == some(member) { @bids[at].is_agreed = true }
 }
 
+// Returns the reply's status.
+fn World.send(self, member: Member, registration: Member, standing: Standing) -> Int {
+  sent = SentFirm {
+    name: member.name,
+    registration: registration.name.upper_ascii(),
+    experience: standing.experience,
+    capacity: standing.capacity,
+    all_accounts: false,
+  }
+
+  send_record(@admin, @accounts[Int(member)], sent).status()
+}
+
 fn World.perform(edit self, action: Action) {
   match action {
     :seal(sent) => _ = @seal(sent)
@@ -129,14 +153,19 @@ fn World.perform(edit self, action: Action) {
       if status == 204 { @bids.remove(at) }
     }
     :record(member, standing) => {
-      body = firm_record(member.name, standing.experience, standing.capacity)
-      status = @admin.put("/firms/{@accounts[Int(member)].id}", body).status()
-      expect status == if @retired.has(member) { 409 } else { 200 }
+      status = @send(member, @firm_of(member), standing)
+      is_frozen = @retired.has(member) and standing != @standings[Int(member)]
+      expect status == if is_frozen { 409 } else { 200 }
       if status == 200 { @standings[Int(member)] = standing }
     }
     :retire(member) => {
       expect retire_account(@admin, @accounts[Int(member)]).status() == 200
       @retired.push(member)
+    }
+    :correct(member, to) => {
+      @perform(:retire(member))
+      expect @send(member, to, @standings[Int(member)]) == 200
+      @registrations[Int(member)] = to
     }
     :put_off(site, shift) => {
       asked = @deadlines[Int(site)] + 2s * shift  // So the two sites never tie.
@@ -172,12 +201,14 @@ fn World.check_shown(self, result: Reply, at: Int, bid: ModelBid) {
     expect result.text_at("{party}.name") == member.name
     expect ["share", "experience", "capacity"].map(field => result.int_at("{party}.{field}"))
       == [share, standing.experience, standing.capacity]
-    expect result.int_at("{party}.committed") == @committed[Int(member)]
+    expect result.int_at("{party}.committed") == @committed[Int(@firm_of(member))]
   }
 }
 
-fn is_doubled(bid: ModelBid, bids: [ModelBid]) -> Bool {
-  bids.any(other => other.id != bid.id and bid.sent.shares().any(held => other.sent.names(held.0)))
+fn World.is_doubled(self, bid: ModelBid, bids: [ModelBid]) -> Bool {
+  bids.any(other => {
+    other.id != bid.id and bid.sent.shares().any(held => @share_in(other.sent, held.0) > 0)
+  })
 }
 
 // The verdict on a bid that's examined. Both tenders ask for experience of 500 and capacity of 800.
@@ -187,9 +218,9 @@ fn World.examine(self, sent: NewBid) -> Str {
     return "lacks_experience"
   }
 
-  for (member, share) in sent.shares() {
-    free = @standings[Int(member)].capacity - @committed[Int(member)]
-    if free < 8 * share { return "lacks_capacity" }
+  for (member, _) in sent.shares() {
+    free = @standings[Int(member)].capacity - @committed[Int(@firm_of(member))]
+    if free < 8 * @share_in(sent, member) { return "lacks_capacity" }
   }
 
   "won"
@@ -207,7 +238,7 @@ fn World.check_result(edit self, site: Site) {
   bids = @bids
     .filter(bid => bid.sent.site == site and bid.is_agreed)
     .sorted_by(bid => bid.sent.offer.amount)
-  picks = bids.filter(bid => not is_doubled(bid, bids)).flat_map(bid => bid.sent.picks())
+  picks = bids.filter(bid => not @is_doubled(bid, bids)).flat_map(bid => bid.sent.picks())
   slots = List.filled_by(15, i => i + 1).sorted_by(slot => -picks.count(pick => pick == slot))
   target = slots[..4].sum(slot => result.int_at("prices.{slot - 1}")) / 4
   floor = (88 * target + 99) / 100
@@ -217,7 +248,7 @@ fn World.check_result(edit self, site: Site) {
 
   var winner: ModelBid? = none
   for at, bid in bids {
-    verdict = if is_doubled(bid, bids) {
+    verdict = if @is_doubled(bid, bids) {
       "excluded"
     } else if bid.sent.offer.amount < floor {
       "below_floor"
@@ -236,7 +267,7 @@ fn World.check_result(edit self, site: Site) {
 
   expect result.json_at("winner") == json.encode(winner?.id)
   if winner is some(bid) {
-    for (member, share) in bid.sent.shares() { @committed[Int(member)] += 8 * share }
+    for (member, share) in bid.sent.shares() { @committed[Int(@firm_of(member))] += 8 * share }
   }
 }
 

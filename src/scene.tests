@@ -58,7 +58,12 @@ pub fn send_record(admin: TestClient, account: Account, sent: SentFirm) -> Reply
   admin.put("/firms/{account.id}", json.encode(sent))
 }
 
-pub fn enroll_as(admin: TestClient, name: Str, registration: Str, capacity: Int = 1_000) -> Account {
+pub fn enroll_as(
+  admin: TestClient,
+  name: Str,
+  registration: Str,
+  capacity: Int = 1_000,
+) -> Account {
   account = sign_up(name)
   expect send_record(admin, account, SentFirm { registration, capacity }).status() == 200
   account

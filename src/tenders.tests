@@ -1,8 +1,8 @@
 import server/scenarios { anonymous, day, kill, start, wait }
 import ./scene {
-  Account, agree_to, bid_alone, bid_ids, deadline_of, enroll, is_refused, log_in, propose, publish_roof,
-  put_off_to, result_of, roof_terms, run_tender, sign_up, time_at, verdicts, wait_until,
-  with_server,
+  Account, agree_to, bid_alone, bid_ids, deadline_of, enroll, is_refused, log_in, propose,
+  publish_roof, put_off_to, result_of, roof_terms, run_tender, sign_up, time_at, verdicts,
+  wait_until, with_server,
 }
 
 with scenarios
