@@ -3,12 +3,9 @@
 ## Open questions
 SPEC.md and the tickets leave these open. Each says what the service does until the owner decides otherwise.
 
-- **Question 14: Does putting a tender off also put off the replacement of an account?** Yes, if the tender
-  was open when the account gave up its registration. The old account's bid on it would stand, so a new
-  one could otherwise bid there too, against rule 6. The new account can't bid on any tender while it
-  waits, and the wait is the same whether or not the firm has bid. A tender that was published later
-  doesn't lengthen it. The exception is where both happened before deadlines could move: their order
-  wasn't saved, so the tender counts unless it was published to close after the wait was to end.
+- **Question 15: Does a correction after closing exclude a waiting bid?** No. Bids are excluded only at closing,
+  and the result stands. So if a typo is mended too late, two bids that counted can come to show one
+  registration, and a forfeit of one can pass the job to the other, if the firm has the capacity.
 
 ## Rules that must always hold
 1. Nobody, including the administrator, can read a tender's prices before it closes. They're drawn at
@@ -21,14 +18,15 @@ SPEC.md and the tickets leave these open. Each says what the service does until 
 4. A bid below the floor, or above the ceiling, never wins.
 5. At closing, the cheapest bid in between that qualifies wins, and no other does.
 6. A firm that bids both alone and in a partnership has both bids excluded, and so does one that's in
-   two partnerships. So no registration can bid on one tender from two accounts. An excluded bid's picks
-   don't count, or a firm could pick twice by bidding twice.
+   two partnerships. Accounts that show one registration at closing are one firm, so no registration has
+   two bids that count on one tender. An excluded bid's picks don't count, or a firm could pick twice by
+   bidding twice.
 7. Nobody can put my firm in a bid, or get my bid excluded, by naming me without my agreement.
 8. A result comes from its own tender's terms, every agreed bid as it was sealed, and each firm's own
    record. The reason that it gives a losing bid is true.
 9. A bid has the time when it was made. Its firms are different recorded firms that share 100% of it.
 10. No firm is removed from the register, and no bid can stop a tender from closing.
-11. Only the administrator retires an account. It's permanent, and the record never changes again.
+11. Only the administrator retires an account. It's permanent, and then only the record's registration can change.
 12. A retired account never gets into another bid that counts. What it sealed or agreed to earlier
     stands. Retiring it neither changes a bid nor shows whether it has one.
 13. Nobody, including the administrator, can change my password without knowing it. Changing it ends all
@@ -45,21 +43,26 @@ SPEC.md and the tickets leave these open. Each says what the service does until 
 20. A deadline only ever moves later, only by the administrator, and only while the tender is open.
 21. No other term of a published tender ever changes, and nor does its `original_closes_at`.
 22. An administrator who has been replaced can never act again.
+23. A correction separates accounts that show one registration only when the administrator says so.
 
 ## Other rules
 - The estimate is public, and so is the register, with each firm's experience and capacity.
-- A registration is up to 40 capital letters and digits, and belongs to one account at a time. An
-  account gives it up when it's corrected, or when the account is retired. No other account can have it
-  until every tender that was then open has reached its closing time, however far that's put off, and
-  whether or not the firm has bid. That goes by the machine's clock, so don't set it back past the deadline
-  of a tender that's still `closing`.
-- A job belongs to the accounts in its bid, and counts under the registration that each shows now, so
-  mending a typo frees nothing. But an account that's given a made-up registration takes its jobs away from
-  the real one, so replace an account only by retiring it.
-- Two partners in one bid can come to show the same registration, if a correction after the deadline gives
-  one of them a retired partner's. They're then one firm, which needs room for both shares. Such a bid can
-  be told `lacks_capacity` although each share fits by itself, and only the register shows why. Experience
-  still goes by each account's own share.
+- A registration is up to 40 capital letters and digits, and belongs to one unretired account at a time. That
+  account gives it up when it's corrected or retired. No other unretired account can have it until every
+  tender that was then open has reached its closing time, however far that's put off, and whether or not the
+  firm has bid. That goes by the machine's clock.
+- A tender that's published after a registration was given up doesn't lengthen the wait. The exception is where
+  both happened before deadlines could move: their order wasn't saved, so the tender counts unless it was
+  published to close after the wait was to end.
+- A job belongs to the accounts in its bid, and counts under the registration that each shows now. So an
+  account that's corrected with `all_accounts` false takes its own jobs away from the others, and a correction
+  can leave a firm with more committed than its capacity.
+- Of a correction's refusals, `retired` comes first, then `shared_registration`, and then `registration_taken`
+  and `registration_reserved`. An `all_accounts` of null counts as left out.
+- Two partners in one bid can come to show the same registration, by a correction once one of them is retired.
+  That doesn't exclude the bid. They're one firm, which needs room for both shares. Such a bid can be told
+  `lacks_capacity` although each share fits by itself, and only the register shows why. Experience still goes
+  by each account's own share.
 - An administrator's account can't be a firm, even once it's replaced. No account can be deleted.
 - A wrong `password` at `POST /password` gets 403 `bad_password`. A new one gets 400 `bad_password` if
   it's under 8 characters, over 4,096 bytes, well known, or the account's name, just as at joining.
@@ -92,7 +95,8 @@ SPEC.md and the tickets leave these open. Each says what the service does until 
   excludes nothing.
 - Firms are examined on their records at closing, so a mistake in one can be corrected after it has bid.
   But the administrator can then also knock out a firm that has bid, or have its bid win under another
-  name. The result shows the records that were used.
+  name. The result shows the records that were used, but not their registrations. So if a retired bidder is
+  given another bidder's registration, both are excluded, and the result doesn't show why.
 - If no bid qualifies, the result is still published, with no winner.
 - A tender can't be cancelled, and a forfeit is the only way to overrule its winner.
 - A capacity can be lowered below what's committed, which takes no job away. The firm then `lacks_capacity`

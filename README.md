@@ -40,8 +40,8 @@ Bodies are JSON, money is in whole cents, and times are RFC 3339. A refusal has 
 | `POST /join`, `POST /login` | Anyone | Takes `name` and `password`, and returns the account's `id` and a bearer `token` |
 | `POST /logout` | Signed in | Ends the session |
 | `POST /password` | Signed in | Changes your own password. Takes `password` and `new_password`, ends all of the account's sessions, and answers as logging in does |
-| `PUT /firms/:id` | Administrator | Records the firm behind an account, which lets it bid: `name`, `registration`, `experience` (the value of its completed work) and `capacity` (the value that it can take on) |
-| `PUT /firms/:id/retirement` | Administrator | Retires a recorded account for good, and returns its record, which can't be edited from then on. It takes no body |
+| `PUT /firms/:id` | Administrator | Records the firm behind an account, which lets it bid: `name`, `registration`, `experience` (the value of its completed work) and `capacity` (the value that it can take on). Correcting a registration may need `all_accounts` |
+| `PUT /firms/:id/retirement` | Administrator | Retires a recorded account for good, and returns its record, in which only the `registration` can be edited from then on. It takes no body |
 | `GET /firms`, `GET /firms/:id` | Anyone | The register, where each record also shows whether it's `retired`, and the capacity that it has `committed` |
 | `GET /firms/:id/jobs` | Anyone | The `jobs` that the firm holds, each with its `tender`, its `bid` and what the firm has `committed` to it |
 | `POST /tenders` | Administrator | Takes `title`, `estimate`, `min_experience`, `min_capacity` and `closes_at`, and optionally `description`, `spread_percent` (2) and `floor_percent` (88) |
@@ -65,7 +65,7 @@ nobody can reset a lost one, since they could then read the firm's sealed bids. 
 1. The administrator retires the old account, by `PUT /firms/:id/retirement`. It can no longer seal a
    bid or agree to one (403 `retired`), or be named as a partner (400 `unknown_partner`). What it sealed
    or agreed to earlier stands, and it can still log in to see or withdraw those bids. Correct its
-   record first if that's needed, since those bids are examined on it.
+   name and experience first if that's needed, since those bids are examined on them.
 2. The firm joins under a new name.
 3. The administrator records the new account under the same registration. That gets 409
    `registration_reserved` until every tender that was open at the retirement has reached its closing time.
@@ -73,9 +73,20 @@ nobody can reset a lost one, since they could then read the firm's sealed bids. 
 
 This frees no capacity, since accounts that show the same registration have the same jobs.
 
-The service tells firms apart by their registrations, so **it's up to the administrator not to record
-one firm under two.** It could then get two bids to count. Retire any old account that was given a
-made-up registration.
+## Correcting a registration
+
+The service tells firms apart by their registrations, so **a typo that nobody corrects goes unnoticed.** A firm
+that's recorded under two can get two bids to count, and has its capacity twice.
+
+`PUT /firms/:id` corrects one, and the account's jobs follow it. If other accounts show the registration
+that's being corrected, the request also needs `all_accounts`, or it gets 409 `shared_registration`. With true,
+they all get the new registration, and nothing else in their records changes. With false, only this one does.
+In any other request it has no effect.
+
+A retired record can be corrected even to a registration that's taken or reserved, and no wait starts or ends.
+Changing any of its other fields gets 409 `retired`. An account that isn't retired can get 409
+`registration_taken` or `registration_reserved`, and its old registration is reserved as at a retirement, even
+if it's corrected along with another. A refusal changes no account.
 
 ## Replacing the administrator
 
@@ -101,7 +112,8 @@ Tenders close by themselves, in order of `closes_at` and then of id. Anyone can 
 a result, as `check_result` in test/largest.py does.
 
 1. Each slot gets a random price within `spread_percent` of the estimate. Slot 1's is listed first.
-2. If a firm is in more than one bid, all of those are `excluded`, and their picks don't count.
+2. If a firm is in more than one bid, all of those are `excluded`, and their picks don't count. Accounts
+   that show one registration are one firm.
 3. The four most-picked slots are chosen. A tie goes to the lower number, even at no picks.
 4. The target is their mean, rounded down to a cent, and it's also the ceiling. The floor is
    `floor_percent` of it, rounded up. A bid outside is `below_floor` or `above_ceiling`, and one that
@@ -110,8 +122,10 @@ a result, as `check_result` in test/largest.py does.
    `lacks_experience` if any of its firms has less than its share of `min_experience`, with no rounding.
    Otherwise it `lacks_capacity` if any firm's `capacity`, less what it had `committed` just before this
    closing, is under its share of `min_capacity`. The first that lacks neither has `won`, and those after
-   it are `not_examined`. Only a bid whose partners have come to show the same registration also takes the
-   register to check (see NOTES.md).
+   it are `not_examined`.
+
+A result doesn't show registrations. So where two of its accounts had the same one, checking steps 2 and 5
+also takes the register as it was at closing (see NOTES.md).
 
 A result is never worked out again. One that an earlier release published may have added the partners'
 experience up in step 5. One from before jobs used capacity shows `committed` as 0.
@@ -137,8 +151,8 @@ A tender that closed before awards were kept counts as `completed` if it had a w
 ## What's proved
 
 The proofs trust the server library's sign-in and storage, and the machine's clock. They share three limits:
-- **A firm means one account,** except where capacity is counted. That a firm can't bid on one tender from
-  two accounts is only tested.
+- **A firm means one account,** except where bids are excluded or capacity is counted. There it means the
+  accounts that show one registration at that moment.
 - **Adding up a firm's `committed` is only tested.** Whatever is proved about capacity, or about a bid that
   `lacks_capacity`, takes that total as given.
 - **Where something "can" be done,** the server may still run short of memory, time or disk.
@@ -148,8 +162,8 @@ src/state.stet):
 - Only the administrator can record a firm or publish a tender. No firm or tender is removed.
 - A deadline only ever moves later, only by the administrator, and only while the tender is open. No other
   term of a tender ever changes, and its original closing time is always the one that it was published with.
-- Only the administrator can retire an account, and then its record never changes. No new bid names a
-  retired account, and it agrees to none.
+- Only the administrator can retire an account, and then only its registration can change. No new bid
+  names a retired account, and it agrees to none.
 - A new bid has the time when it was made. Its firms are different recorded firms, whose shares add up
   to 100, and the sender is one of them.
 - Nothing in a bid changes except that a firm adds its own agreement, and only its firms can withdraw it.
@@ -168,6 +182,7 @@ src/state.stet):
   steps 2, 4 and 5 give it on that tender's terms, whether it won or lost.
 - So a bid that's excluded, below the floor, above the ceiling or unqualified never wins. If any others
   are left, exactly one wins, which is the first of them.
+- No registration is in two bids that aren't excluded.
 - Each of the winner's firms has the experience and the spare capacity for its own share.
 
 **Proved of the code behind each action.** That a request reaches that code, and gets its answer back, is
@@ -191,6 +206,9 @@ only tested.
   it. Sealing, agreeing to or withdrawing a bid changes no other bid.
 - An open tender can be put off to any later time, and then has just that deadline. Sending the deadline
   that it already has changes nothing. No bid, result or other tender changes.
+- A record that's taken is stored as it was sent. With `all_accounts` true, the accounts that showed the same
+  registration get its new one, and no other record changes. Only with `all_accounts` false are two accounts
+  that show one registration separated. Which records are refused is only tested.
 - Any recorded account can be retired. That changes no bid, and returns the same record, marked as retired.
 - Before closing time, a bid's amount and picks can be read only for a firm that's in it. Trying to agree
   to, withdraw, forfeit or complete someone else's sealed bid gets the same answer as if it weren't there.
@@ -202,18 +220,17 @@ only tested.
 ## What's checked at each change, but not proved
 
 - When a firm is given a job, its `committed` ends up within its capacity.
-- Each job counts under the registrations that its accounts show now, even after a correction. So a retired
-  account's jobs stay under the registration that it was retired with. If its replacement's is corrected,
-  they no longer count against the firm (see REVIEWS.md).
+- Each job counts under the registrations that its accounts show now, even after a correction.
 
 ## What's only tested
 
 - That a firm's `committed` and its list of jobs are those of the jobs held under its registration, and
   that correcting a registration changes nothing else in a job. src/jobs_model.tests compares the server
   with a plain list of jobs.
-- That requests and replies have the JSON that's described above, and that a tender's terms and a firm's
-  record are stored as they were sent.
-- That no registration can bid on one tender from two accounts, even if the tender is put off. One part is
+- That requests and replies have the JSON that's described above, and that a tender's terms are stored
+  as they were sent.
+- That a registration can't pass to another unretired account while a tender that it could bid on is open,
+  even if that's put off, and that correcting a retired record starts and ends no wait. One part is
   proved: a wait for a registration doesn't count as over while a tender that it's waiting for is open.
   Starting that wait, choosing those tenders and refusing the new account are only tested.
 - That changing a password needs the old one, ends the earlier sessions and affects no other account.

@@ -211,10 +211,11 @@ pub fn decide(terms: Terms, prices: Prices, bids: [OpenedBid]) -> Outcome {
   Outcome { prices, band, bids: judged }
 }
 
-fn OpenedBid.has_any(self, firms: Set<Text>) -> Bool {
-  @parties.any(party => firms.has(party.firm))
+fn OpenedBid.has_any(self, registrations: Set<Text>) -> Bool {
+  @parties.any(party => registrations.has(party.registration))
 }
 
+// Returns their registrations, since accounts that show the same one are one firm.
 fn firms_in_several_bids(bids: [OpenedBid]) -> Set<Text> {
   claim every firm: Text {
     result.has(firm) == (bids.count(bid => includes(bid, firm)) > 1)
@@ -230,7 +231,7 @@ fn firms_in_several_bids(bids: [OpenedBid]) -> Set<Text> {
       repeated.has(firm) == (bids[..at].count(each => includes(each, firm)) > 1)
     }
 
-    firms = Set.of(bid.parties.map(party => party.firm))
+    firms = Set.of(bid.parties.map(party => party.registration))
     repeated.add_all(firms.intersection(seen))
     seen.add_all(firms)
   }

@@ -115,6 +115,13 @@ test "a firm in two bids has both excluded, even if one of them couldn't have wo
   }
 }
 
+test "accounts that show one registration are one firm, whose bids are all excluded" {
+  other_account = Party { ..party("b", 50), registration: "a" }
+  together = offer(910, [other_account, party("c", 50)])
+  expect verdicts([offer(900, [party("a")]), together, offer(920, [party("d")])])
+    == [:excluded, :excluded, :won]
+}
+
 test "an excluded bid's picks don't count, but those of a bid that's out of range do" {
   bids = [
     offer(900, [party("a")], [5, 6]),

@@ -1,9 +1,10 @@
 // Tests of correcting a registration that a retired account shows.
+import tasks
 import server/scenarios { anonymous, day, kill, start, wait }
 import ./scene {
   SentFirm, agree_to, bid_alone, committed, correct_to, enroll_as, is_refused, jobs_of, log_in,
-  propose, publish_roof, record_of, result_of, retire_account, run_tender, send_record, verdicts,
-  with_server,
+  propose, publish_roof, record_of, result_of, retire_account, run_tender, send_record, sign_up,
+  verdicts, with_server,
 }
 
 with scenarios
@@ -91,5 +92,65 @@ test "a firm that bid alone under a typo, and then in a partnership, has both bi
     wait(day)
     expect verdicts(roof) == ["excluded", "excluded", "won"]
     expect result_of(roof).json_at("chosen_slots") == "[14,15,1,2]"
+  })
+}
+
+test "correcting a retired record starts and ends no wait, even if the registration is reserved" {
+  with_server(() => {
+    admin = log_in("chair")
+    (ann, bob) = (enroll_as(admin, "ann", "R1010"), enroll_as(admin, "bob", "R2002"))
+    _ = publish_roof(admin)
+    for account in [ann, bob] { _ = retire_account(admin, account) }
+    for registration in ["R2002", "R3003", "R1001"] {
+      expect correct_to(admin, ann, registration, false).status() == 200
+    }
+
+    newcomer = sign_up("newcomer")
+    for registration in ["R1010", "R2002"] {
+      expect is_refused(correct_to(admin, newcomer, registration), 409, "registration_reserved")
+    }
+
+    for registration in ["R3003", "R1001"] {
+      expect correct_to(admin, newcomer, registration).status() == 200
+    }
+  })
+}
+
+test "an account that isn't retired keeps its waits when it's corrected along with another" {
+  with_server(() => {
+    admin = log_in("chair")
+    (old_ann, bob) = (enroll_as(admin, "ann", "R1010"), enroll_as(admin, "bob", "R2002"))
+    _ = retire_account(admin, old_ann)
+    ann = enroll_as(admin, "second", "R1010")
+    own = SentFirm { name: "Ann's", registration: "R1010", capacity: 5, all_accounts: true }
+    expect send_record(admin, ann, own).status() == 200
+    _ = publish_roof(admin)
+    _ = retire_account(admin, bob)
+    expect is_refused(correct_to(admin, old_ann, "R2002", true), 409, "registration_reserved")
+    expect record_of(old_ann).text_at("registration") == "R1010"
+
+    // Only the registration spreads to the other account.
+    before = [old_ann, ann].map(account => record_of(account).body)
+    expect correct_to(admin, old_ann, "R1001", true).status() == 200
+    expect [old_ann, ann].map(account => record_of(account).body)
+      == before.map(body => body.replace("R1010", "R1001"))
+    expect is_refused(correct_to(admin, sign_up("cy"), "R1010"), 409, "registration_reserved")
+  })
+}
+
+test "a correction that races a replacement separates no accounts that showed one registration" {
+  with_server(() => {
+    admin = log_in("chair")
+    (old_ann, ann) = (enroll_as(admin, "ann", "R1010"), sign_up("second"))
+    _ = run_tender(admin, [old_ann])
+    _ = retire_account(admin, old_ann)
+    replies = simulate(only: [], () => tasks.map_index(2, i => match i {
+      0 => correct_to(admin, old_ann, "R1001")
+      else => correct_to(admin, ann, "R1010")
+    }))
+
+    was_shared = replies[1].int_at("committed") == 800
+    expect replies[0].status() == if was_shared { 409 } else { 200 }
+    expect committed(old_ann) == 800 and committed(ann) == if was_shared { 800 } else { 0 }
   })
 }

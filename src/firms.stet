@@ -33,46 +33,143 @@ data SentRecord is Json {
   registration: Registration,
   experience: Cents,
   capacity: Cents,
+  all_accounts: Bool? = none,  // whether a correction is for every account with that registration
 }
 
 fn record(admin: Staff<Text>, request: Request, id: Str, sent: SentRecord) -> Response {
-  SentRecord { name, registration, experience, capacity } = sent
-  firm = Firm { name, registration, experience, capacity }
   database.write(request, admin, (state, tx) => {
     account = error.found(tx.members.get(id))
     if account.role >= admin_role {
       fail error.conflict("an administrator can't be a firm", code: "is_administrator")
     }
 
-    if state.is_retired(id) {
-      fail error.conflict("a retired record can't be edited", code: "retired")
-    }
-
-    if state.firms.has_conflict(id, firm) {
-      fail error.conflict("another account has that registration", code: "registration_taken")
-    }
-
-    if state.reservations.get(firm.registration) is some(reserved)
-        and reserved.firm != id
-        and is_in_force(state, reserved, tx.now) {
-      fail error.conflict(
-        "another account has had that registration during a tender that's still open",
-        code: "registration_reserved",
-      )
-    }
-
-    if not state.firms.has(id) and state.firms.size() >= max_firms {
-      fail error.conflict("the register is full", code: "too_many_firms")
-    }
-
-    if state.firms.get(id) is some(was) and was.registration != firm.registration {
-      reserve(edit state, id, was.registration)
-      move_jobs(edit state, id, was.registration, firm.registration)
-    }
-
-    state.firms.put(id, firm)
+    firm = record_firm(edit state, tx.now, id, sent)
     http.json_of(200, view(state, id, firm))
   })
+}
+
+spec fn are_one_firm(state: State, first: Str, second: Str) -> Bool {
+  state.firms.row(first) is some(firm)
+    and state.firms.row(second)?.registration == some(firm.registration)
+}
+
+fn record_firm(edit state: State, now: Moment, id: Str, sent: SentRecord) -> Firm {
+  claim if succeeds {
+    state.firms.row(id) == some(result)
+      and result == Firm {
+        name: sent.name,
+        registration: sent.registration,
+        experience: sent.experience,
+        capacity: sent.capacity,
+        is_retired: (old state).firms.row(id)?.is_retired == true,
+      }
+  }
+
+  // Another account changes only if it's asked for, and then only in its registration.
+  claim if succeeds {
+    every other: Text {
+      if other != id {
+        state.firms.row(other) == match (old state).firms.row(other) {
+          some(was) if sent.all_accounts == true and are_one_firm(old state, id, other) =>
+            some(Firm { ..was, registration: sent.registration })
+          was => was
+        }
+      }
+    }
+  }
+
+  // Accounts that show one registration are separated only if the administrator says so.
+  claim if succeeds and sent.all_accounts != false {
+    every first: Text {
+      every second: Text {
+        if are_one_firm(old state, first, second) { are_one_firm(state, first, second) }
+      }
+    }
+  }
+
+  SentRecord { name, registration, experience, capacity, all_accounts } = sent
+  firm = Firm { name, registration, experience, capacity, is_retired: state.is_retired(id) }
+  if state.firms.get(id) is some(was) {
+    corrected = Firm { ..was, registration }
+    if was.is_retired and firm != corrected {
+      fail error.conflict("only a retired record's registration can be edited", code: "retired")
+    }
+
+    if was.registration != registration {
+      accounts = accounts_to_correct(state, id, was.registration, all_accounts)
+      correct_all(edit state, now, accounts, registration)
+      move_jobs(edit state, Set.of(accounts), was.registration, registration)
+    }
+  } else {
+    check_available(state, now, id, registration)
+    if state.firms.size() >= max_firms {
+      fail error.conflict("the register is full", code: "too_many_firms")
+    }
+  }
+
+  state.firms.put(id, firm)
+  firm
+}
+
+// Only the administrator knows whether accounts that show the same registration are one firm.
+fn accounts_to_correct(
+  state: State,
+  id: Str,
+  registration: Str,
+  all_accounts: Bool?,
+) -> List<Text> {
+  showing = state.firms.all_with_key(it => it.shown, registration).keys()
+  if all_accounts is none and showing.size > 1 {
+    fail error.conflict(
+      "other accounts show that registration, so send all_accounts as true or false",
+      code: "shared_registration",
+    )
+  }
+
+  if all_accounts == false { [id] } else { showing }
+}
+
+spec fn is_corrected(before: State, after: State, ids: [Text], registration: Registration) -> Bool {
+  identical(after, State { ..before, firms: after.firms, reservations: after.reservations })
+    and every id: Text {
+      after.firms.row(id) == match before.firms.row(id) {
+        some(was) if ids.has(id) => some(Firm { ..was, registration })
+        was => was
+      }
+    }
+}
+
+fn correct_all(edit state: State, now: Moment, ids: [Text], registration: Registration) {
+  claim if succeeds { is_corrected(old state, state, ids, registration) }
+
+  for done, id in ids {
+    invariant is_corrected(old state, state, ids[..done], registration)
+
+    // A retired account holds no registration, so it neither takes one nor gives one up.
+    was = state.firms.get(id) else panic("only a recorded account is corrected")
+    if not was.is_retired {
+      check_available(state, now, id, registration)
+      reserve(edit state, id, was.registration)
+    }
+
+    state.firms.put(id, Firm { ..was, registration })
+  }
+}
+
+// The account mustn't hold this registration already.
+fn check_available(state: State, now: Moment, id: Str, registration: Str) {
+  if state.firms.find(it => it.registration, registration) is not none {
+    fail error.conflict("another account has that registration", code: "registration_taken")
+  }
+
+  if state.reservations.get(registration) is some(reserved)
+      and reserved.firm != id
+      and is_in_force(state, reserved, now) {
+    fail error.conflict(
+      "another account has had that registration during a tender that's still open",
+      code: "registration_reserved",
+    )
+  }
 }
 
 fn retire(admin: Staff<Text>, request: Request, id: Str) -> Response {
@@ -103,8 +200,8 @@ fn retire_firm(edit state: State, id: Str) -> Firm {
   retired
 }
 
-// Closing tells firms apart by their accounts. So a registration can't pass to another account
-// until bidding has ended on each tender so far, or its firm could bid twice and not be excluded.
+// A registration can't pass to another account until bidding has ended on each tender so far, or
+// its firm could bid from both. If the first had been corrected, closing wouldn't even notice.
 // This mustn't depend on whether the firm has bid, since the refusal would give that away.
 fn reserve(edit state: State, id: Str, registration: Str) {
   last_to_close = state.tenders.all_by(it => it.closes_at).reversed().limit(1).values()
@@ -133,9 +230,9 @@ fn is_in_force(state: State, reserved: Reservation, now: Moment) -> Bool {
 }
 
 // An account's jobs go with it, or correcting its registration would free its capacity.
-fn move_jobs(edit state: State, id: Str, from: Str, to: Str) {
+fn move_jobs(edit state: State, accounts: Set<Text>, from: Str, to: Str) {
   for tender in state.awards.all_with_key(it => it.held, from).keys() {
-    _ = state.awards.update(tender, award => award.correct_registration(id, to))
+    _ = state.awards.update(tender, award => award.correct_registration(accounts, to))
   }
 }
 

@@ -128,10 +128,10 @@ pub fn Award.pass_on(edit self, bids: [OpenedBid], terms: Terms, now: Moment) {
   }
 }
 
-pub fn Award.correct_registration(edit self, firm: Str, registration: Str) {
+pub fn Award.correct_registration(edit self, firms: Set<Text>, registration: Str) {
   if edit @standing is :held(job) {
     for edit commitment in job.commitments {
-      if commitment.firm == firm { commitment.registration = registration }
+      if firms.has(commitment.firm) { commitment.registration = registration }
     }
   }
 }

@@ -2,8 +2,9 @@
 import json
 import server/scenarios { anonymous, day, kill, start, wait }
 import ./scene {
-  agree_to, bid_alone, committed, enroll, firm_record, jobs_of, log_in, propose, publish_roof,
-  result_of, retire_account, roof_terms, run_tender, sign_up, verdicts, with_server,
+  agree_to, bid_alone, committed, correct_to, enroll, enroll_as, firm_record, jobs_of, log_in,
+  propose, publish_roof, result_of, retire_account, roof_terms, run_tender, sign_up, verdicts,
+  with_server,
 }
 
 with scenarios
@@ -88,20 +89,20 @@ test "a firm's jobs come in pages, including one that needs no capacity" {
   })
 }
 
-test "an account's jobs go with it when its registration is corrected, and no others do" {
+test "an account's jobs go with it when just its registration is corrected, and no others do" {
   with_server(() => {
     admin = log_in("chair")
-    old_ann = enroll(admin, "ann")
+    old_ann = enroll_as(admin, "ann", "ANN")
     roof = run_tender(admin, [old_ann], 500)
     _ = retire_account(admin, old_ann)
-    ann = sign_up("second")
-    expect admin.put("/firms/{ann.id}", firm_record("ann")).int_at("committed") == 500
+    ann = enroll_as(admin, "second", "ANN")
+    expect committed(ann) == 500
     gate = run_tender(admin, [ann], 200)
     expect jobs_of(old_ann) == [(roof, 500), (gate, 200)].sorted()
 
-    expect admin.put("/firms/{ann.id}", firm_record("annex")).int_at("committed") == 200
+    expect correct_to(admin, ann, "ANNEX", all_accounts: false).int_at("committed") == 200
     expect jobs_of(ann) == [(gate, 200)] and jobs_of(old_ann) == [(roof, 500)]
-    expect admin.put("/firms/{ann.id}", firm_record("ann")).int_at("committed") == 700
+    expect correct_to(admin, ann, "ANN").int_at("committed") == 700
     expect committed(old_ann) == 700
   })
 }

@@ -29,12 +29,13 @@ pub data Firm {
 
 pub Firm is Json { is_retired as "retired" }
 
-pub data FirmIndexes { registration: store.Index<Text> }
+pub data FirmIndexes { registration: store.Index<Text>, shown: store.Index<Text> }
 
 pub FirmIndexes is store.Indexes<Text, Firm> {
   // A retired firm goes on showing its registration, but no longer holds it.
   fn add_keys(edit self, _id: Text, firm: Firm) {
     if not firm.is_retired { @registration.add_unique(firm.registration) }
+    @shown.add(firm.registration)
   }
 }
 
@@ -301,8 +302,16 @@ pub State is saved_state.Stored {
     kept_firms_stay = tx.keeps_rule("a firm stays in the register", firms_stay)
     proved require kept_firms_stay
 
-    retired_for_good = firms.all_old_rows(before.firms, firm => not firm.is_retired)
-    kept_retired_for_good = tx.keeps_rule("a retired record never changes", retired_for_good)
+    retired_for_good = firms.all_changes(before.firms, (_, was, now) => match (was, now) {
+      (some(earlier), some(later)) if earlier.is_retired => {
+        corrected = Firm { ..earlier, registration: later.registration }
+        later == corrected
+      }
+      else => true
+    })
+
+    kept_retired_for_good =
+      tx.keeps_rule("a retired record changes only in its registration", retired_for_good)
     proved require kept_retired_for_good
 
     published_by_admin = tenders.all_changes(before.tenders, (_, was, _) => {

@@ -61,7 +61,7 @@ fn retire(edit state: State, id: Str) {
   _ = state.firms.update(id, firm => { firm.is_retired = true })
 }
 
-test "only the administrator retires a firm, and then its record never changes" {
+test "only the administrator retires a firm, and then just its registration can change" {
   var state = with_open_tender()
   expect broken_rule(state, "chair", just_before, s => retire(edit s, "ann")) == ""
   expect broken_rule(state, each("ann", "bo"), just_before, s => retire(edit s, "ann"))
@@ -69,9 +69,16 @@ test "only the administrator retires a firm, and then its record never changes" 
 
   active = state.firms.get("ann") else panic("she's recorded")
   retire(edit state, "ann")
-  edited = each(active, Firm { ..active, experience: 1, is_retired: true })
+  corrected = Firm { ..active, registration: each("A1", "B2"), is_retired: true }
+  expect broken_rule(state, "chair", just_before, s => s.firms.put("ann", corrected)) == ""
+  edited = each(
+    Firm { ..corrected, is_retired: false },
+    Firm { ..corrected, name: "Cy's" },
+    Firm { ..corrected, experience: 1 },
+    Firm { ..corrected, capacity: 1 },
+  )
   expect broken_rule(state, "chair", just_before, s => s.firms.put("ann", edited))
-    == "a retired record never changes"
+    == "a retired record changes only in its registration"
 }
 
 test "only the administrator publishes a tender" {
