@@ -2,9 +2,9 @@ import tasks
 import time
 import server/scenarios { Reply, TestClient, anonymous, day, kill, power_loss, start, wait }
 import ./scene {
-  Account, agree_to, forfeit_bid, propose, award_at, bid_alone, bid_ids, committed, complete_bid,
-  enroll, firm_record, history_of, jobs_of, log_in, publish_roof, result_of, retire_account,
-  run_tender, sign_up, verdicts, with_server,
+  Account, SentFirm, record_of, send_record, agree_to, forfeit_bid, propose, award_at, bid_alone,
+  bid_ids, committed, complete_bid, enroll, enroll_as, firm_record, history_of, jobs_of, log_in,
+  publish_roof, result_of, retire_account, run_tender, sign_up, verdicts, with_server,
 }
 import ./terms { Cents }
 
@@ -114,6 +114,53 @@ test "a forfeit passes the job to the cheapest waiting bid that qualifies, and n
     expect ended.text_at("status") == "unawarded" and ended.json_at("bid") == "null"
     expect history_of(roof) == history + [(bids[4], "forfeited")]
     expect firms.map(firm => committed(firm)) == [0, 0, 0, 800, 0, 0]
+  })
+}
+
+// Bob's account has the first capacity when it's retired, and its replacement has the second.
+fn replacements() -> List<(Int, Int?)> { [(1_000, 100), (1_000, none), (100, 1_000), (100, none)] }
+
+fn replace_bob(bob: Account, own: Int, new: Int?) -> List<Account> {
+  admin = log_in("chair")
+  expect admin.put("/firms/{bob.id}", firm_record("bob", 900, own)).status() == 200
+  _ = retire_account(admin, bob)
+  if new is some(capacity) { [bob, enroll_as(admin, "second", "BOB", capacity)] } else { [bob] }
+}
+
+test "a forfeit examines a retired account's bid on its replacement's capacity, if it has one" {
+  with_server(() => {
+    (admin, firms) = (log_in("chair"), enroll_all(["ann", "bob", "cy"]))
+    roof = run_tender(admin, firms)
+    (own, new) = each(replacements())
+    (accounts, bids, has_room) =
+      (replace_bob(firms[1], own, new), bid_ids(roof), (new else own) == 1_000)
+
+    passed = forfeit_bid(admin, roof, bids[0])
+    expect passed.text_at("history.1.event") == if has_room { "won" } else { "lacks_capacity" }
+    expect passed.int_at("history.1.parties.0.capacity") == (new else own)
+    expect passed.text_at("history.1.parties.0.name") == "bob"
+    expect passed.text_at("bid") == if has_room { bids[1] } else { bids[2] }
+    expect accounts.all(each => committed(each) == if has_room { 800 } else { 0 })
+    expect record_of(firms[1]).int_at("capacity") == own
+  })
+}
+
+test "closing examines a retired account's bid on the present capacity, and its own experience" {
+  with_server(() => {
+    admin = log_in("chair")
+    (own, new) = each((1_000, 100), (100, 1_000))
+    (bob, roof) = (enroll_as(admin, "bob", "R1010", own), publish_roof(admin))
+    _ = bid_alone(bob, roof, 930_000)
+    _ = retire_account(admin, bob)
+    _ = enroll(admin, "r1001", experience: 0, capacity: new)
+    expect send_record(admin, bob, SentFirm { registration: "R1001", capacity: own }).status()
+      == 200
+
+    wait(day)
+    expect verdicts(roof) == [if new == 1_000 { "won" } else { "lacks_capacity" }]
+    expect result_of(roof).int_at("bids.0.parties.0.capacity") == new
+    expect result_of(roof).int_at("bids.0.parties.0.experience") == 900
+    expect result_of(roof).text_at("bids.0.parties.0.name") == "A firm"
   })
 }
 
