@@ -89,13 +89,20 @@ fn World.jobs(self, member: Member) -> List<(Text, Int)> {
 
 fn World.total(self, member: Member) -> Int { @jobs(member).sum(job => job.1) }
 
+fn World.capacity(self, member: Member) -> Int {
+  own = @records[Int(member)]
+  active =
+    @records.first_where(each => not each.is_retired and each.registration == own.registration)
+  (active else own).standing.capacity
+}
+
 fn World.verdict(self, bid: ModelBid, work: Work) -> Text {
   if bid.shares.any(((member, share)) => @records[Int(member)].standing.experience < 5 * share) {
     return "lacks_experience"
   }
 
   for (member, _) in bid.shares {
-    if @total(member) + @parts(member, bid, work).sum() > @records[Int(member)].standing.capacity {
+    if @total(member) + @parts(member, bid, work).sum() > @capacity(member) {
       return "lacks_capacity"
     }
   }
@@ -109,7 +116,7 @@ fn World.check_parties(self, reply: Reply, path: Str, bid: ModelBid) {
     (party, standing) = ("{path}.parties.{i}", @records[Int(member)].standing)
     expect reply.text_at("{party}.firm") == @accounts[Int(member)].id
     expect ["share", "experience", "capacity", "committed"].map(f => reply.int_at("{party}.{f}"))
-      == [share, standing.experience, standing.capacity, @total(member)]
+      == [share, standing.experience, @capacity(member), @total(member)]
   }
 }
 

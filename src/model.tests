@@ -89,6 +89,12 @@ fn World.path_of(self, bid: ModelBid) -> Text { "{@paths[Int(bid.sent.site)]}/bi
 
 fn World.firm_of(self, member: Member) -> Member { @registrations[Int(member)] }
 
+fn World.capacity(self, member: Member) -> Int {
+  active =
+    Member.all.first_where(each => not @retired.has(each) and @firm_of(each) == @firm_of(member))
+  @standings[Int(active else member)].capacity
+}
+
 // The share of the bid that's held by the accounts which show this member's registration.
 fn World.share_in(self, sent: NewBid, member: Member) -> Int {
   sent.shares().filter(held => @firm_of(held.0) == @firm_of(member)).sum(held => held.1)
@@ -200,7 +206,7 @@ fn World.check_shown(self, result: Reply, at: Int, bid: ModelBid) {
     expect result.text_at("{party}.firm") == @accounts[Int(member)].id
     expect result.text_at("{party}.name") == member.name
     expect ["share", "experience", "capacity"].map(field => result.int_at("{party}.{field}"))
-      == [share, standing.experience, standing.capacity]
+      == [share, standing.experience, @capacity(member)]
     expect result.int_at("{party}.committed") == @committed[Int(@firm_of(member))]
   }
 }
@@ -219,7 +225,7 @@ fn World.examine(self, sent: NewBid) -> Str {
   }
 
   for (member, _) in sent.shares() {
-    free = @standings[Int(member)].capacity - @committed[Int(@firm_of(member))]
+    free = @capacity(member) - @committed[Int(@firm_of(member))]
     if free < 8 * @share_in(sent, member) { return "lacks_capacity" }
   }
 

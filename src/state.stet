@@ -143,10 +143,29 @@ pub fn State.committed(self, registration: Str) -> Size {
   @awards.sum_by(it => it.held, registration)
 }
 
+spec fn Firm.holds(self, registration: Str) -> Bool {
+  not @is_retired and @registration == registration
+}
+
+// Says that this is the capacity of the account that holds the record's registration, or the
+// record's own if none does.
+spec fn State.is_capacity_of(self, firm: Firm, capacity: Int) -> Bool {
+  is_held = any id: Text {
+    @firms.row(id) is some(other) and other.holds(firm.registration)
+  }
+
+  (is_held or capacity == firm.capacity) and every id: Text {
+    if @firms.row(id) is some(other) and other.holds(firm.registration) {
+      capacity == other.capacity
+    }
+  }
+}
+
 spec fn State.has_own_record(self, party: Party) -> Bool {
   @firms.row(party.firm) is some(firm)
-    and (party.name, party.registration, party.experience, party.capacity)
-      == (firm.name, firm.registration, firm.experience, firm.capacity)
+    and (party.name, party.registration, party.experience)
+      == (firm.name, firm.registration, firm.experience)
+    and @is_capacity_of(firm, party.capacity)
 }
 
 // Says that the party has its own account's record and its firm's commitments, as they are now. The
@@ -177,13 +196,16 @@ pub spec fn State.has_room_for(self, job: Job) -> Bool {
   every commitment in job.commitments {
     @firms.row(commitment.firm) is some(firm)
       and commitment.registration == firm.registration
-      and @committed(firm.registration)
-          + job.commitments.sum(each => if each.registration == firm.registration {
-            each.cents
-          } else {
-            0
-          })
-        <= firm.capacity
+      and any capacity: Int {
+        @is_capacity_of(firm, capacity)
+          and @committed(firm.registration)
+              + job.commitments.sum(each => if each.registration == firm.registration {
+                each.cents
+              } else {
+                0
+              })
+            <= capacity
+      }
   }
 }
 
@@ -424,7 +446,9 @@ pub State is saved_state.Stored {
     within_capacity = awards.all_changes(before.awards, (_, was, now) => {
       job = now?.job() else return true
       was?.job()?.bid == some(job.bid) or job.commitments.all(each => {
-        firms.get(each.firm) is some(firm) and after.committed(firm.registration) <= firm.capacity
+        firm = firms.get(each.firm) else return false
+        holder = firms.find(it => it.registration, firm.registration)?.1 else firm
+        after.committed(firm.registration) <= holder.capacity
       })
     })
 

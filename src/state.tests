@@ -386,6 +386,23 @@ test "no firm is given a job that, with those it holds, takes it past its capaci
   }) == if cents == 300 { "" } else { "no firm is given a job past its capacity" }
 }
 
+test "a retired account's job has to fit the capacity of the account that replaced it" {
+  var state = with_open_tender()
+  retire(edit state, "ann")
+  (capacity, cents) = (each(700, 900), each(700, 701, 900, 901))
+  state.firms.insert("new", Firm {
+    name: "Ann's",
+    registration: "A1",
+    experience: 500,
+    capacity: Cents(capacity),
+  })
+
+  expect broken_rule(state, "", closes_at, s => {
+    close_roof(edit s)
+    s.awards.put("roof", held_by_ann(Cents(cents)))
+  }) == if cents <= capacity { "" } else { "no firm is given a job past its capacity" }
+}
+
 test "an award's history only grows" {
   first = Entry { at: closes_at, bid: "1", event: :completed }
   second = Entry { ..first, bid: "2" }
