@@ -32,8 +32,9 @@ SPEC.md and the tickets leave these open. Each says what the service does until 
 13. Nobody, including the administrator, can change my password without knowing it. Changing it ends all
     of my earlier sessions.
 14. No bid wins unless each of its firms has the experience and the capacity for its own share.
-15. No firm is given a job that, with those it already holds, takes it past its capacity. Accounts that
-    show the same registration hold the same jobs, so replacing an account frees nothing.
+15. No firm is given a job that, with those it already holds, takes it past its present capacity. That's the
+    capacity of the unretired account with its registration, if there is one. Accounts that show the same
+    registration hold the same jobs, so replacing an account frees nothing.
 16. Tenders close in order of `closes_at`, and then of id, even if several fell due while the server was down.
 17. Nobody chooses a job's next holder. It's the cheapest waiting bid that qualifies, and no bid is
     examined twice. At most one bid holds a job.
@@ -101,8 +102,9 @@ SPEC.md and the tickets leave these open. Each says what the service does until 
 - A tender can't be cancelled, and a forfeit is the only way to overrule its winner.
 - A capacity can be lowered below what's committed, which takes no job away. The firm then `lacks_capacity`
   even on a tender whose `min_capacity` is 0.
-- A waiting bid is examined on its own account's capacity, even if that account is retired and its
-  replacement was recorded with less. The administrator can knock out any other waiting bid, by editing a
-  record before the forfeit. The history shows the records that were used.
+- A result shows a retired account with its replacement's capacity even in a bid that wasn't examined. The
+  register goes on showing its own.
+- The administrator can knock out a waiting bid, by editing a record before the forfeit. The history shows the
+  records that were used.
 - A forfeit doesn't count against the firm on any other tender. Its reason is public, and can't be edited.
 - A firm's jobs are listed in order of their tenders' ids.

@@ -71,7 +71,9 @@ nobody can reset a lost one, since they could then read the firm's sealed bids. 
    `registration_reserved` until every tender that was open at the retirement has reached its closing time.
    Putting one of those off makes this wait longer too.
 
-This frees no capacity, since accounts that show the same registration have the same jobs.
+This frees no capacity, since accounts that show the same registration have the same jobs. Whenever the
+old account's bid is examined, it has the capacity of the unretired account with its registration, whether
+that's higher or lower, or its own if there's none. Its name and experience stay its own.
 
 ## Correcting a registration
 
@@ -175,7 +177,7 @@ src/state.stet):
 
 **Proved of every result that the server can save,** but not checked again as it runs:
 - It has each agreed bid on that tender once, just as it was sealed, and no others. Each firm in it has
-  its own record from the register.
+  its own record from the register, except that a retired one has its replacement's capacity, if it has one.
 - Its prices are within that tender's spread, and the target and the floor follow from them and the
   picks, by steps 3 and 4 under Closing.
 - Its bids are in the order of step 5, down to the tie-break by `id`, and each has the verdict that
@@ -196,8 +198,8 @@ only tested.
 - A forfeit gives the job to the first waiting bid that qualifies on its accounts' present records, or to
   nobody if none does. Each bid that it examines gets an entry in the history, with those records and its
   true verdict, and is then no longer waiting.
-- When a bid is given a job, each of its firms commits its share, rounded up. That fits within its capacity,
-  on top of the `committed` that the result or the history shows.
+- When a bid is given a job, each of its firms commits its share, rounded up. That fits within its present
+  capacity, on top of the `committed` that the result or the history shows.
 - A completion or a forfeit is taken if it names the bid that holds the job, and otherwise refused. It adds
   its own entry, and changes nothing but that tender's award.
 - A tender from before awards were kept counts as completed if it had a winner, and otherwise as unawarded.
@@ -219,7 +221,7 @@ only tested.
 
 ## What's checked at each change, but not proved
 
-- When a firm is given a job, its `committed` ends up within its capacity.
+- When a firm is given a job, its `committed` ends up within its present capacity.
 - Each job counts under the registrations that its accounts show now, even after a correction.
 
 ## What's only tested

@@ -147,18 +147,26 @@ spec fn Firm.holds(self, registration: Str) -> Bool {
   not @is_retired and @registration == registration
 }
 
-// Says that this is the capacity of the account that holds the record's registration, or the
-// record's own if none does.
+// Says that this is the record's own capacity, unless it's retired and another account holds its
+// registration. Then it's that account's.
 spec fn State.is_capacity_of(self, firm: Firm, capacity: Int) -> Bool {
   is_held = any id: Text {
     @firms.row(id) is some(other) and other.holds(firm.registration)
   }
 
-  (is_held or capacity == firm.capacity) and every id: Text {
-    if @firms.row(id) is some(other) and other.holds(firm.registration) {
-      capacity == other.capacity
-    }
+  if not firm.is_retired or not is_held { return capacity == firm.capacity }
+  any id: Text {
+    @firms.row(id) is some(other) and other.holds(firm.registration) and other.capacity == capacity
   }
+}
+
+// This doesn't use `find`, which can panic, so that closing can be proved not to.
+fn State.capacity_of(self, firm: Firm) -> Cents {
+  claim @is_capacity_of(firm, result)
+
+  if not firm.is_retired { return firm.capacity }
+  holders = @firms.all_with_key(it => it.registration, firm.registration).values()
+  holders.first()?.capacity else firm.capacity
 }
 
 spec fn State.has_own_record(self, party: Party) -> Bool {
@@ -168,8 +176,9 @@ spec fn State.has_own_record(self, party: Party) -> Bool {
     and @is_capacity_of(firm, party.capacity)
 }
 
-// Says that the party has its own account's record and its firm's commitments, as they are now. The
-// rules can't use this, since a proof there doesn't know that the index has been built.
+// Says that the party has its own account's record, and its firm's capacity and commitments, as
+// they are now. The rules can't use this, since a proof there doesn't know that the index has been
+// built.
 pub spec fn State.is_current(self, party: Party) -> Bool {
   @has_own_record(party) and party.committed == @committed(party.registration)
 }
@@ -183,7 +192,7 @@ pub fn State.party(self, id: Str, share: Percent) -> Party {
     name: firm.name,
     share,
     experience: firm.experience,
-    capacity: firm.capacity,
+    capacity: @capacity_of(firm),
     committed: @committed(firm.registration),
     registration: firm.registration,
   }
