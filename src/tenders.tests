@@ -58,21 +58,45 @@ test "anyone can read the tenders, and the last to close comes first" {
   })
 }
 
-test "a tender may close in the far future" {
+test "a tender can't be published to close more than 366 days from now" {
   with_server(() => {
-    body = json.encode(roof_terms(Moment.epoch()))
     admin = log_in("chair")
-    published =
-      admin.post("/tenders", body.replace("1970-01-01T00:00:00.000Z", "9999-12-31T23:59:59.9999Z"))
-    expect published.text_at("closes_at") == "9999-12-31T23:59:59.999Z"
+    body = json.encode(roof_terms(Moment.epoch()))
+    for far in ["{Clock.now() + day * 367}", "2072-03-01T12:00:00Z", "9999-12-31T23:59:59.9999Z"] {
+      reply = admin.post("/tenders", body.replace("1970-01-01T00:00:00.000Z", far))
+      expect is_refused(reply, 400, "too_far")
+    }
 
-    // In UTC this is in the year 10000, which other programs couldn't read from the list.
-    expect admin.post(
-      "/tenders",
-      body.replace("1970-01-01T00:00:00.000Z", "9999-12-31T23:59:59-23:00"),
-    ).status() == 400
+    // In UTC this is in the year 10000, which is refused as the request is read.
+    unreadable =
+      admin.post("/tenders", body.replace("1970-01-01T00:00:00.000Z", "9999-12-31T23:59:59-23:00"))
+    expect unreadable.status() == 400 and unreadable.text_at("error") != "too_far"
+    expect anonymous().get("/tenders").int_at("tenders.size") == 0
+
+    published =
+      admin.post("/tenders", body.replace("1970-01-01T00:00:00.000Z", "2028-03-01T08:59:59.9999Z"))
+    expect published.text_at("closes_at") == "2028-03-01T08:59:59.999Z"
+    tenders = [365, 366].map(days => publish_roof(admin, day * days))
     scenarios.wait(day)
-    expect anonymous().get("/tenders").text_at("tenders.0.status") == "open"
+    for tender in tenders { expect anonymous().get(tender).text_at("status") == "open" }
+  })
+}
+
+test "a tender can't be put off to more than 366 days from now, and other refusals come first" {
+  with_server(() => {
+    admin = log_in("chair")
+    (roof, closed) = (publish_roof(admin), run_tender(admin, []))
+    (published, far) = (anonymous().get(roof), Clock.now() + day * each(367, 45 * 365))
+    expect is_refused(put_off_to(admin, roof, far), 400, "too_far")
+    expect anonymous().get(roof).body == published.body
+    expect is_refused(put_off_to(admin, closed, far), 409, "closed")
+    expect put_off_to(admin, "/tenders/nothing", far).status() == 404
+    expect put_off_to(admin, roof, Clock.now() + day * 365).status() == 200
+
+    // The limit goes by the time of the request, and not by the earlier deadline.
+    wait(day * 3)
+    expect is_refused(put_off_to(admin, roof, Clock.now() + day * 366 + 1s), 400, "too_far")
+    expect put_off_to(admin, roof, Clock.now() + day * 366).status() == 200
   })
 }
 
@@ -193,14 +217,14 @@ test "only the administrator puts a tender off, and only to a time that it could
       `{"closes_at":"next week"}`,
       `{"closes_at":"9999-12-31T23:59:59-01:00"}`,
       `{"closes_at":"0000-01-01T00:00:00.0004+23:59"}`,
-      `{"closes_at":"2030-01-01T00:00:00Z","estimate":2000000}`,
+      `{"closes_at":"2028-01-01T00:00:00Z","estimate":2000000}`,
     ] {
       expect admin.put("{roof}/deadline", body).status() == 400
     }
 
     expect anonymous().get(roof).body == published.body
-    last = admin.put("{roof}/deadline", `{"closes_at":"9999-12-31T23:59:59.9999Z"}`)
-    expect last.text_at("closes_at") == "9999-12-31T23:59:59.999Z"
+    last = admin.put("{roof}/deadline", `{"closes_at":"2027-12-31T23:59:59.9999Z"}`)
+    expect last.text_at("closes_at") == "2027-12-31T23:59:59.999Z"
   })
 }
 

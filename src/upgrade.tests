@@ -2,8 +2,9 @@
 import server/scenarios { anonymous, day, wait }
 import ./main
 import ./scene {
-  award_at, bid_ids, complete_bid, deadline_of, firm_record, forfeit_bid, publish_roof, sign_up,
-  log_in, put_off_to, restart_with_admin, result_of, time_at, verdicts, wait_until,
+  award_at, bid_alone, bid_ids, enroll, is_refused, complete_bid, deadline_of, firm_record,
+  forfeit_bid, publish_roof, sign_up, log_in, put_off_to, restart_with_admin, result_of, time_at,
+  verdicts, wait_until,
 }
 
 with scenarios
@@ -139,5 +140,18 @@ test "two earlier administrators both work, until a start adds a third" {
       login = anonymous().post("/login", "name={name}&password={name}+password", :form)
       expect login.text_at("error") == "shut_out"
     }
+  })
+}
+
+test "an earlier deadline in 2072 stands, and can be sent again but not moved" {
+  roof = "/tenders/cf8683cf303b9bab6e55c80eabc8e92e"
+  with_data(data_with_two_admins, "chair", () => {
+    (admin, shown, deadline) = (log_in("chair"), anonymous().get(roof), deadline_of(roof))
+    expect shown.text_at("status") == "open"
+    expect shown.text_at("closes_at") == "2072-03-01T12:00:00.000Z"
+    expect bid_alone(enroll(admin, "ann"), roof, 950_000).status() == 201
+    expect put_off_to(admin, roof, deadline).body == shown.body
+    expect is_refused(put_off_to(admin, roof, deadline - day), 400, "not_later")
+    expect is_refused(put_off_to(admin, roof, deadline + day), 400, "too_far")
   })
 }
