@@ -378,6 +378,16 @@ pub State is saved_state.Stored {
       tx.keeps_rule("a deadline moves only later, by the administrator, while open", only_put_off)
     proved require kept_only_put_off
 
+    // A deadline from before this rule stands. This doesn't use the routes' limit, so that a slip
+    // there can't change the rule too.
+    not_too_far = tenders.all_changes(before.tenders, (_, was, now) => {
+      closes_at = now?.terms.closes_at else return true
+      was?.terms.closes_at == some(closes_at) or closes_at - tx.now <= 24h * 366
+    })
+
+    kept_not_too_far = tx.keeps_rule("a new deadline is at most 366 days away", not_too_far)
+    proved require kept_not_too_far
+
     original_kept = tenders.all_changes(before.tenders, (_, was, now) => {
       now?.original_closes_at() == (was?.original_closes_at() else now?.terms.closes_at)
     })

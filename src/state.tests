@@ -126,6 +126,18 @@ test "a deadline moves only later, only by the administrator, and only while the
   expect broken_rule(closed, "chair", just_before, s => move_roof(edit s, later)) == rule
 }
 
+test "a new deadline is at most 366 days away, and an earlier one stands" {
+  (last, extra) = (just_before + 24h * 366, each(0ms, 1ms))
+  rule = if extra == 0ms { "" } else { "a new deadline is at most 366 days away" }
+  (open, gate) = (with_open_tender(), Tender { terms: roof_terms(last + extra) })
+  expect broken_rule(open, "chair", just_before, s => s.tenders.insert("gate", gate)) == rule
+  expect broken_rule(open, "chair", just_before, s => move_roof(edit s, last + extra)) == rule
+
+  expect broken_rule(with_open_tender(last + 1h), "chair", just_before, s => {
+    _ = s.tenders.update("roof", tender => { tender.number = 1 })
+  }) == ""
+}
+
 test "a tender keeps its original closing time" {
   rule = "a tender keeps its original closing time"
   (second, third) = (closes_at + 1h, closes_at + 2h)
