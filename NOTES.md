@@ -45,6 +45,7 @@ SPEC.md and the tickets leave these open. Each says what the service does until 
 21. No other term of a published tender ever changes, and nor does its `original_closes_at`.
 22. An administrator who has been replaced can never act again.
 23. A correction separates accounts that show one registration only when the administrator says so.
+24. No new deadline is more than 366 days after the request that sets it.
 
 ## Other rules
 - The estimate is public, and so is the register, with each firm's experience and capacity.
@@ -73,10 +74,11 @@ SPEC.md and the tickets leave these open. Each says what the service does until 
   register an account can be retired, but its replacement gets 409 `too_many_firms`.
 - An estimate is from 10,000 to 10^13 cents, and no other amount may be over 10^14. A spread is from 1%
   to 99%, and a floor from 1% to 100%.
-- A closing time is cut to whole milliseconds, and must be in the future and before the year 10000. A
-  bid at that very moment is too late, and so is putting the tender off.
-- There's no limit on how often or how far a tender is put off, and a mistake can't be taken back. Firms
-  aren't told, and only the first and the present closing times are kept.
+- A closing time is cut to whole milliseconds, and must be in the future. A bid at that very moment is too
+  late, and so is putting the tender off. One from the year 10000 on is refused as unreadable, and not as
+  `too_far`.
+- There's no limit on how often a tender is put off, so in steps it can go more than 366 days past its
+  publishing. Firms aren't told, and only the first and the present closing times are kept.
 - Tenders are listed by their present closing times, latest first. So someone who's paging through the
   list can miss one that's put off meanwhile.
 - On each tender, a firm may send one bid alone and one for a partnership. To change one, it withdraws

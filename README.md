@@ -108,6 +108,10 @@ and the result's `terms` show the closing time that finally applied.
 Sending the present closing time changes nothing, and an earlier one gets 400 `not_later`. Once the closing
 time has come, any valid time gets 409 `closed`, even if there's no result yet.
 
+Here and at publishing, a new closing time more than 366 days after the request gets 400 `too_far`. A deadline
+that an earlier release took stands, however far off it is. **A nearer slip still can't be undone,** and until
+that tender's closing time, no account that's retired can be replaced.
+
 ## Closing
 
 Tenders close by themselves, in order of `closes_at` and then of id. Anyone can repeat steps 2 to 5 from
@@ -164,6 +168,7 @@ src/state.stet):
 - Only the administrator can record a firm or publish a tender. No firm or tender is removed.
 - A deadline only ever moves later, only by the administrator, and only while the tender is open. No other
   term of a tender ever changes, and its original closing time is always the one that it was published with.
+- No new deadline is more than 366 days away.
 - Only the administrator can retire an account, and then only its registration can change. No new bid
   names a retired account, and it agrees to none.
 - A new bid has the time when it was made. Its firms are different recorded firms, whose shares add up
@@ -206,8 +211,8 @@ only tested.
 - A bid that's taken is stored with the amount, the picks, the partners and the shares that were sent.
   While the tender is open, any of its firms can withdraw it, and any that isn't retired can agree to
   it. Sealing, agreeing to or withdrawing a bid changes no other bid.
-- An open tender can be put off to any later time, and then has just that deadline. Sending the deadline
-  that it already has changes nothing. No bid, result or other tender changes.
+- An open tender can be put off to any later time up to 366 days away, and then has just that deadline.
+  Sending the deadline that it already has changes nothing. No bid, result or other tender changes.
 - A record that's taken is stored as it was sent. With `all_accounts` true, the accounts that showed the same
   registration get its new one, and no other record changes. Only with `all_accounts` false are two accounts
   that show one registration separated. Which records are refused is only tested.

@@ -45,10 +45,20 @@ fn view(id: Str, tender: Tender, now: Moment) -> TenderView {
 // A change's time is in whole milliseconds, so a finer deadline couldn't be kept exactly.
 fn cut_to_ms(asked: Deadline) -> Deadline { Moment.from_ms(asked.ms()) }
 
+// A deadline can't be brought forward, and no retired account can be replaced until it has passed.
+fn check_not_too_far(closes_at: Deadline, now: Moment) {
+  error.check(
+    closes_at - now <= 24h * 366,
+    "closes_at can be at most 366 days from now",
+    code: "too_far",
+  )
+}
+
 fn publish(admin: Staff<Text>, request: Request, asked: Terms) -> Response {
   terms = Terms { ..asked, closes_at: cut_to_ms(asked.closes_at) }
   database.write(request, admin, (state, tx) => {
     error.check(tx.now < terms.closes_at, "closes_at must be in the future", code: "in_the_past")
+    check_not_too_far(terms.closes_at, tx.now)
     (id, tender) = (new_id(), Tender { terms, number: state.tenders.size() + 1 })
     state.tenders.insert(id, tender)
     Created(view(id, tender, tx.now)).respond()
@@ -68,7 +78,8 @@ fn move_deadline(edit state: State, now: Moment, id: Str, closes_at: Deadline) -
   claim succeeds
     == ((old state).tenders.row(id) is some(was)
       and not was.is_closed
-      and now < was.terms.closes_at <= closes_at)
+      and now < was.terms.closes_at <= closes_at
+      and (closes_at == was.terms.closes_at or closes_at - now <= 24h * 366))
   claim if succeeds {
     state.tenders.row(id) == some(result)
       and (old state).tenders.row(id) is some(was)
@@ -92,6 +103,7 @@ fn move_deadline(edit state: State, now: Moment, id: Str, closes_at: Deadline) -
   }
 
   if closes_at == tender.terms.closes_at { return tender }
+  check_not_too_far(closes_at, now)
 
   tender.put_off_from = tender.original_closes_at()
   tender.terms.closes_at = closes_at
