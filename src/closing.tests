@@ -388,3 +388,38 @@ test "whatever fails, a tender doesn't close before a new deadline that was ackn
       == if is_saved { first + hour } else { first }
   })
 }
+
+type Backlog = Int where 1 <= it <= 300
+type Sender = stranger | firm
+
+test "tenders that are due together close in order within five seconds, whatever bids are sent" (
+  count: Backlog,
+  sender: Sender,
+  was_down: Bool,
+) {
+  set_time_limit(120s)
+  with_server(() => {
+    admin = log_in("chair")
+    (ann, open) = (enroll(admin, "ann", capacity: 1_000_000), publish_roof(admin))
+    bidder = if sender is :firm { ann } else { sign_up("stranger") }
+    deadline = Clock.now() + 1m
+    body = json.encode(scene.roof_terms(deadline))
+    ids = List.filled_by(count, _ => admin.post("/tenders", body).text_at("id"))
+    tenders = ids.sorted().map(id => "/tenders/{id}")
+    for tender in tenders { expect bid_alone(ann, tender, 930_000).status() == 201 }
+
+    if was_down { kill() }
+    wait_until(if was_down { deadline } else { deadline - 20ms })
+    if was_down { start([]) }
+    while anonymous().get(tenders[count - 1]).text_at("status") != "closed" {
+      expect Clock.now() < deadline + 5s
+      sent = bid_alone(bidder, open, 930_000)
+      expect sent.status() == if sender is :firm { 201 } else { 403 }
+      if sender is :firm { _ = ann.client.delete("{open}/bids/{sent.text_at("id")}") }
+    }
+
+    for at, tender in tenders {
+      expect anonymous().get("{tender}/result").int_at("bids.0.parties.0.committed") == 800 * at
+    }
+  })
+}
