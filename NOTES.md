@@ -36,6 +36,7 @@ SPEC.md and the tickets leave these open. Each says what the service does until 
     capacity of the unretired account with its registration, if there is one. Accounts that show the same
     registration hold the same jobs, so replacing an account frees nothing.
 16. Tenders close in order of `closes_at`, and then of id, even if several fell due while the server was down.
+    No stream of bids holds them up: 1,000 tenders of 10 bids each close within five seconds of their deadline.
 17. Nobody chooses a job's next holder. It's the cheapest waiting bid that qualifies, and no bid is
     examined twice. At most one bid holds a job.
 18. Only the administrator records a forfeit or a completion, and only of the bid that holds the job right
@@ -89,7 +90,7 @@ SPEC.md and the tickets leave these open. Each says what the service does until 
 - A deadline that wasn't put off in time stands, even if the server was down or full. No tender, bid or
   result is removed after closing, and there's no quota on accounts or tenders. At 75% of the memory limit
   new bids get 507, and a large tender may stay `closing` until the server has more memory. Those after it
-  wait too, and then may take up to a minute each to close, unless the server is restarted.
+  wait too. After a closing has failed, the next try may be up to a minute later.
 - A proposal that a firm sealed or agreed to before it was retired still counts, if its other partners
   agree later. One that it hadn't agreed to can never count, and its lead has to withdraw it to send another.
 - A firm isn't warned that it's in two bids. They're excluded at closing.

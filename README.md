@@ -196,9 +196,9 @@ src/state.stet):
 only tested.
 - Prices are drawn only once closing time has come. Closing draws once, and saves that draw. Each
   slot has a random number of its own, and if those are fair, every price in the spread is equally likely.
-- Whatever has been bid, a tender that's due can close in its turn. The proof leaves out the store's own
-  checks, the two checks under the next heading, and data that was edited outside the server. **How soon it
-  closes isn't proved,** and that can take minutes if many close together on a busy server (see REVIEWS.md).
+- Whatever has been bid, each step of closing closes the first tender in line, if that's due. The proof leaves
+  out the store's own checks, the two checks under the next heading, and data that was edited outside the
+  server. How soon it closes is only tested.
 - Closing gives the job to the bid that won.
 - A forfeit gives the job to the first waiting bid that qualifies on its accounts' present records, or to
   nobody if none does. Each bid that it examines gets an entry in the history, with those records and its
@@ -242,7 +242,9 @@ only tested.
   Starting that wait, choosing those tenders and refusing the new account are only tested.
 - That changing a password needs the old one, ends the earlier sessions and affects no other account.
 - That adding an administrator shuts out the earlier ones and nobody else, even if the server crashes.
-- That closing is started on time, and tried again if it fails.
+- That closing is started on time, and tried again if it fails. Also that 1,000 tenders of 10 bids each close
+  within five seconds of one deadline, while a stranger or a firm keeps sending bids (test/busy_closing.py),
+  and that small ones still close when memory has just become too full for a bid (slow/full_memory.py).
 - That a valid bid is taken, that a firm can lead only one bid of each kind on a tender, and that its
   list has all of its bids. src/model.tests compares the server with a plain list of bids.
 - That the draws are even, and independent of each other, on simulated random numbers. That the real

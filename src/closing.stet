@@ -2,8 +2,10 @@
 import error
 import format
 import json { Json }
+import tasks
 import server/http { Anyone, Request }
 import server/jobs
+import server/rules
 import server/saved_state { Tx }
 import server/store
 import server/verbs { Verbs }
@@ -17,9 +19,40 @@ import ./terms { Terms }
 
 pub fn add_routes(edit router: http.Router<Text>) {
   router.background(
-    () => jobs.when_due(database, state => state.tenders.times(it => it.due), close)
+    () => jobs.when_due(database, state => state.tenders.times(it => it.due), take_turn)
   )
+  router.background(help_with_backlogs)
   router.read("GET /tenders/:tender/result", show_result)
+}
+
+// `when_due` may come to a tender out of turn. Refusing it would make it wait for its next try,
+// along with all those behind it. So each turn closes whichever is first in line, and if that was
+// another, this one comes up again at once.
+inline fn take_turn(edit state: State, edit tx: Tx, id: Str) {
+  close_next(edit state, edit tx)
+  tender = state.tenders.get(id) else panic("a tender that's due is there")
+  if not tender.is_closed {
+    state.tenders.put(id, Tender { ..tender, next_turn: tx.now + 1ms })
+  }
+}
+
+// `when_due` makes only a few changes at a time, which is too slow if the disk is, or if hundreds
+// of callers are writing. But this can't replace it, since only a job's changes are taken once
+// memory is nearly full.
+fn help_with_backlogs() {
+  while tasks.sleep(1s) is :woke {
+    waiting = database.state().tenders.all_by(it => it.in_line).through(Clock.now()).count()
+    tasks.each_index(waiting, max_tasks: 100, _ => {
+      database.change(rules.no_caller(), (state, tx) => close_next(edit state, edit tx))
+    })
+  }
+}
+
+// Closes the tender that's first in line, if it's due.
+inline fn close_next(edit state: State, edit tx: Tx) {
+  id = state.next_to_close() else return
+  first = state.tenders.get(id) else panic("a tender that's in line is there")
+  if tx.now >= first.terms.closes_at { close(edit state, edit tx, id) }
 }
 
 // The prices are drawn here, in the change that ends the bidding and publishes them. So until then,
@@ -82,8 +115,7 @@ pub inline fn close(edit state: State, edit tx: Tx, id: Str) {
     fail error.other("the tender isn't due")
   }
 
-  // Each result depends on the jobs that earlier ones gave out. `when_due` may skip ahead after a
-  // failure or in a long backlog, so a tender that's out of turn is refused here, and tried again.
+  // Each result depends on the jobs that earlier ones gave out.
   if state.next_to_close() != some(id) { fail error.other("an earlier tender has to close first") }
 
   agreed = access.unseal_agreed_bids(state, tx, id)
@@ -105,8 +137,8 @@ pub inline fn close(edit state: State, edit tx: Tx, id: Str) {
   state.tenders.put(id, Tender { ..tender, is_closed: true })
 }
 
-// This is only here to be proved. Whatever has been bid, a tender that's due can be closed in
-// its turn.
+// This is only here to be proved. Whatever has been bid, the next change closes the tender that's
+// first in line, if it's due.
 pub fn due_tender_closes(edit state: State, edit tx: Tx, id: Str) {
   proved require state.is_valid() and state.is_first_in_line(id)
   proved require state.tenders.row(id) is some(due)
@@ -122,9 +154,9 @@ pub fn due_tender_closes(edit state: State, edit tx: Tx, id: Str) {
     store.panic_row_is_left_out,
     store.RawIndexes.check_has_all_entries,
   ]
-  claim succeeds
+  claim succeeds and state.tenders.row(id)?.is_closed == true
 
-  close(edit state, edit tx, id)
+  close_next(edit state, edit tx)
 }
 
 // This is apart from `close`, whose proof is too large to follow the winner's shares as well.

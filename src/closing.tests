@@ -312,14 +312,14 @@ test "whatever fails, an acknowledged bid is judged, and a result that was shown
   })
 }
 
-test "a tender that failed to close isn't overtaken, and each is tried again within a minute" {
+test "a tender that failed to close isn't overtaken, and all are tried again within a minute" {
   with_server(() => {
     admin = log_in("chair")
     tenders = List.filled_by(4, i => publish_roof(admin, open_for: 1m + 25s * i))
     scenarios.set_disk_fault(:full)
     wait(10m + each(0s, 20s, 40s))
     scenarios.set_disk_fault(:ok)
-    expect scenarios.becomes_true(4m + 2s, () => {
+    expect scenarios.becomes_true(1m + 2s, () => {
       last_first = tenders.reversed().map(tender => anonymous().get(tender).text_at("status"))
       are_closed = last_first.map(status => status == "closed")
       expect are_closed.is_sorted()
@@ -386,6 +386,17 @@ test "whatever fails, a tender doesn't close before a new deadline that was ackn
     wait(hour)
     expect time_at(result_of(roof), "terms.closes_at")
       == if is_saved { first + hour } else { first }
+  })
+}
+
+test "a slow disk doesn't hold up each of many tenders in turn" {
+  with_server(() => {
+    (admin, deadline) = (log_in("chair"), Clock.now() + 1m)
+    body = json.encode(scene.roof_terms(deadline))
+    ids = List.filled_by(300, _ => admin.post("/tenders", body).text_at("id")).sorted()
+    scenarios.set_disk_fault(:slow(300ms))
+    wait_until(deadline + 5s)
+    expect anonymous().get("/tenders/{ids[299]}").text_at("status") == "closed"
   })
 }
 

@@ -57,6 +57,7 @@ pub data Tender {
   is_closed: Bool = false,
   put_off_from: Deadline? = none,  // the closing time that it was published with, if that has moved
   number: Int = 0,  // from 1, in order of publishing, or 0 if it's from before they were numbered
+  next_turn: Moment? = none,  // when it comes up for closing again, if it came up out of turn
 }
 
 pub fn Tender.original_closes_at(self) -> Deadline { @put_off_from else @terms.closes_at }
@@ -76,7 +77,7 @@ pub TenderIndexes is store.Indexes<Text, Tender> {
     @closes_at.add(tender.terms.closes_at)
     if tender.put_off_from is not none { @put_off_to.add(tender.terms.closes_at) }
     if not tender.is_closed {
-      @due.add(tender.terms.closes_at)
+      @due.add(max(tender.terms.closes_at, tender.next_turn else tender.terms.closes_at))
       @in_line.add((tender.terms.closes_at, id))
     }
   }
