@@ -238,6 +238,20 @@ try:
         assert call(200, "GET", f"/firms/{firm['id']}/jobs") == {"jobs": jobs, "next": None}
         assert call(200, "GET", f"/firms/{firm['id']}")["committed"] == len(jobs) * job["committed"]
 
+    # Every account comes to show one registration, and then one request corrects them all.
+    def correct(i, registration, **more):
+        body = dict(records[i], registration=registration, **more)
+        return call(200, "PUT", f"/firms/{firms[i]['id']}", body, admin)
+
+    for_each_firm(lambda i: correct(i, "TYPO"))
+    began = time.time()
+    correct(0, "R" * 40, all_accounts=True)
+    print(f"correcting {MAX_FIRMS} accounts took {time.time() - began:.2f} s")
+    for i, firm in enumerate(firms):
+        assert call(200, "GET", f"/firms/{firm['id']}") == dict(
+            records[i], id=firm["id"], registration="R" * 40, retired=True, committed=job["committed"]
+        )
+
     # A retired account can still change its password. This is the longest that's allowed.
     longest = "\x01" * 4096
     change = {"password": "a long password", "new_password": longest}
