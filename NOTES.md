@@ -53,7 +53,8 @@ SPEC.md and the tickets leave these open. Each says what the service does until 
 - A registration is up to 40 capital letters and digits, and belongs to one unretired account at a time. That
   account gives it up when it's corrected or retired. No other unretired account can have it until every
   tender that was then open has reached its closing time, however far that's put off, and whether or not the
-  firm has bid. That goes by the machine's clock.
+  firm has bid. That goes by the machine's clock, so don't set it back past the deadline of a tender that's
+  still `closing`.
 - A tender that's published after a registration was given up doesn't lengthen the wait. The exception is where
   both happened before deadlines could move: their order wasn't saved, so the tender counts unless it was
   published to close after the wait was to end.

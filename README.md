@@ -254,9 +254,11 @@ only tested.
 - The other refusals, requests that race each other or the deadline, crashes, and a full disk.
 - That data from the releases before retirements and before awards opens, with its results unchanged but
   for `committed`, and no firm retired or committed. Also that tenders from before deadlines could move
-  show their original closing times, and can be put off.
+  show their original closing times, and can be put off, and that an earlier release's two administrators and
+  its deadline in 2072 stand.
 - A full register: 1,000 firms, with 2,000 bids on one tender, and all retired before it's put off and
-  closes. Also a forfeit that examines 999 bids, 100 forfeits of one job, and a correction of all 1,000 accounts.
+  closes. Also a forfeit that examines 999 bids, 100 forfeits of one job, and a correction of all
+  1,000 accounts.
 
 The data files hold sealed bids unencrypted, and the log shows which accounts have bid, so keep both
 from anyone who shouldn't know. NOTES.md has the open questions and the smaller rules.

@@ -137,9 +137,10 @@ pub inline fn close(edit state: State, edit tx: Tx, id: Str) {
   state.tenders.put(id, Tender { ..tender, is_closed: true })
 }
 
-// This is only here to be proved. Whatever has been bid, the next change closes the tender that's
-// first in line, if it's due.
-pub fn due_tender_closes(edit state: State, edit tx: Tx, id: Str) {
+// This is only here to be proved. Whatever has been bid, and whichever tender comes up, its turn
+// closes the one that's first in line, if that's due.
+pub fn due_tender_closes(edit state: State, edit tx: Tx, id: Str, came_up: Str) {
+  proved require state.tenders.row(came_up) is not none
   proved require state.is_valid() and state.is_first_in_line(id)
   proved require state.tenders.row(id) is some(due)
     and not due.is_closed
@@ -156,7 +157,7 @@ pub fn due_tender_closes(edit state: State, edit tx: Tx, id: Str) {
   ]
   claim succeeds and state.tenders.row(id)?.is_closed == true
 
-  close_next(edit state, edit tx)
+  take_turn(edit state, edit tx, came_up)
 }
 
 // This is apart from `close`, whose proof is too large to follow the winner's shares as well.
