@@ -2,8 +2,8 @@ import json
 import tasks
 import server/scenarios { Reply, TestClient, anonymous, as_user, kill, power_loss, start }
 import ./scene {
-  bid_alone, deadline_of, enroll, publish_roof, put_off_to, restart_with_admin, retire_account,
-  sign_up, with_server,
+  bid_alone, deadline_of, enroll, is_refused, publish_roof, put_off_to, restart_with_admin,
+  retire_account, sign_up, with_server,
 }
 
 with scenarios
@@ -76,8 +76,7 @@ test "a new password is refused just if joining would refuse it" {
     } else {
       firm = as_user("müller").with_login(enter("/join", name, "a first secret"))
       refusal = change(firm, "a first secret", password)
-      expect refusal.status() == joined.status()
-      expect refusal.text_at("error") == joined.text_at("error")
+      expect is_refused(refusal, joined.status(), joined.text_at("error"))
       expect enter("/login", name, "a first secret").status() == 200
       expect firm.post("/logout", "").status() == 204
     }
@@ -135,7 +134,7 @@ test "a start that adds an administrator shuts the earlier one out, and what it 
       restart_with_admin(name)
       for session in [owner, thief] { expect retire_account(session, ann).status() == 401 }
       expect enter("/login", "chair", "chair password").status() == 401
-      expect enter("/login", "chair", "a stolen one").text_at("error") == "shut_out"
+      expect is_refused(enter("/login", "chair", "a stolen one"), 403, "shut_out")
       expect retire_account(scene.log_in("ann"), ann).status() == 403
       expect put_off_to(admin, roof, deadline_of(roof) + 1h).status() == 200
     }

@@ -2,30 +2,22 @@ import tasks
 import time
 import server/scenarios { Reply, TestClient, anonymous, day, kill, power_loss, start, wait }
 import ./scene {
-  Account, SentFirm, record_of, send_record, agree_to, forfeit_bid, propose, award_at, bid_alone,
-  bid_ids, committed, complete_bid, enroll, enroll_as, firm_record, history_of, jobs_of, log_in,
-  publish_roof, result_of, retire_account, run_tender, sign_up, verdicts, with_server,
+  Account, SentFirm, agree_to, award_at, bid_alone, bid_ids, committed, complete_bid, enroll,
+  forfeit_bid, history_of, is_refused, jobs_of, log_in, propose, publish_roof, record_as, record_of,
+  result_of, retire_account, run_tender, send_record, verdicts, with_server,
 }
 import ./terms { Cents }
 
 with scenarios
 
-fn enroll_all(names: [Str]) -> List<Account> {
-  admin = log_in("chair")
-  names.map(name => enroll(admin, name, 900, 1_000))
-}
-
 fn end_both_ways(client: TestClient, tender: Str, bid: Str) -> List<Reply> {
   [complete_bid(client, tender, bid), forfeit_bid(client, tender, bid)]
 }
 
-fn is_not_held(reply: Reply) -> Bool {
-  reply.status() == 409 and reply.text_at("error") == "not_held"
-}
-
 test "completing a job frees its capacity for good, and reopens no earlier decision" {
   with_server(() => {
-    (admin, firms) = (log_in("chair"), enroll_all(["ann", "bob"]))
+    admin = log_in("chair")
+    firms = ["ann", "bob"].map(name => enroll(admin, name))
     (ann, bob) = (firms[0], firms[1])
     (roof, gate) = (run_tender(admin, firms), run_tender(admin, firms))
     (anns_bid, bobs_bid) = (bid_ids(roof)[0], bid_ids(gate)[1])
@@ -44,8 +36,8 @@ test "completing a job frees its capacity for good, and reopens no earlier decis
 
     kill()
     start([])
-    expect is_not_held(complete_bid(admin, roof, anns_bid))
-    expect is_not_held(forfeit_bid(admin, roof, anns_bid))
+    expect is_refused(complete_bid(admin, roof, anns_bid), 409, "not_held")
+    expect is_refused(forfeit_bid(admin, roof, anns_bid), 409, "not_held")
     expect award_at(roof).body == done.body
     expect verdicts(run_tender(admin, [ann])) == ["won"]
   })
@@ -53,11 +45,11 @@ test "completing a job frees its capacity for good, and reopens no earlier decis
 
 test "replacing an account frees nothing, and both accounts show the firm's jobs" {
   with_server(() => {
-    (admin, old_ann) = (log_in("chair"), enroll_all(["ann"])[0])
+    admin = log_in("chair")
+    old_ann = enroll(admin, "ann")
     roof = run_tender(admin, [old_ann])
     _ = retire_account(admin, old_ann)
-    ann = sign_up("second")
-    expect admin.put("/firms/{ann.id}", firm_record("ann", 900, 1_000)).status() == 200
+    ann = enroll(admin, "second", "ANN")
     accounts = [old_ann, ann]
     expect accounts.all(each => committed(each) == 800 and jobs_of(each) == [(roof, 800)])
     expect verdicts(run_tender(admin, [ann])) == ["lacks_capacity"]
@@ -72,7 +64,8 @@ test "replacing an account frees nothing, and both accounts show the firm's jobs
 
 test "a forfeit passes the job to the cheapest waiting bid that qualifies, and none gets two tries" {
   with_server(() => {
-    (admin, firms) = (log_in("chair"), enroll_all(["dee", "ann", "bob", "cy", "eve", "fay"]))
+    admin = log_in("chair")
+    firms = ["dee", "ann", "bob", "cy", "eve", "fay"].map(name => enroll(admin, name))
     (ann, bob, cy, eve) = (firms[1], firms[2], firms[3], firms[4])
     roof = publish_roof(admin)
     for at, amount in [800_000, 920_000, 930_000, 940_000, 950_000, 1_100_000] {
@@ -82,7 +75,7 @@ test "a forfeit passes the job to the cheapest waiting bid that qualifies, and n
     wait(day)
     (result, bids) = (result_of(roof), bid_ids(roof))
     expect result.text_at("winner") == bids[1]
-    _ = admin.put("/firms/{bob.id}", firm_record("bob", 499, 1_000))
+    _ = send_record(admin, bob, SentFirm { ..bob.record, experience: 499 })
     _ = run_tender(admin, [cy])
     _ = retire_account(admin, eve)
 
@@ -101,7 +94,7 @@ test "a forfeit passes the job to the cheapest waiting bid that qualifies, and n
     expect passed.int_at("history.2.parties.0.committed") == 800
     expect passed.json_at("history.3.parties") == result.json_at("bids.4.parties")
     for _ in 0..2 {
-      expect is_not_held(forfeit_bid(admin, roof, bids[1]))
+      expect is_refused(forfeit_bid(admin, roof, bids[1]), 409, "not_held")
       expect award_at(roof).body == passed.body and history_of(roof) == history
       expect committed(ann) == 0 and committed(eve) == 800
       expect result_of(roof).body == result.body
@@ -109,7 +102,7 @@ test "a forfeit passes the job to the cheapest waiting bid that qualifies, and n
       start([])
     }
 
-    _ = admin.put("/firms/{bob.id}", firm_record("bob", 900, 1_000))
+    _ = send_record(admin, bob, bob.record)
     ended = forfeit_bid(admin, roof, bids[4])
     expect ended.text_at("status") == "unawarded" and ended.json_at("bid") == "null"
     expect history_of(roof) == history + [(bids[4], "forfeited")]
@@ -122,14 +115,19 @@ fn replacements() -> List<(Int, Int?)> { [(1_000, 100), (1_000, none), (100, 1_0
 
 fn replace_bob(bob: Account, own: Int, new: Int?) -> List<Account> {
   admin = log_in("chair")
-  expect admin.put("/firms/{bob.id}", firm_record("bob", 900, own)).status() == 200
+  expect send_record(admin, bob, SentFirm { ..bob.record, capacity: own }).status() == 200
   _ = retire_account(admin, bob)
-  if new is some(capacity) { [bob, enroll_as(admin, "second", "BOB", capacity)] } else { [bob] }
+  if new is some(capacity) {
+    [bob, enroll(admin, "second", "BOB", capacity: capacity)]
+  } else {
+    [bob]
+  }
 }
 
 test "a forfeit examines a retired account's bid on its replacement's capacity, if it has one" {
   with_server(() => {
-    (admin, firms) = (log_in("chair"), enroll_all(["ann", "bob", "cy"]))
+    admin = log_in("chair")
+    firms = ["ann", "bob", "cy"].map(name => enroll(admin, name))
     roof = run_tender(admin, firms)
     (own, new) = each(replacements())
     (accounts, bids, has_room) =
@@ -149,27 +147,28 @@ test "closing examines a retired account's bid on the present capacity, and its 
   with_server(() => {
     admin = log_in("chair")
     (own, new) = each((1_000, 100), (100, 1_000))
-    (bob, roof) = (enroll_as(admin, "bob", "R1010", own), publish_roof(admin))
+    (bob, roof) = (enroll(admin, "bob", "R1010", capacity: own), publish_roof(admin))
     _ = bid_alone(bob, roof, 930_000)
     _ = retire_account(admin, bob)
     _ = enroll(admin, "r1001", experience: 0, capacity: new)
-    expect send_record(admin, bob, SentFirm { registration: "R1001", capacity: own }).status()
-      == 200
+    expect record_as(admin, bob, "R1001").status() == 200
 
     wait(day)
     expect verdicts(roof) == [if new == 1_000 { "won" } else { "lacks_capacity" }]
     expect result_of(roof).int_at("bids.0.parties.0.capacity") == new
     expect result_of(roof).int_at("bids.0.parties.0.experience") == 900
-    expect result_of(roof).text_at("bids.0.parties.0.name") == "A firm"
+    expect result_of(roof).text_at("bids.0.parties.0.name") == "bob"
   })
 }
 
 test "a waiting bid can use the capacity that the same forfeit frees" {
   with_server(() => {
-    (admin, firms) = (log_in("chair"), enroll_all(["ann", "bob"]))
+    admin = log_in("chair")
+    firms = ["ann", "bob"].map(name => enroll(admin, name))
     roof = run_tender(admin, firms)
     _ = retire_account(admin, firms[0])
-    expect admin.put("/firms/{firms[1].id}", firm_record("ann")).int_at("committed") == 800
+    just_enough = SentFirm { ..firms[0].record, experience: 500, capacity: 800 }
+    expect send_record(admin, firms[1], just_enough).int_at("committed") == 800
     expect forfeit_bid(admin, roof, bid_ids(roof)[0]).text_at("bid") == bid_ids(roof)[1]
     expect committed(firms[1]) == 800
   })
@@ -177,7 +176,8 @@ test "a waiting bid can use the capacity that the same forfeit frees" {
 
 test "two waiting partners that now show one registration can't take it past its capacity" {
   with_server(() => {
-    (admin, firms) = (log_in("chair"), enroll_all(["ann", "bob", "cy"]))
+    admin = log_in("chair")
+    firms = ["ann", "bob", "cy"].map(name => enroll(admin, name))
     (bob, cy, roof) = (firms[1], firms[2], publish_roof(admin))
     _ = bid_alone(firms[0], roof, 920_000)
     _ = agree_to(cy, roof, propose(bob, roof, 930_000, [(cy, 50)]))
@@ -185,7 +185,7 @@ test "two waiting partners that now show one registration can't take it past its
     held = each(200, 201)
     _ = run_tender(admin, [bob], Cents(held))
     _ = retire_account(admin, bob)
-    expect admin.put("/firms/{cy.id}", firm_record("bob", 900, 1_000)).status() == 200
+    expect record_as(admin, cy, "BOB").status() == 200
 
     expect forfeit_bid(admin, roof, bid_ids(roof)[0]).text_at("history.1.event")
       == if held == 200 { "won" } else { "lacks_capacity" }
@@ -195,7 +195,8 @@ test "two waiting partners that now show one registration can't take it past its
 
 test "only the administrator ends a job, and only the holder's" {
   with_server(() => {
-    (admin, firms) = (log_in("chair"), enroll_all(["ann", "bob"]))
+    admin = log_in("chair")
+    firms = ["ann", "bob"].map(name => enroll(admin, name))
     roof = run_tender(admin, firms)
     (bids, before) = (bid_ids(roof), award_at(roof).body)
     for firm in firms {
@@ -204,7 +205,7 @@ test "only the administrator ends a job, and only the holder's" {
 
     expect end_both_ways(anonymous(), roof, bids[0]).all(reply => reply.status() == 401)
     for other in [bids[1], "nothing", ""] {
-      expect end_both_ways(admin, roof, other).all(reply => is_not_held(reply))
+      expect end_both_ways(admin, roof, other).all(reply => is_refused(reply, 409, "not_held"))
     }
 
     expect admin.post("{roof}/award/completion", "\{}").status() == 400
@@ -220,11 +221,12 @@ test "only the administrator ends a job, and only the holder's" {
 
 test "there's no award before there's a result, and nobody has it if nobody won" {
   with_server(() => {
-    (admin, ann) = (log_in("chair"), enroll_all(["ann"])[0])
+    admin = log_in("chair")
+    ann = enroll(admin, "ann")
     (roof, gate, unknown) = (publish_roof(admin), publish_roof(admin), "/tenders/nothing")
     bid = bid_alone(ann, roof, 800_000).text_at("id")
     for reply in end_both_ways(admin, roof, bid) + [award_at(roof)] {
-      expect reply.status() == 409 and reply.text_at("error") == "not_closed"
+      expect is_refused(reply, 409, "not_closed")
     }
 
     for reply in end_both_ways(admin, unknown, bid) + [award_at(unknown)] {
@@ -235,14 +237,15 @@ test "there's no award before there's a result, and nobody has it if nobody won"
     for tender in [roof, gate] {
       _ = result_of(tender)
       expect award_at(tender).body == `{"status":"unawarded","bid":null,"history":[]}`
-      expect end_both_ways(admin, tender, bid).all(reply => is_not_held(reply))
+      expect end_both_ways(admin, tender, bid).all(reply => is_refused(reply, 409, "not_held"))
     }
   })
 }
 
 test "of several requests to end one job at once, just one is taken" {
   with_server(() => {
-    (admin, firms) = (log_in("chair"), enroll_all(["ann", "bob", "cy"]))
+    admin = log_in("chair")
+    firms = ["ann", "bob", "cy"].map(name => enroll(admin, name))
     roof = run_tender(admin, firms)
     bids = bid_ids(roof)
     statuses = simulate(only: [], () => tasks.map_index(3, i => match i {
@@ -258,7 +261,8 @@ test "of several requests to end one job at once, just one is taken" {
 
 test "a firm with room for one job gets just one, when two forfeits race a closing" {
   with_server(() => {
-    (admin, firms) = (log_in("chair"), enroll_all(["ann", "bob", "cy"]))
+    admin = log_in("chair")
+    firms = ["ann", "bob", "cy"].map(name => enroll(admin, name))
     cy = firms[2]
     tenders = [0, 1].map(i => run_tender(admin, [firms[i], cy]))
     holders = tenders.map(tender => bid_ids(tender)[0])
@@ -279,7 +283,8 @@ test "a firm with room for one job gets just one, when two forfeits race a closi
 // This runs many times, each with a different crash, power loss, full disk or failed sync.
 test "whatever fails, a forfeit is saved whole or not at all, and a retry strikes out nobody else" {
   with_server(() => {
-    (admin, firms) = (log_in("chair"), enroll_all(["ann", "bob", "cy"]))
+    admin = log_in("chair")
+    firms = ["ann", "bob", "cy"].map(name => enroll(admin, name))
     roof = run_tender(admin, firms)
     bids = bid_ids(roof)
     reply = simulate(() => forfeit_bid(admin, roof, bids[0]))

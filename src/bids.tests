@@ -1,6 +1,8 @@
 import tasks
 import server/scenarios { anonymous, day, wait }
-import ./scene { agree_to, bid_alone, enroll, log_in, propose, publish_roof, sign_up, with_server }
+import ./scene {
+  agree_to, bid_alone, enroll, is_refused, log_in, propose, publish_roof, sign_up, with_server,
+}
 
 with scenarios
 
@@ -16,7 +18,7 @@ test "a firm sees and withdraws its own bid, and nobody else can" {
 
     expect anonymous().get("{roof}/bids").status() == 401
     expect ann.client.get("{roof}/bids").int_at("bids.0.amount") == 900_000
-    expect bid_alone(ann, roof, 910_000).text_at("error") == "already_bid"
+    expect is_refused(bid_alone(ann, roof, 910_000), 409, "already_bid")
     expect ann.client.delete("{roof}/bids/{id}").status() == 204
     expect bid_alone(ann, roof, 910_000).status() == 201
   })
@@ -26,7 +28,7 @@ test "a bid needs a recorded firm, a tender, an amount and two different slots" 
   with_server(() => {
     admin = log_in("chair")
     (ann, roof) = (enroll(admin, "ann"), publish_roof(admin))
-    expect bid_alone(sign_up("stranger"), roof, 900_000).text_at("error") == "not_a_firm"
+    expect is_refused(bid_alone(sign_up("stranger"), roof, 900_000), 403, "not_a_firm")
     expect bid_alone(ann, "/tenders/nothing", 900_000).status() == 404
     for amount in [0, -1, 100_000_000_000_001] {
       expect bid_alone(ann, roof, amount).status() == 400
@@ -46,8 +48,8 @@ test "once it's closing time, no bid is made or withdrawn" {
     wait(day - 1s)
     id = bid_alone(ann, roof, 900_000).text_at("id")
     wait(1s)
-    expect bid_alone(bo, roof, 900_000).text_at("error") == "closed"
-    expect ann.client.delete("{roof}/bids/{id}").text_at("error") == "closed"
+    expect is_refused(bid_alone(bo, roof, 900_000), 409, "closed")
+    expect is_refused(ann.client.delete("{roof}/bids/{id}"), 409, "closed")
   })
 }
 
@@ -76,7 +78,7 @@ test "a partnership's bid is agreed once every partner has agreed, and any of th
 
     expect agree_to(cy, roof, proposal).json_at("is_agreed") == "true"
 
-    expect propose(ann, roof, 910_000, [(bo, 30)]).text_at("error") == "already_bid"
+    expect is_refused(propose(ann, roof, 910_000, [(bo, 30)]), 409, "already_bid")
     expect cy.client.delete("{roof}/bids/{proposal.text_at("id")}").status() == 204
     expect ann.client.get("{roof}/bids").int_at("bids.size") == 0
 
@@ -84,7 +86,7 @@ test "a partnership's bid is agreed once every partner has agreed, and any of th
     second = propose(ann, roof, 910_000, [(bo, 30)])
     expect second.json_at("is_agreed") == "false"
     wait(day)
-    expect agree_to(bo, roof, second).text_at("error") == "closed"
+    expect is_refused(agree_to(bo, roof, second), 409, "closed")
   })
 }
 
@@ -93,10 +95,10 @@ test "partners are different recorded firms, and leave the lead a share" {
     admin = log_in("chair")
     (ann, bo, cy) = (enroll(admin, "ann"), enroll(admin, "bo"), enroll(admin, "cy"))
     roof = publish_roof(admin)
-    expect propose(ann, roof, 1, [(sign_up("stranger"), 10)]).text_at("error") == "unknown_partner"
-    expect propose(ann, roof, 1, [(ann, 10)]).text_at("error") == "firm_repeated"
-    expect propose(ann, roof, 1, [(bo, 10), (bo, 20)]).text_at("error") == "firm_repeated"
-    expect propose(ann, roof, 1, [(bo, 50), (cy, 50)]).text_at("error") == "no_share_left"
+    expect is_refused(propose(ann, roof, 1, [(sign_up("stranger"), 10)]), 400, "unknown_partner")
+    expect is_refused(propose(ann, roof, 1, [(ann, 10)]), 400, "firm_repeated")
+    expect is_refused(propose(ann, roof, 1, [(bo, 10), (bo, 20)]), 400, "firm_repeated")
+    expect is_refused(propose(ann, roof, 1, [(bo, 50), (cy, 50)]), 400, "no_share_left")
     expect propose(ann, roof, 1, [(bo, 0)]).status() == 400
 
     ten = List.filled_by(10, i => (enroll(admin, "firm{i}"), 11))

@@ -1,8 +1,9 @@
 import tasks
 import server/scenarios { anonymous, day, hour, kill, move_clock, power_loss, start, wait }
 import ./scene {
-  agree_to, bid_alone, deadline_of, enroll, firm_record, log_in, propose, publish_roof, put_off_to,
-  time_at, wait_until, result_of, retire_account, sign_up, verdicts, with_server,
+  SentFirm, agree_to, bid_alone, deadline_of, enroll, is_refused, log_in, propose, publish_roof,
+  put_off_to, record_as, result_of, retire_account, send_record, sign_up, time_at, verdicts,
+  wait_until, with_server,
 }
 
 with scenarios
@@ -12,7 +13,7 @@ test "there's no result before closing, even for the administrator" {
     admin = log_in("chair")
     roof = publish_roof(admin)
     wait(day - 1s)
-    expect admin.get("{roof}/result").text_at("error") == "not_closed"
+    expect is_refused(admin.get("{roof}/result"), 409, "not_closed")
     expect admin.get(roof).text_at("status") == "open"
     expect admin.get("/tenders/nothing/result").status() == 404
 
@@ -54,7 +55,8 @@ test "two small firms win together, after cheaper bids have failed" {
     _ = bid_alone(enroll(admin, "dumper"), roof, 800_000)
     _ = bid_alone(enroll(admin, "novice", experience: 499), roof, 900_000)
     _ = bid_alone(enroll(admin, "busy", capacity: 799), roof, 910_000)
-    (ann, bo) = (enroll(admin, "ann", 250, 400), enroll(admin, "bo", 250, 400))
+    ann = enroll(admin, "ann", experience: 250, capacity: 400)
+    bo = enroll(admin, "bo", experience: 250, capacity: 400)
     together = propose(ann, roof, 920_000, [(bo, 50)])
     _ = agree_to(bo, roof, together)
     _ = bid_alone(enroll(admin, "large"), roof, 930_000)
@@ -68,7 +70,8 @@ test "two small firms win together, after cheaper bids have failed" {
     expect result.text_at("winner") == together.text_at("id")
 
     // Neither the register nor another tender changes it afterward.
-    expect admin.put("/firms/{bo.id}", firm_record("bo", 0, 0)).status() == 200
+    unfit = SentFirm { ..bo.record, experience: 0, capacity: 0 }
+    expect send_record(admin, bo, unfit).status() == 200
     next = publish_roof(admin)
     wait(day)
     expect verdicts(next) == []
@@ -79,10 +82,11 @@ test "two small firms win together, after cheaper bids have failed" {
 test "a firm with no experience can't borrow it from a partner with a token share" {
   with_server(() => {
     admin = log_in("chair")
-    (novice, veteran) = (enroll(admin, "novice", 0, 2_000), enroll(admin, "veteran", 500, 2_000))
+    novice = enroll(admin, "novice", experience: 0, capacity: 2_000)
+    veteran = enroll(admin, "veteran", experience: 500, capacity: 2_000)
     roof = publish_roof(admin)
     _ = agree_to(veteran, roof, propose(novice, roof, 930_000, [(veteran, 1)]))
-    _ = bid_alone(enroll(admin, "bob", 900, 2_000), roof, 950_000)
+    _ = bid_alone(enroll(admin, "bob", capacity: 2_000), roof, 950_000)
 
     wait(day)
     expect verdicts(roof) == ["lacks_experience", "won"]
@@ -114,8 +118,8 @@ test "a firm that has bid alone can't win in a partnership from a second account
 
     // Ann says that she has lost her password, so the administrator tries to move her registration.
     second = sign_up("second")
-    expect admin.put("/firms/{ann.id}", firm_record("madeup")).status() == 200
-    _ = admin.put("/firms/{second.id}", firm_record("ann"))
+    expect record_as(admin, ann, "MADEUP").status() == 200
+    _ = record_as(admin, second, "ANN")
     together = propose(second, roof, 900_000, [(bo, 50)])
     if together.status() == 201 { _ = agree_to(bo, roof, together) }
 
@@ -132,10 +136,9 @@ test "a firm whose account was replaced can't get a bid to count from each of th
 
     // Ann has lost her password, so the administrator does all that can be done to replace her
     // account. Then she finds the password.
-    _ = admin.put("/firms/{old_ann.id}", firm_record("madeup"))
+    _ = record_as(admin, old_ann, "MADEUP")
     _ = retire_account(admin, old_ann)
-    ann = sign_up("second")
-    expect admin.put("/firms/{ann.id}", firm_record("ann")).status() == 200
+    ann = enroll(admin, "second", "ANN")
 
     roof = publish_roof(admin)
     _ = bid_alone(old_ann, roof, 950_000)
@@ -153,16 +156,15 @@ test "once an account is replaced, only the new one can bid or be a partner" {
     admin = log_in("chair")
     (old_ann, bob, cy) = (enroll(admin, "ann"), enroll(admin, "bob"), enroll(admin, "cy"))
     _ = retire_account(admin, old_ann)
-    ann = sign_up("second")
-    expect admin.put("/firms/{ann.id}", firm_record("ann")).status() == 200
+    ann = enroll(admin, "second", "ANN")
 
     roof = publish_roof(admin)
     for sent in [bid_alone(old_ann, roof, 950_000), propose(old_ann, roof, 950_000, [(bob, 50)])] {
-      expect sent.status() == 403 and sent.text_at("error") == "retired"
+      expect is_refused(sent, 403, "retired")
     }
 
     named = propose(bob, roof, 940_000, [(cy, 10), (old_ann, 40)])
-    expect named.status() == 400 and named.text_at("error") == "unknown_partner"
+    expect is_refused(named, 400, "unknown_partner")
     _ = agree_to(cy, roof, propose(ann, roof, 930_000, [(cy, 50)]))
 
     wait(day)
@@ -178,7 +180,7 @@ test "a retired account can't agree to a bid, but can log in, and see and withdr
     proposal = propose(bob, roof, 920_000, [(dee, 50)])
     _ = retire_account(admin, dee)
     agreement = agree_to(dee, roof, proposal)
-    expect agreement.status() == 403 and agreement.text_at("error") == "retired"
+    expect is_refused(agreement, 403, "retired")
 
     sealed = bid_alone(eve, roof, 930_000)
     _ = retire_account(admin, eve)
@@ -249,7 +251,7 @@ test "setting the clock back doesn't reopen a tender whose prices are out" {
     wait(day)
     result = result_of(roof)
     move_clock(0s - hour)
-    expect bid_alone(ann, roof, result.int_at("floor")).text_at("error") == "closed"
+    expect is_refused(bid_alone(ann, roof, result.int_at("floor")), 409, "closed")
 
     move_clock(2h)
     wait(hour)
@@ -265,7 +267,7 @@ test "a tender whose time came while the server was down closes when it's back" 
     kill()
     wait(day * 2)
     start([])
-    expect bid_alone(bo, roof, 900_000).text_at("error") == "closed"
+    expect is_refused(bid_alone(bo, roof, 900_000), 409, "closed")
     expect verdicts(roof) == ["won"]
   })
 }
@@ -341,7 +343,7 @@ test "a tender that's put off at the last moment closes at the new time just if 
     })
 
     is_taken = moved.status() == 200
-    expect is_taken or moved.text_at("error") == "closed"
+    expect is_taken or is_refused(moved, 409, "closed")
     expect late_bid.status() == if is_taken { 201 } else { 409 }
     if is_taken { wait_until(first + 3s) }
     expect time_at(result_of(roof), "terms.closes_at") == if is_taken { first + 3s } else { first }
@@ -362,7 +364,7 @@ test "of several new deadlines that are sent at once, the latest stands" {
     expect replies[0].status() == 200 and anonymous().get(roof).body == replies[0].body
     expect time_at(replies[0], "original_closes_at") == first
     for reply in replies {
-      expect reply.status() == 200 or reply.text_at("error") == "not_later"
+      expect reply.status() == 200 or is_refused(reply, 400, "not_later")
     }
   })
 }

@@ -2,8 +2,8 @@
 import tasks
 import server/scenarios { anonymous, day, kill, start, wait }
 import ./scene {
-  SentFirm, agree_to, bid_alone, committed, correct_to, enroll_as, is_refused, jobs_of, log_in,
-  propose, publish_roof, record_of, result_of, retire_account, run_tender, send_record, sign_up,
+  SentFirm, agree_to, bid_alone, committed, enroll, is_refused, jobs_of, log_in, propose,
+  publish_roof, record_as, record_of, result_of, retire_account, run_tender, send_record, sign_up,
   verdicts, with_server,
 }
 
@@ -12,20 +12,20 @@ with scenarios
 test "a typo that two of a firm's accounts show is corrected in both, and frees nothing" {
   with_server(() => {
     admin = log_in("chair")
-    (old_ann, bob) = (enroll_as(admin, "ann", "R1010"), enroll_as(admin, "bob", "R2002"))
+    (old_ann, bob) = (enroll(admin, "ann", "R1010"), enroll(admin, "bob", "R2002"))
     roof = run_tender(admin, [old_ann])
     _ = retire_account(admin, old_ann)
-    ann = enroll_as(admin, "second", "R1010")
+    ann = enroll(admin, "second", "R1010")
     expect committed(ann) == 800
 
     (accounts, register, result) = ([old_ann, ann], anonymous().get("/firms"), result_of(roof))
     for account in accounts {
-      expect is_refused(correct_to(admin, account, "R1001"), 409, "shared_registration")
-      expect is_refused(correct_to(admin, account, "R2002", true), 409, "registration_taken")
+      expect is_refused(record_as(admin, account, "R1001"), 409, "shared_registration")
+      expect is_refused(record_as(admin, account, "R2002", true), 409, "registration_taken")
       expect anonymous().get("/firms").body == register.body
     }
 
-    expect correct_to(admin, each(ann, old_ann), "R1001", true).status() == 200
+    expect record_as(admin, each(ann, old_ann), "R1001", true).status() == 200
     for _ in 0..2 {
       for account in accounts {
         expect record_of(account).text_at("registration") == "R1001"
@@ -44,28 +44,28 @@ test "a typo that two of a firm's accounts show is corrected in both, and frees 
 test "correcting just a retired record takes its job off the firm that really has that number" {
   with_server(() => {
     admin = log_in("chair")
-    ann = enroll_as(admin, "ann", "R1010")
+    ann = enroll(admin, "ann", "R1010")
     roof = run_tender(admin, [ann])
     _ = retire_account(admin, ann)
-    cy = enroll_as(admin, "cy", "R1010")
+    cy = enroll(admin, "cy", "R1010")
     expect committed(cy) == 800
     gate = publish_roof(admin)
     _ = bid_alone(cy, gate, 930_000)
 
-    corrected = correct_to(admin, ann, "R1001", false)
+    corrected = record_as(admin, ann, "R1001", false)
     expect corrected.status() == 200 and corrected.json_at("retired") == "true"
     expect corrected.int_at("committed") == 800 and jobs_of(ann) == [(roof, 800)]
     expect record_of(cy).text_at("registration") == "R1010"
     expect committed(cy) == 0 and jobs_of(cy) == []
-    expect send_record(admin, cy, SentFirm { name: "Cy's", registration: "R1010" }).status() == 200
+    expect send_record(admin, cy, SentFirm { ..cy.record, name: "Cy's" }).status() == 200
 
-    same = SentFirm { registration: "R1001" }
+    same = SentFirm { ..ann.record, registration: "R1001" }
     expect send_record(admin, ann, same).body == corrected.body
     for edited in [
       SentFirm { ..same, name: "Ann's" },
       SentFirm { ..same, experience: 901 },
       SentFirm { ..same, capacity: 999 },
-      SentFirm { registration: "R1002", capacity: 999, all_accounts: true },
+      SentFirm { ..same, registration: "R1002", capacity: 999, all_accounts: true },
     ] {
       expect is_refused(send_record(admin, ann, edited), 409, "retired")
     }
@@ -80,14 +80,14 @@ test "correcting just a retired record takes its job off the firm that really ha
 test "a firm that bid alone under a typo, and then in a partnership, has both bids excluded" {
   with_server(() => {
     admin = log_in("chair")
-    (old_ann, roof) = (enroll_as(admin, "ann", "R1010"), publish_roof(admin))
-    (bob, cy) = (enroll_as(admin, "bob", "R2002"), enroll_as(admin, "cy", "R3003"))
+    (old_ann, roof) = (enroll(admin, "ann", "R1010"), publish_roof(admin))
+    (bob, cy) = (enroll(admin, "bob", "R2002"), enroll(admin, "cy", "R3003"))
     _ = bid_alone(old_ann, roof, 940_000, [8, 9])
     _ = retire_account(admin, old_ann)
-    ann = enroll_as(admin, "second", "R1001")
+    ann = enroll(admin, "second", "R1001")
     _ = agree_to(bob, roof, propose(ann, roof, 930_000, [(bob, 50)], [8, 9]))
     _ = bid_alone(cy, roof, 960_000, [14, 15])
-    expect correct_to(admin, old_ann, "R1001").status() == 200
+    expect record_as(admin, old_ann, "R1001").status() == 200
 
     wait(day)
     expect verdicts(roof) == ["excluded", "excluded", "won"]
@@ -98,20 +98,20 @@ test "a firm that bid alone under a typo, and then in a partnership, has both bi
 test "correcting a retired record starts and ends no wait, even if the registration is reserved" {
   with_server(() => {
     admin = log_in("chair")
-    (ann, bob) = (enroll_as(admin, "ann", "R1010"), enroll_as(admin, "bob", "R2002"))
+    (ann, bob) = (enroll(admin, "ann", "R1010"), enroll(admin, "bob", "R2002"))
     _ = publish_roof(admin)
     for account in [ann, bob] { _ = retire_account(admin, account) }
     for registration in ["R2002", "R3003", "R1001"] {
-      expect correct_to(admin, ann, registration, false).status() == 200
+      expect record_as(admin, ann, registration, false).status() == 200
     }
 
     newcomer = sign_up("newcomer")
     for registration in ["R1010", "R2002"] {
-      expect is_refused(correct_to(admin, newcomer, registration), 409, "registration_reserved")
+      expect is_refused(record_as(admin, newcomer, registration), 409, "registration_reserved")
     }
 
     for registration in ["R3003", "R1001"] {
-      expect correct_to(admin, newcomer, registration).status() == 200
+      expect record_as(admin, newcomer, registration).status() == 200
     }
   })
 }
@@ -119,34 +119,34 @@ test "correcting a retired record starts and ends no wait, even if the registrat
 test "an account that isn't retired keeps its waits when it's corrected along with another" {
   with_server(() => {
     admin = log_in("chair")
-    (old_ann, bob) = (enroll_as(admin, "ann", "R1010"), enroll_as(admin, "bob", "R2002"))
+    (old_ann, bob) = (enroll(admin, "ann", "R1010"), enroll(admin, "bob", "R2002"))
     _ = retire_account(admin, old_ann)
-    ann = enroll_as(admin, "second", "R1010")
-    own = SentFirm { name: "Ann's", registration: "R1010", capacity: 5, all_accounts: true }
+    ann = enroll(admin, "second", "R1010")
+    own = SentFirm { ..ann.record, name: "Ann's", capacity: 5, all_accounts: true }
     expect send_record(admin, ann, own).status() == 200
     _ = publish_roof(admin)
     _ = retire_account(admin, bob)
-    expect is_refused(correct_to(admin, old_ann, "R2002", true), 409, "registration_reserved")
+    expect is_refused(record_as(admin, old_ann, "R2002", true), 409, "registration_reserved")
     expect record_of(old_ann).text_at("registration") == "R1010"
 
     // Only the registration spreads to the other account.
     before = [old_ann, ann].map(account => record_of(account).body)
-    expect correct_to(admin, old_ann, "R1001", true).status() == 200
+    expect record_as(admin, old_ann, "R1001", true).status() == 200
     expect [old_ann, ann].map(account => record_of(account).body)
       == before.map(body => body.replace("R1010", "R1001"))
-    expect is_refused(correct_to(admin, sign_up("cy"), "R1010"), 409, "registration_reserved")
+    expect is_refused(record_as(admin, sign_up("cy"), "R1010"), 409, "registration_reserved")
   })
 }
 
 test "a correction that races a replacement separates no accounts that showed one registration" {
   with_server(() => {
     admin = log_in("chair")
-    (old_ann, ann) = (enroll_as(admin, "ann", "R1010"), sign_up("second"))
+    (old_ann, ann) = (enroll(admin, "ann", "R1010"), sign_up("second"))
     _ = run_tender(admin, [old_ann])
     _ = retire_account(admin, old_ann)
     replies = simulate(only: [], () => tasks.map_index(2, i => match i {
-      0 => correct_to(admin, old_ann, "R1001")
-      else => correct_to(admin, ann, "R1010")
+      0 => record_as(admin, old_ann, "R1001")
+      else => record_as(admin, ann, "R1010")
     }))
 
     was_shared = replies[1].int_at("committed") == 800

@@ -1,8 +1,8 @@
 import tasks
 import server/scenarios { anonymous, day, hour, kill, start, wait }
 import ./scene {
-  bid_alone, correct_to, is_refused, record_of, deadline_of, enroll, firm_record, log_in,
-  publish_roof, put_off_to, wait_until, result_of, retire_account, sign_up, with_server,
+  SentFirm, bid_alone, deadline_of, enroll, is_refused, log_in, publish_roof, put_off_to, record_as,
+  record_of, result_of, retire_account, send_record, sign_up, wait_until, with_server,
 }
 
 with scenarios
@@ -13,11 +13,11 @@ test "the administrator records and corrects a firm, and the firm itself can't" 
     ann = enroll(admin, "ann")
     expect anonymous().get("/firms").text_at("firms.0.id") == ann.id
 
-    better = firm_record("ann", experience: 9_000)
-    expect ann.client.put("/firms/{ann.id}", better).status() == 403
-    expect anonymous().get("/firms/{ann.id}").int_at("experience") == 500
-    expect admin.put("/firms/{ann.id}", better).status() == 200
-    expect anonymous().get("/firms/{ann.id}").int_at("experience") == 9_000
+    better = SentFirm { ..ann.record, experience: 9_000 }
+    expect send_record(ann.client, ann, better).status() == 403
+    expect record_of(ann).int_at("experience") == 900
+    expect send_record(admin, ann, better).status() == 200
+    expect record_of(ann).int_at("experience") == 9_000
   })
 }
 
@@ -25,47 +25,47 @@ test "a firm has just one account, however its registration is spelled" {
   with_server(() => {
     admin = log_in("chair")
     _ = enroll(admin, "ann")
-    path = "/firms/{sign_up("alias").id}"
-    expect admin.put(path, firm_record("ann")).text_at("error") == "registration_taken"
+    alias = sign_up("alias")
+    expect is_refused(record_as(admin, alias, "ANN"), 409, "registration_taken")
     for spelling in ["ann", "A-NN", "ANN ", ""] {
-      expect admin.put(path, firm_record("ann").replace("ANN", spelling)).status() == 400
+      expect record_as(admin, alias, spelling).status() == 400
     }
 
-    expect anonymous().get(path).status() == 404
+    expect record_of(alias).status() == 404
   })
 }
 
 test "a registration moves to another account once the tenders that it could bid on have ended" {
   with_server(() => {
     admin = log_in("chair")
-    (ann, path) = (enroll(admin, "ann"), "/firms/{sign_up("second").id}")
+    (ann, second) = (enroll(admin, "ann"), sign_up("second"))
     _ = publish_roof(admin)
     given_up = if each(true, false) {
       retire_account(admin, ann)
     } else {
-      admin.put("/firms/{ann.id}", firm_record("madeup"))
+      record_as(admin, ann, "MADEUP")
     }
 
     expect given_up.status() == 200
     _ = publish_roof(admin, open_for: day * 7)  // Her old account can't bid on this one as ANN.
 
     wait(day - 1s)
-    expect admin.put(path, firm_record("ann")).text_at("error") == "registration_reserved"
+    expect is_refused(record_as(admin, second, "ANN"), 409, "registration_reserved")
     wait(1s)
-    expect admin.put(path, firm_record("ann")).status() == 200
+    expect record_as(admin, second, "ANN").status() == 200
   })
 }
 
 test "putting a tender off keeps a registration reserved, if it was open when that was given up" {
   with_server(() => {
     admin = log_in("chair")
-    (ann, path) = (enroll(admin, "ann"), "/firms/{sign_up("second").id}")
+    (ann, second) = (enroll(admin, "ann"), sign_up("second"))
     (roof, _) = (publish_roof(admin), publish_roof(admin, open_for: day * 2))
     if each(true, false) { expect bid_alone(ann, roof, 950_000).status() == 201 }
     given_up = if each(true, false) {
       retire_account(admin, ann)
     } else {
-      admin.put("/firms/{ann.id}", firm_record("madeup"))
+      record_as(admin, ann, "MADEUP")
     }
 
     // Her old account can't bid on the gate as ANN, so that makes no difference.
@@ -78,9 +78,9 @@ test "putting a tender off keeps a registration reserved, if it was open when th
     kill()
     start([])
     wait_until(last - 1s)
-    expect admin.put(path, firm_record("ann")).text_at("error") == "registration_reserved"
+    expect is_refused(record_as(admin, second, "ANN"), 409, "registration_reserved")
     wait(1s)
-    expect admin.put(path, firm_record("ann")).status() == 200
+    expect record_as(admin, second, "ANN").status() == 200
   })
 }
 
@@ -96,7 +96,7 @@ test "a registration stays reserved when it's given up just as a tender is put o
 
     expect statuses == [200, 200]
     wait(5s)
-    expect admin.put("/firms/{second.id}", firm_record("ann")).status() == 409
+    expect record_as(admin, second, "ANN").status() == 409
   })
 }
 
@@ -104,16 +104,14 @@ test "a registration can't slip to another account at the moment when it's given
   with_server(() => {
     admin = log_in("chair")
     (ann, second) = (enroll(admin, "ann"), sign_up("second"))
-    requests = [
-      each(("/firms/{ann.id}", firm_record("madeup")), ("/firms/{ann.id}/retirement", "")),
-      ("/firms/{second.id}", firm_record("ann")),
-    ]
-
+    is_corrected = each(true, false)
     _ = publish_roof(admin)
-    statuses = simulate(
-      only: [],
-      () => tasks.map_index(2, i => admin.put(requests[i].0, requests[i].1).status()),
-    )
+    statuses = simulate(only: [], () => tasks.map_index(2, i => match i {
+      0 if is_corrected => record_as(admin, ann, "MADEUP").status()
+      0 => retire_account(admin, ann).status()
+      else => record_as(admin, second, "ANN").status()
+    }))
+
     expect statuses == [200, 409]
   })
 }
@@ -121,12 +119,12 @@ test "a registration can't slip to another account at the moment when it's given
 test "a retired account's bid stands, and its registration moves once that tender has ended" {
   with_server(() => {
     admin = log_in("chair")
-    (ann, roof) = (enroll(admin, "ann", 900, 2_000), publish_roof(admin))
+    (ann, roof) = (enroll(admin, "ann", capacity: 2_000), publish_roof(admin))
     has_bid = each(true, false)
     if has_bid { expect bid_alone(ann, roof, 950_000).status() == 201 }
     retired = retire_account(admin, ann)
     expect retired.status() == 200 and retired.json_at("retired") == "true"
-    expect anonymous().get("/firms/{ann.id}").body == retired.body
+    expect record_of(ann).body == retired.body
 
     // A repeat doesn't make the new account wait for this tender too.
     _ = publish_roof(admin, open_for: day * 7)
@@ -135,13 +133,13 @@ test "a retired account's bid stands, and its registration moves once that tende
 
     kill()
     start([])
-    path = "/firms/{sign_up("second").id}"
-    early = admin.put(path, firm_record("ann"))
-    expect early.status() == 409 and early.text_at("error") == "registration_reserved"
+    second = sign_up("second")
+    early = record_as(admin, second, "ANN")
+    expect is_refused(early, 409, "registration_reserved")
 
     wait(day)
     if has_bid { expect result_of(roof).text_at("bids.0.verdict") == "won" }
-    expect admin.put(path, firm_record("ann")).status() == 200
+    expect record_as(admin, second, "ANN").status() == 200
 
     kill()
     start([])
@@ -149,10 +147,10 @@ test "a retired account's bid stands, and its registration moves once that tende
     expect [0, 1].map(i => register.text_at("firms.{i}.registration")) == ["ANN", "ANN"]
     expect [0, 1].map(i => register.json_at("firms.{i}.retired")).sorted() == ["false", "true"]
 
-    third = admin.put("/firms/{sign_up("third").id}", firm_record("ann"))
-    expect third.status() == 409 and third.text_at("error") == "registration_taken"
-    edited = admin.put("/firms/{ann.id}", firm_record("ann"))
-    expect edited.status() == 409 and edited.text_at("error") == "retired"
+    third = record_as(admin, sign_up("third"), "ANN")
+    expect is_refused(third, 409, "registration_taken")
+    edited = send_record(admin, ann, SentFirm { ..ann.record, experience: 500, capacity: 800 })
+    expect is_refused(edited, 409, "retired")
   })
 }
 
@@ -165,9 +163,9 @@ test "only the administrator retires an account, and only one that's recorded" {
     expect retire_account(admin, sign_up("stranger")).status() == 404
 
     // An edit can't do it, since that wouldn't reserve the registration.
-    as_edit = firm_record("cy").replace("}", `,"retired":true}`)
+    as_edit = json.encode(cy.record).replace("}", `,"retired":true}`)
     expect admin.put("/firms/{cy.id}", as_edit).status() == 400
-    expect anonymous().get("/firms/{cy.id}").json_at("retired") == "false"
+    expect record_of(cy).json_at("retired") == "false"
   })
 }
 
@@ -175,8 +173,9 @@ test "only an ordinary account can be a firm" {
   with_server(() => {
     admin = log_in("chair")
     own_id = anonymous().post("/login", "name=chair&password=chair+password", :form).text_at("id")
-    expect admin.put("/firms/{own_id}", firm_record("chair")).status() == 409
-    expect admin.put("/firms/nobody", firm_record("nobody")).status() == 404
+    body = json.encode(SentFirm { name: "A firm", registration: "R1001" })
+    expect admin.put("/firms/{own_id}", body).status() == 409
+    expect admin.put("/firms/nobody", body).status() == 404
   })
 }
 
@@ -207,7 +206,7 @@ test "no registration can bid on a tender from two accounts, and no other record
   with_server(() => {
     admin = log_in("chair")
     accounts = Holder.all.map(holder => sign_up(holder.name))
-    newcomer = "/firms/{sign_up("newcomer").id}"
+    newcomer = sign_up("newcomer")
     var register = List<(Holder, Number)>(), retired = List<(Holder, Number)>()
     var tenders = List<OpenTender>()
     for step in steps {
@@ -225,7 +224,7 @@ test "no registration can bid on a tender from two accounts, and no other record
             held => held.1 == number and active.any(each => each != held.0)
           )
           is_unclear = sharing.size > 1 and all_accounts is none
-          reply = correct_to(admin, accounts[Int(holder)], number.name.upper_ascii(), all_accounts)
+          reply = record_as(admin, accounts[Int(holder)], number.name.upper_ascii(), all_accounts)
           expect reply.status() == if is_anothers or is_unclear { 409 } else { 200 }
           expect is_refused(reply, 409, "shared_registration") == is_unclear
           if reply.status() == 200 {
@@ -265,7 +264,7 @@ test "no registration can bid on a tender from two accounts, and no other record
           // The drawn steps seldom ask for a registration just after an original closing time.
           for number in Number.all {
             if tenders.any(tender => tender.could_bid.any(held => held.1 == number)) {
-              expect admin.put(newcomer, firm_record(number.name)).status() == 409
+              expect record_as(admin, newcomer, number.name.upper_ascii()).status() == 409
             }
           }
         }

@@ -2,8 +2,8 @@
 import json
 import server/scenarios { anonymous, day, kill, start, wait }
 import ./scene {
-  agree_to, bid_alone, committed, correct_to, enroll, enroll_as, firm_record, jobs_of, log_in,
-  propose, publish_roof, result_of, retire_account, roof_terms, run_tender, sign_up, verdicts,
+  SentFirm, agree_to, bid_alone, committed, enroll, jobs_of, log_in, propose, publish_roof,
+  record_as, result_of, retire_account, roof_terms, run_tender, send_record, sign_up, verdicts,
   with_server,
 }
 
@@ -12,7 +12,7 @@ with scenarios
 test "each of the winner's firms commits its share, rounded up, and no other bid commits anything" {
   with_server(() => {
     admin = log_in("chair")
-    (ann, bob, cy) = (enroll(admin, "ann", 900, 1_000), enroll(admin, "bob"), enroll(admin, "cy"))
+    (ann, bob, cy) = (enroll(admin, "ann"), enroll(admin, "bob"), enroll(admin, "cy"))
     roof = publish_roof(admin, min_capacity: 801)
     together = propose(ann, roof, 930_000, [(bob, 60)])
     _ = agree_to(bob, roof, together)
@@ -36,7 +36,7 @@ test "each of the winner's firms commits its share, rounded up, and no other bid
     expect verdicts(gate) == ["won"] and committed(ann) == 1_000
 
     // Lowering her capacity takes no job away.
-    expect admin.put("/firms/{ann.id}", firm_record("ann", 900, 500)).status() == 200
+    expect send_record(admin, ann, SentFirm { ..ann.record, capacity: 500 }).status() == 200
     expect jobs_of(ann) == [(roof, 321), (gate, 679)].sorted()
   })
 }
@@ -44,7 +44,7 @@ test "each of the winner's firms commits its share, rounded up, and no other bid
 test "a firm with room for one job wins the tender that closes first, even after an outage" {
   with_server(() => {
     admin = log_in("chair")
-    (ann, bob) = (enroll(admin, "ann", 900, 1_000), enroll(admin, "bob", 900, 1_000))
+    (ann, bob) = (enroll(admin, "ann"), enroll(admin, "bob"))
     (deadline, gap) = (Clock.now() + day, each(1s, 0s))
     published = [deadline, deadline - gap].map(closes_at => {
       "/tenders/{admin.post("/tenders", json.encode(roof_terms(closes_at))).text_at("id")}"
@@ -92,17 +92,17 @@ test "a firm's jobs come in pages, including one that needs no capacity" {
 test "an account's jobs go with it when just its registration is corrected, and no others do" {
   with_server(() => {
     admin = log_in("chair")
-    old_ann = enroll_as(admin, "ann", "ANN")
+    old_ann = enroll(admin, "ann", "ANN")
     roof = run_tender(admin, [old_ann], 500)
     _ = retire_account(admin, old_ann)
-    ann = enroll_as(admin, "second", "ANN")
+    ann = enroll(admin, "second", "ANN")
     expect committed(ann) == 500
     gate = run_tender(admin, [ann], 200)
     expect jobs_of(old_ann) == [(roof, 500), (gate, 200)].sorted()
 
-    expect correct_to(admin, ann, "ANNEX", all_accounts: false).int_at("committed") == 200
+    expect record_as(admin, ann, "ANNEX", all_accounts: false).int_at("committed") == 200
     expect jobs_of(ann) == [(gate, 200)] and jobs_of(old_ann) == [(roof, 500)]
-    expect correct_to(admin, ann, "ANN").int_at("committed") == 700
+    expect record_as(admin, ann, "ANN").int_at("committed") == 700
     expect committed(old_ann) == 700
   })
 }
@@ -115,7 +115,7 @@ test "a job is listed once, with both shares, if its partners come to show one r
     wait(day)
     _ = result_of(roof)
     _ = retire_account(admin, ann)
-    expect admin.put("/firms/{bob.id}", firm_record("ann")).int_at("committed") == 800
+    expect record_as(admin, bob, "ANN").int_at("committed") == 800
     expect jobs_of(ann) == [(roof, 800)] and jobs_of(bob) == [(roof, 800)]
   })
 }

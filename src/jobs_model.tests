@@ -4,8 +4,8 @@
 import json
 import server/scenarios { Reply, TestClient, kill, start, wait }
 import ./scene {
-  Account, SentFirm, send_record, agree_to, award_at, committed, complete_bid, enroll, forfeit_bid,
-  history_of, jobs_of, log_in, propose, publish_roof, result_of, retire_account, with_server,
+  Account, SentFirm, agree_to, award_at, committed, complete_bid, enroll, forfeit_bid, history_of,
+  jobs_of, log_in, propose, publish_roof, result_of, retire_account, send_record, with_server,
 }
 import ./terms { Cents }
 
@@ -68,7 +68,9 @@ fn World.new() -> World {
   admin = log_in("chair")
   World {
     admin,
-    accounts: Member.all.map(member => enroll(admin, member.name, 500, 1_000)),
+    accounts: Member.all.map(
+      member => enroll(admin, member.name, experience: 500, capacity: 1_000)
+    ),
     records: Member.all.map(member => Record { registration: member }),
   }
 }

@@ -4,8 +4,8 @@ import server/request_search
 import server/scenarios { anonymous }
 import server/two_worlds
 import ./scene {
-  agree_to, bid_alone, bid_ids, run_tender, complete_bid, deadline_of, enroll, firm_record,
-  forfeit_bid, log_in, propose, publish_roof, put_off_to, result_of, retire_account, with_server,
+  agree_to, bid_alone, bid_ids, complete_bid, deadline_of, enroll, forfeit_bid, log_in, propose,
+  publish_roof, put_off_to, record_as, result_of, retire_account, run_tender, with_server,
 }
 
 // The searches can't guess a password, so this shows them a change that works.
@@ -101,8 +101,8 @@ test "before closing, nobody else can tell whether a firm has bid" with scenario
     cy = enroll(admin, "cy")
 
     // Nor in whether her registration can move to another account.
-    _ = admin.put("/firms/{ann.id}", firm_record("madeup"))
-    _ = admin.put("/firms/{cy.id}", firm_record("ann"))
+    _ = record_as(admin, ann, "MADEUP")
+    _ = record_as(admin, cy, "ANN")
     try_to_put_off([admin, bo.client, anonymous()], roof)
     try_to_end_job([admin, bo.client, anonymous()], roof)
   })
@@ -121,7 +121,7 @@ test "retiring an account doesn't show whether it has a bid" with scenarios {
 
     _ = retire_account(admin, ann)
     _ = propose(bo, roof, 910_000, [(ann, 50)])
-    _ = admin.put("/firms/{bo.id}", firm_record("ann"))
+    _ = record_as(admin, bo, "ANN")
     try_to_put_off([admin, bo.client, anonymous()], roof)
     try_to_end_job([admin, bo.client, anonymous()], roof)
   })

@@ -3,8 +3,8 @@
 import json
 import server/scenarios { Reply, TestClient, day, kill, start, wait }
 import ./scene {
-  Account, SentFirm, send_record, deadline_of, enroll, log_in, propose, publish_roof, put_off_to,
-  time_at, wait_until, result_of, retire_account, with_server,
+  Account, SentFirm, deadline_of, enroll, log_in, propose, publish_roof, put_off_to, result_of,
+  retire_account, send_record, time_at, wait_until, with_server,
 }
 
 with scenarios
@@ -75,7 +75,7 @@ fn World.new() -> World {
   published = paths.map(path => deadline_of(path))
   World {
     admin,
-    accounts: Member.all.map(member => enroll(admin, member.name)),
+    accounts: Member.all.map(member => enroll(admin, member.name, experience: 500, capacity: 800)),
     paths,
     published,
     deadlines: published,

@@ -19,33 +19,9 @@ pub fn restart_with_admin(name: Str) {
   scenarios.start(["ADMIN_NAME={name}", "ADMIN_PASSWORD={name} password"])
 }
 
-pub data Account { id: Text, client: TestClient }
-
-pub fn sign_up(name: Str) -> Account {
-  joined = anonymous().post("/join", "name={name}&password={name}+password", :form)
-  Account { id: joined.text_at("id"), client: as_user(name).with_login(joined) }
-}
-
-// By default, a firm has just what the roof asks for.
-pub fn firm_record(name: Str, experience: Int = 500, capacity: Int = 800) -> Text {
-  json.object()
-    .put("name", name)
-    .put("registration", name.upper_ascii())
-    .put("experience", experience)
-    .put("capacity", capacity)
-    .finish()
-}
-
-// Signs a firm up, and has the administrator record it.
-pub fn enroll(admin: TestClient, name: Str, experience: Int = 500, capacity: Int = 800) -> Account {
-  account = sign_up(name)
-  expect admin.put("/firms/{account.id}", firm_record(name, experience, capacity)).status() == 200
-  account
-}
-
-// Unlike `firm_record`, this keeps a firm's name when its registration changes.
+// The body of `PUT /firms/:id`. By default, a firm has room for one roof and not for two.
 pub data SentFirm {
-  name: Text = "A firm",
+  name: Text,
   registration: Text,
   experience: Int = 900,
   capacity: Int = 1_000,
@@ -54,29 +30,48 @@ pub data SentFirm {
 
 pub SentFirm is json.Json
 
+// `record` is what it was enrolled with, or would be by default. Start an edit from that, so that
+// only the fields that the test names can change.
+pub data Account { id: Text, client: TestClient, record: SentFirm }
+
+pub fn sign_up(name: Str) -> Account {
+  joined = anonymous().post("/join", "name={name}&password={name}+password", :form)
+  Account {
+    id: joined.text_at("id"),
+    client: as_user(name).with_login(joined),
+    record: SentFirm { name, registration: name.upper_ascii() },
+  }
+}
+
+// Signs an account up, and has the administrator record it. Unless it's given a registration,
+// "ann" gets "ANN".
+pub fn enroll(
+  admin: TestClient,
+  name: Str,
+  registration: Str? = none,
+  experience: Int? = none,
+  capacity: Int? = none,
+) -> Account {
+  var account = sign_up(name)
+  if registration is some(given) { account.record.registration = given }
+  if experience is some(given) { account.record.experience = given }
+  if capacity is some(given) { account.record.capacity = given }
+  expect send_record(admin, account, account.record).status() == 200
+  account
+}
+
 pub fn send_record(admin: TestClient, account: Account, sent: SentFirm) -> Reply {
   admin.put("/firms/{account.id}", json.encode(sent))
 }
 
-pub fn enroll_as(
-  admin: TestClient,
-  name: Str,
-  registration: Str,
-  capacity: Int = 1_000,
-) -> Account {
-  account = sign_up(name)
-  expect send_record(admin, account, SentFirm { registration, capacity }).status() == 200
-  account
-}
-
-// This is for an account from `enroll_as`.
-pub fn correct_to(
+// Sends the account's record under this registration, which is a correction if it had another.
+pub fn record_as(
   admin: TestClient,
   account: Account,
   registration: Str,
   all_accounts: Bool? = none,
 ) -> Reply {
-  send_record(admin, account, SentFirm { registration, all_accounts })
+  send_record(admin, account, SentFirm { ..account.record, registration, all_accounts })
 }
 
 pub fn record_of(account: Account) -> Reply { anonymous().get("/firms/{account.id}") }
@@ -173,7 +168,7 @@ pub fn run_tender(admin: TestClient, firms: [Account], min_capacity: Cents = 800
   tender
 }
 
-pub fn committed(firm: Account) -> Int { anonymous().get("/firms/{firm.id}").int_at("committed") }
+pub fn committed(firm: Account) -> Int { record_of(firm).int_at("committed") }
 
 // The path of each tender whose job the firm holds, with what it has committed to that job.
 pub fn jobs_of(firm: Account) -> List<(Text, Int)> {

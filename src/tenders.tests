@@ -1,8 +1,8 @@
 import server/scenarios { anonymous, day, kill, start, wait }
 import ./scene {
-  Account, agree_to, bid_alone, bid_ids, deadline_of, enroll, is_refused, log_in, propose,
-  publish_roof, put_off_to, result_of, roof_terms, run_tender, sign_up, time_at, verdicts,
-  wait_until, with_server,
+  agree_to, bid_alone, bid_ids, deadline_of, enroll, is_refused, log_in, propose, publish_roof,
+  put_off_to, result_of, roof_terms, run_tender, sign_up, time_at, verdicts, wait_until,
+  with_server,
 }
 
 with scenarios
@@ -70,7 +70,7 @@ test "a tender can't be published to close more than 366 days from now" {
     // In UTC this is in the year 10000, which is refused as the request is read.
     unreadable =
       admin.post("/tenders", body.replace("1970-01-01T00:00:00.000Z", "9999-12-31T23:59:59-23:00"))
-    expect unreadable.status() == 400 and unreadable.text_at("error") != "too_far"
+    expect unreadable.status() == 400 and not is_refused(unreadable, 400, "too_far")
     expect anonymous().get("/tenders").int_at("tenders.size") == 0
 
     published =
@@ -100,11 +100,10 @@ test "a tender can't be put off to more than 366 days from now, and other refusa
   })
 }
 
-fn enroll_able(name: Str) -> Account { enroll(log_in("chair"), name, 900, 1_000) }
-
 test "a tender that's put off takes bids until the new time, and its earlier bids stand" {
   with_server(() => {
-    (admin, ann, bob) = (log_in("chair"), enroll_able("ann"), enroll_able("bob"))
+    admin = log_in("chair")
+    (ann, bob) = (enroll(admin, "ann"), enroll(admin, "bob"))
     roof = publish_roof(admin, open_for: 2s)
     (published, first) = (anonymous().get(roof), deadline_of(roof))
     expect time_at(published, "original_closes_at") == first
@@ -137,7 +136,7 @@ test "a tender that's put off takes bids until the new time, and its earlier bid
 test "firms can agree to and withdraw bids after the original closing time" {
   with_server(() => {
     admin = log_in("chair")
-    (ann, bob, cy) = (enroll_able("ann"), enroll_able("bob"), enroll_able("cy"))
+    (ann, bob, cy) = (enroll(admin, "ann"), enroll(admin, "bob"), enroll(admin, "cy"))
     roof = publish_roof(admin, open_for: 2s)
     first = deadline_of(roof)
     (proposal, alone) = (propose(ann, roof, 930_000, [(bob, 50)]), bid_alone(cy, roof, 920_000))
@@ -155,7 +154,8 @@ test "firms can agree to and withdraw bids after the original closing time" {
 
 test "a tender takes its place in the list and the closing order by its new time" {
   with_server(() => {
-    (admin, ann, bob) = (log_in("chair"), enroll_able("ann"), enroll_able("bob"))
+    admin = log_in("chair")
+    (ann, bob) = (enroll(admin, "ann"), enroll(admin, "bob"))
     (a, b) = (publish_roof(admin, open_for: 2s), publish_roof(admin, open_for: 3s))
     for tender in [a, b] {
       _ = bid_alone(ann, tender, 930_000)
@@ -209,7 +209,7 @@ test "only the administrator puts a tender off, and only to a time that it could
     admin = log_in("chair")
     roof = publish_roof(admin)
     (published, later) = (anonymous().get(roof), deadline_of(roof) + day)
-    expect put_off_to(enroll_able("ann").client, roof, later).status() == 403
+    expect put_off_to(enroll(admin, "ann").client, roof, later).status() == 403
     expect put_off_to(anonymous(), roof, later).status() == 401
     expect put_off_to(admin, "/tenders/nothing", later).status() == 404
     for body in [
@@ -231,7 +231,7 @@ test "only the administrator puts a tender off, and only to a time that it could
 test "a tender that has closed can't be put off, even if the clock is set back" {
   with_server(() => {
     admin = log_in("chair")
-    roof = run_tender(admin, [enroll_able("ann")])
+    roof = run_tender(admin, [enroll(admin, "ann")])
     wait(1s)
     paths = [roof, "{roof}/result", "{roof}/award"]
     (before, first) = (paths.map(path => anonymous().get(path).body), deadline_of(roof))

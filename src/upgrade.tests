@@ -2,9 +2,9 @@
 import server/scenarios { anonymous, day, wait }
 import ./main
 import ./scene {
-  award_at, bid_alone, bid_ids, enroll, is_refused, complete_bid, deadline_of, firm_record,
-  forfeit_bid, publish_roof, sign_up, log_in, put_off_to, restart_with_admin, result_of, time_at,
-  verdicts, wait_until,
+  award_at, bid_alone, bid_ids, complete_bid, deadline_of, enroll, forfeit_bid, is_refused, log_in,
+  publish_roof, put_off_to, record_as, restart_with_admin, result_of, sign_up, time_at, verdicts,
+  wait_until,
 }
 
 with scenarios
@@ -58,11 +58,11 @@ test "a job that was won before awards were kept counts as completed, and uses n
     expect award_at(empty).body == `{"status":"unawarded","bid":null,"history":[]}`
     admin = log_in("deputy")
     for reply in [complete_bid(admin, won, anns_bid), forfeit_bid(admin, won, anns_bid)] {
-      expect reply.text_at("error") == "not_held"
+      expect is_refused(reply, 409, "not_held")
     }
 
     expect anonymous().get(ann).int_at("committed") == 0
-    expect award_at(open).text_at("error") == "not_closed"
+    expect is_refused(award_at(open), 409, "not_closed")
 
     wait(day)
     expect verdicts(open) == ["won"] and anonymous().get(ann).int_at("committed") == 800
@@ -95,7 +95,7 @@ test "a tender from before deadlines could move shows its closing time as the or
 test "a tender from before deadlines could move can be put off, and its bid stands" {
   with_data(data_before_putting_off, () => {
     (admin, first) = (log_in("deputy"), deadline_of(bid_on_by_ann))
-    expect put_off_to(admin, won_by_bob, first).text_at("error") == "closed"
+    expect is_refused(put_off_to(admin, won_by_bob, first), 409, "closed")
     expect time_at(put_off_to(admin, bid_on_by_ann, first + 3s), "original_closes_at") == first
 
     wait_until(first + 2900ms)
@@ -109,7 +109,7 @@ test "a tender from before deadlines could move can be put off, and its bid stan
 
 test "a reservation from before deadlines could move waits for its tender, and not for later ones" {
   with_data(data_before_putting_off, () => {
-    (admin, path) = (log_in("deputy"), "/firms/{sign_up("second").id}")
+    (admin, second) = (log_in("deputy"), sign_up("second"))
     last = deadline_of(bid_on_by_ann) + 3s
     expect put_off_to(admin, bid_on_by_ann, last).status() == 200
     for tender in [published_last, publish_roof(admin, open_for: 1m)] {
@@ -117,9 +117,9 @@ test "a reservation from before deadlines could move waits for its tender, and n
     }
 
     wait_until(last - 1s)
-    expect admin.put(path, firm_record("ann")).text_at("error") == "registration_reserved"
+    expect is_refused(record_as(admin, second, "ANN"), 409, "registration_reserved")
     wait(1s)
-    expect admin.put(path, firm_record("ann")).status() == 200
+    expect record_as(admin, second, "ANN").status() == 200
   })
 }
 
@@ -138,7 +138,7 @@ test "two earlier administrators both work, until a start adds a third" {
     for session in sessions { expect session.post("/logout", "").status() == 401 }
     for name in names {
       login = anonymous().post("/login", "name={name}&password={name}+password", :form)
-      expect login.text_at("error") == "shut_out"
+      expect is_refused(login, 403, "shut_out")
     }
   })
 }
