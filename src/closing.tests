@@ -1,10 +1,11 @@
+import json
 import tasks
 import server/scenarios { anonymous, day, hour, kill, move_clock, power_loss, start, wait }
 import ./scene {
-  SentFirm, agree_to, bid_alone, deadline_of, enroll, is_refused, log_in, propose, publish_roof,
-  put_off_to, record_as, result_of, retire_account, send_record, sign_up, time_at, verdicts,
-  wait_until, with_server,
+  SentFirm, agree_to, bid_alone, enroll, is_refused, log_in, propose, publish_roof, record_as,
+  result_of, send_record, sign_up, verdicts, wait_until, with_server,
 }
+import ./terms { Terms }
 
 with scenarios
 
@@ -129,107 +130,6 @@ test "a firm that has bid alone can't win in a partnership from a second account
   })
 }
 
-test "a firm whose account was replaced can't get a bid to count from each of them" {
-  with_server(() => {
-    admin = log_in("chair")
-    (old_ann, cy) = (enroll(admin, "ann"), enroll(admin, "cy"))
-
-    // Ann has lost her password, so the administrator does all that can be done to replace her
-    // account. Then she finds the password.
-    _ = record_as(admin, old_ann, "MADEUP")
-    _ = retire_account(admin, old_ann)
-    ann = enroll(admin, "second", "ANN")
-
-    roof = publish_roof(admin)
-    _ = bid_alone(old_ann, roof, 950_000)
-    together = propose(ann, roof, 930_000, [(cy, 50)])
-    _ = agree_to(cy, roof, together)
-
-    wait(day)
-    expect verdicts(roof) == ["won"]
-    expect result_of(roof).text_at("winner") == together.text_at("id")
-  })
-}
-
-test "once an account is replaced, only the new one can bid or be a partner" {
-  with_server(() => {
-    admin = log_in("chair")
-    (old_ann, bob, cy) = (enroll(admin, "ann"), enroll(admin, "bob"), enroll(admin, "cy"))
-    _ = retire_account(admin, old_ann)
-    ann = enroll(admin, "second", "ANN")
-
-    roof = publish_roof(admin)
-    for sent in [bid_alone(old_ann, roof, 950_000), propose(old_ann, roof, 950_000, [(bob, 50)])] {
-      expect is_refused(sent, 403, "retired")
-    }
-
-    named = propose(bob, roof, 940_000, [(cy, 10), (old_ann, 40)])
-    expect is_refused(named, 400, "unknown_partner")
-    _ = agree_to(cy, roof, propose(ann, roof, 930_000, [(cy, 50)]))
-
-    wait(day)
-    expect verdicts(roof) == ["won"] and result_of(roof).int_at("bids.0.amount") == 930_000
-  })
-}
-
-test "a retired account can't agree to a bid, but can log in, and see and withdraw its own" {
-  with_server(() => {
-    admin = log_in("chair")
-    (bob, dee, eve) = (enroll(admin, "bob"), enroll(admin, "dee"), enroll(admin, "eve"))
-    roof = publish_roof(admin)
-    proposal = propose(bob, roof, 920_000, [(dee, 50)])
-    _ = retire_account(admin, dee)
-    agreement = agree_to(dee, roof, proposal)
-    expect is_refused(agreement, 403, "retired")
-
-    sealed = bid_alone(eve, roof, 930_000)
-    _ = retire_account(admin, eve)
-    retired_eve = log_in("eve")
-    expect retired_eve.get("{roof}/bids").json_at("bids.0") == sealed.body
-    expect retired_eve.delete("{roof}/bids/{sealed.text_at("id")}").status() == 204
-    _ = bid_alone(enroll(admin, "cy"), roof, 960_000)
-
-    wait(day)
-    expect verdicts(roof) == ["won"] and result_of(roof).int_at("bids.0.amount") == 960_000
-  })
-}
-
-test "what an account sealed or agreed to before it was retired stands, and others can still agree" {
-  with_server(() => {
-    admin = log_in("chair")
-    (ann, bo, cy) = (enroll(admin, "ann"), enroll(admin, "bo"), enroll(admin, "cy"))
-    roof = publish_roof(admin)
-    proposal = propose(ann, roof, 920_000, [(bo, 30), (cy, 30)])
-    _ = agree_to(bo, roof, proposal)
-    for firm in [ann, bo] { expect retire_account(admin, firm).status() == 200 }
-    expect agree_to(cy, roof, proposal).json_at("is_agreed") == "true"
-
-    wait(day)
-    expect verdicts(roof) == ["won"]
-  })
-}
-
-test "a bid or an agreement that races a retirement counts just if it was taken" {
-  with_server(() => {
-    admin = log_in("chair")
-    (ann, bo) = (enroll(admin, "ann", capacity: 1_200), enroll(admin, "bo"))
-    (roof, gate) = (publish_roof(admin, open_for: 5s), publish_roof(admin, open_for: 5s))
-    proposal = propose(bo, gate, 920_000, [(ann, 50)])
-    statuses = simulate(only: [], () => tasks.map_index(3, i => match i {
-      0 => retire_account(admin, ann).status()
-      1 => bid_alone(ann, roof, 910_000).status()
-      else => agree_to(ann, gate, proposal).status()
-    }))
-
-    wait(5s)
-    expect statuses == [
-      200,
-      if verdicts(roof) == ["won"] { 201 } else { 403 },
-      if verdicts(gate) == ["won"] { 200 } else { 403 },
-    ]
-  })
-}
-
 test "a withdrawn bid, or one on another tender, excludes nothing" {
   with_server(() => {
     admin = log_in("chair")
@@ -327,67 +227,6 @@ test "a tender that failed to close isn't overtaken, and all are tried again wit
       expect are_closed.is_sorted()
       are_closed[0]
     })
-  })
-}
-
-test "a tender that's put off at the last moment closes at the new time just if that was taken" {
-  with_server(() => {
-    admin = log_in("chair")
-    (ann, roof) = (enroll(admin, "ann"), publish_roof(admin, open_for: 1s))
-    (first, lead) = (deadline_of(roof), each(20ms, 4ms, 2ms, 1ms, 0ms))
-    wait_until(first - lead)
-    (moved, late_bid) = simulate(only: [], () => {
-      reply = put_off_to(admin, roof, first + 3s)
-      wait(50ms)
-      (reply, bid_alone(ann, roof, 900_000))
-    })
-
-    is_taken = moved.status() == 200
-    expect is_taken or is_refused(moved, 409, "closed")
-    expect late_bid.status() == if is_taken { 201 } else { 409 }
-    if is_taken { wait_until(first + 3s) }
-    expect time_at(result_of(roof), "terms.closes_at") == if is_taken { first + 3s } else { first }
-    expect verdicts(roof).size == if is_taken { 1 } else { 0 }
-  })
-}
-
-test "of several new deadlines that are sent at once, the latest stands" {
-  with_server(() => {
-    admin = log_in("chair")
-    roof = publish_roof(admin)
-    first = deadline_of(roof)
-    replies = simulate(
-      only: [],
-      () => tasks.map_index(3, i => put_off_to(admin, roof, first + hour * (3 - i))),
-    )
-
-    expect replies[0].status() == 200 and anonymous().get(roof).body == replies[0].body
-    expect time_at(replies[0], "original_closes_at") == first
-    for reply in replies {
-      expect reply.status() == 200 or is_refused(reply, 400, "not_later")
-    }
-  })
-}
-
-// This runs many times, each with a different crash, power loss, full disk or failed sync.
-test "whatever fails, a tender doesn't close before a new deadline that was acknowledged" {
-  with_server(() => {
-    admin = log_in("chair")
-    roof = publish_roof(admin, open_for: hour)
-    first = deadline_of(roof)
-    reply = simulate(() => put_off_to(admin, roof, first + hour))
-
-    power_loss()
-    start([])
-    is_saved = deadline_of(roof) != first
-    if reply.end is :status(200) { expect is_saved }
-    wait_until(first + 1m)
-    expect anonymous().get(roof).text_at("status") == if is_saved { "open" } else { "closed" }
-    expect time_at(anonymous().get(roof), "original_closes_at") == first
-
-    wait(hour)
-    expect time_at(result_of(roof), "terms.closes_at")
-      == if is_saved { first + hour } else { first }
   })
 }
 

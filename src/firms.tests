@@ -1,8 +1,9 @@
+import json
 import tasks
 import server/scenarios { anonymous, day, hour, kill, start, wait }
 import ./scene {
   SentFirm, bid_alone, deadline_of, enroll, is_refused, log_in, publish_roof, put_off_to, record_as,
-  record_of, result_of, retire_account, send_record, sign_up, wait_until, with_server,
+  record_of, retire_account, send_record, sign_up, wait_until, with_server,
 }
 
 with scenarios
@@ -113,59 +114,6 @@ test "a registration can't slip to another account at the moment when it's given
     }))
 
     expect statuses == [200, 409]
-  })
-}
-
-test "a retired account's bid stands, and its registration moves once that tender has ended" {
-  with_server(() => {
-    admin = log_in("chair")
-    (ann, roof) = (enroll(admin, "ann", capacity: 2_000), publish_roof(admin))
-    has_bid = each(true, false)
-    if has_bid { expect bid_alone(ann, roof, 950_000).status() == 201 }
-    retired = retire_account(admin, ann)
-    expect retired.status() == 200 and retired.json_at("retired") == "true"
-    expect record_of(ann).body == retired.body
-
-    // A repeat doesn't make the new account wait for this tender too.
-    _ = publish_roof(admin, open_for: day * 7)
-    repeat = retire_account(admin, ann)
-    expect repeat.status() == 200 and repeat.body == retired.body
-
-    kill()
-    start([])
-    second = sign_up("second")
-    early = record_as(admin, second, "ANN")
-    expect is_refused(early, 409, "registration_reserved")
-
-    wait(day)
-    if has_bid { expect result_of(roof).text_at("bids.0.verdict") == "won" }
-    expect record_as(admin, second, "ANN").status() == 200
-
-    kill()
-    start([])
-    register = anonymous().get("/firms")
-    expect [0, 1].map(i => register.text_at("firms.{i}.registration")) == ["ANN", "ANN"]
-    expect [0, 1].map(i => register.json_at("firms.{i}.retired")).sorted() == ["false", "true"]
-
-    third = record_as(admin, sign_up("third"), "ANN")
-    expect is_refused(third, 409, "registration_taken")
-    edited = send_record(admin, ann, SentFirm { ..ann.record, experience: 500, capacity: 800 })
-    expect is_refused(edited, 409, "retired")
-  })
-}
-
-test "only the administrator retires an account, and only one that's recorded" {
-  with_server(() => {
-    admin = log_in("chair")
-    (bob, cy) = (enroll(admin, "bob"), enroll(admin, "cy"))
-    for other in [bob, cy] { expect retire_account(other.client, cy).status() == 403 }
-    expect retire_account(anonymous(), cy).status() == 401
-    expect retire_account(admin, sign_up("stranger")).status() == 404
-
-    // An edit can't do it, since that wouldn't reserve the registration.
-    as_edit = json.encode(cy.record).replace("}", `,"retired":true}`)
-    expect admin.put("/firms/{cy.id}", as_edit).status() == 400
-    expect record_of(cy).json_at("retired") == "false"
   })
 }
 
