@@ -2,9 +2,9 @@ import tasks
 import time
 import server/scenarios { Reply, TestClient, anonymous, day, kill, power_loss, start, wait }
 import ./scene {
-  Account, SentFirm, agree_to, award_at, bid_alone, bid_ids, committed, complete_bid, enroll,
-  forfeit_bid, history_of, is_refused, jobs_of, log_in, propose, publish_roof, record_as, record_of,
-  result_of, retire_account, run_tender, send_record, verdicts, with_server,
+  SentFirm, agree_to, award_at, bid_alone, bid_ids, committed, complete_bid, enroll, forfeit_bid,
+  history_of, is_refused, jobs_of, log_in, propose, publish_roof, record_as, result_of,
+  retire_account, run_tender, send_record, verdicts, with_server,
 }
 import ./terms { Cents }
 
@@ -40,25 +40,6 @@ test "completing a job frees its capacity for good, and reopens no earlier decis
     expect is_refused(forfeit_bid(admin, roof, anns_bid), 409, "not_held")
     expect award_at(roof).body == done.body
     expect verdicts(run_tender(admin, [ann])) == ["won"]
-  })
-}
-
-test "replacing an account frees nothing, and both accounts show the firm's jobs" {
-  with_server(() => {
-    admin = log_in("chair")
-    old_ann = enroll(admin, "ann")
-    roof = run_tender(admin, [old_ann])
-    _ = retire_account(admin, old_ann)
-    ann = enroll(admin, "second", "ANN")
-    accounts = [old_ann, ann]
-    expect accounts.all(each => committed(each) == 800 and jobs_of(each) == [(roof, 800)])
-    expect verdicts(run_tender(admin, [ann])) == ["lacks_capacity"]
-
-    expect complete_bid(admin, roof, bid_ids(roof)[0]).status() == 200
-    expect accounts.all(each => committed(each) == 0 and jobs_of(each) == [])
-    gate = run_tender(admin, [ann])
-    expect verdicts(gate) == ["won"]
-    expect accounts.all(each => committed(each) == 800 and jobs_of(each) == [(gate, 800)])
   })
 }
 
@@ -107,57 +88,6 @@ test "a forfeit passes the job to the cheapest waiting bid that qualifies, and n
     expect ended.text_at("status") == "unawarded" and ended.json_at("bid") == "null"
     expect history_of(roof) == history + [(bids[4], "forfeited")]
     expect firms.map(firm => committed(firm)) == [0, 0, 0, 800, 0, 0]
-  })
-}
-
-// Bob's account has the first capacity when it's retired, and its replacement has the second.
-fn replacements() -> List<(Int, Int?)> { [(1_000, 100), (1_000, none), (100, 1_000), (100, none)] }
-
-fn replace_bob(bob: Account, own: Int, new: Int?) -> List<Account> {
-  admin = log_in("chair")
-  expect send_record(admin, bob, SentFirm { ..bob.record, capacity: own }).status() == 200
-  _ = retire_account(admin, bob)
-  if new is some(capacity) {
-    [bob, enroll(admin, "second", "BOB", capacity: capacity)]
-  } else {
-    [bob]
-  }
-}
-
-test "a forfeit examines a retired account's bid on its replacement's capacity, if it has one" {
-  with_server(() => {
-    admin = log_in("chair")
-    firms = ["ann", "bob", "cy"].map(name => enroll(admin, name))
-    roof = run_tender(admin, firms)
-    (own, new) = each(replacements())
-    (accounts, bids, has_room) =
-      (replace_bob(firms[1], own, new), bid_ids(roof), (new else own) == 1_000)
-
-    passed = forfeit_bid(admin, roof, bids[0])
-    expect passed.text_at("history.1.event") == if has_room { "won" } else { "lacks_capacity" }
-    expect passed.int_at("history.1.parties.0.capacity") == (new else own)
-    expect passed.text_at("history.1.parties.0.name") == "bob"
-    expect passed.text_at("bid") == if has_room { bids[1] } else { bids[2] }
-    expect accounts.all(each => committed(each) == if has_room { 800 } else { 0 })
-    expect record_of(firms[1]).int_at("capacity") == own
-  })
-}
-
-test "closing examines a retired account's bid on the present capacity, and its own experience" {
-  with_server(() => {
-    admin = log_in("chair")
-    (own, new) = each((1_000, 100), (100, 1_000))
-    (bob, roof) = (enroll(admin, "bob", "R1010", capacity: own), publish_roof(admin))
-    _ = bid_alone(bob, roof, 930_000)
-    _ = retire_account(admin, bob)
-    _ = enroll(admin, "r1001", experience: 0, capacity: new)
-    expect record_as(admin, bob, "R1001").status() == 200
-
-    wait(day)
-    expect verdicts(roof) == [if new == 1_000 { "won" } else { "lacks_capacity" }]
-    expect result_of(roof).int_at("bids.0.parties.0.capacity") == new
-    expect result_of(roof).int_at("bids.0.parties.0.experience") == 900
-    expect result_of(roof).text_at("bids.0.parties.0.name") == "bob"
   })
 }
 

@@ -1,4 +1,4 @@
-// Tests of correcting a registration that a retired account shows.
+// Tests of correcting a registration.
 import tasks
 import server/scenarios { anonymous, day, kill, start, wait }
 import ./scene {
@@ -152,5 +152,23 @@ test "a correction that races a replacement separates no accounts that showed on
     was_shared = replies[1].int_at("committed") == 800
     expect replies[0].status() == if was_shared { 409 } else { 200 }
     expect committed(old_ann) == 800 and committed(ann) == if was_shared { 800 } else { 0 }
+  })
+}
+
+test "an account's jobs go with it when just its registration is corrected, and no others do" {
+  with_server(() => {
+    admin = log_in("chair")
+    old_ann = enroll(admin, "ann", "ANN")
+    roof = run_tender(admin, [old_ann], 500)
+    _ = retire_account(admin, old_ann)
+    ann = enroll(admin, "second", "ANN")
+    expect committed(ann) == 500
+    gate = run_tender(admin, [ann], 200)
+    expect jobs_of(old_ann) == [(roof, 500), (gate, 200)].sorted()
+
+    expect record_as(admin, ann, "ANNEX", all_accounts: false).int_at("committed") == 200
+    expect jobs_of(ann) == [(gate, 200)] and jobs_of(old_ann) == [(roof, 500)]
+    expect record_as(admin, ann, "ANN").int_at("committed") == 700
+    expect committed(old_ann) == 700
   })
 }
