@@ -246,7 +246,7 @@ only tested.
   within five seconds of one deadline, while a stranger or a firm keeps sending bids (test/busy_closing.py),
   and that small ones still close when memory has just become too full for a bid (slow/full_memory.py).
 - That a valid bid is taken, that a firm can lead only one bid of each kind on a tender, and that its
-  list has all of its bids. src/model.tests compares the server with a plain list of bids.
+  list has all of its bids. src/bids_model.tests compares the server with a plain list of bids.
 - That the draws are even, and independent of each other, on simulated random numbers. That the real
   ones are, and can't be foreseen, rests on the system's.
 - That no other reply tells a rival or the administrator whether a firm has bid, or what, even once

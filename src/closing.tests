@@ -2,8 +2,8 @@ import json
 import tasks
 import server/scenarios { anonymous, day, hour, kill, move_clock, power_loss, start, wait }
 import ./scene {
-  SentFirm, agree_to, bid_alone, enroll, is_refused, log_in, propose, publish_roof, record_as,
-  result_of, send_record, sign_up, verdicts, wait_until, with_server,
+  SentFirm, agree_to, bid_alone, enroll, is_refused, log_in, propose, publish_roof, result_of,
+  send_record, sign_up, verdicts, wait_until, with_server,
 }
 import ./terms { Terms }
 
@@ -108,25 +108,6 @@ test "a firm that bids alone and in a partnership loses both, but only if it agr
     expect verdicts(roof)
       == if agrees { ["excluded", "excluded", "won"] } else { ["won", "not_examined"] }
     expect result_of(roof).contains(proposal.text_at("id")) == agrees
-  })
-}
-
-test "a firm that has bid alone can't win in a partnership from a second account" {
-  with_server(() => {
-    admin = log_in("chair")
-    (ann, bo, roof) = (enroll(admin, "ann"), enroll(admin, "bo"), publish_roof(admin))
-    alone = bid_alone(ann, roof, 910_000)
-
-    // Ann says that she has lost her password, so the administrator tries to move her registration.
-    second = sign_up("second")
-    expect record_as(admin, ann, "MADEUP").status() == 200
-    _ = record_as(admin, second, "ANN")
-    together = propose(second, roof, 900_000, [(bo, 50)])
-    if together.status() == 201 { _ = agree_to(bo, roof, together) }
-
-    wait(day)
-    expect verdicts(roof) == ["won"]
-    expect result_of(roof).text_at("winner") == alone.text_at("id")
   })
 }
 

@@ -20,14 +20,14 @@ fn with_data(data: [(Str, [u8])], admin: Str = "deputy", scene: fn()) {
 // This was written before accounts could be retired, and while partners pooled their experience. On
 // each of its two tenders, "novice" has no experience and bid 930,000 for 99%, "veteran" has the
 // other 1%, and "bob" bid 950,000.
-const old_data = embed "../test/old_data/"
-const old_result: [u8] = embed "../test/old_result.json"
+const data_before_retiring = embed "../test/data_before_retiring/"
+const result_before_retiring: [u8] = embed "../test/result_before_retiring.json"
 
 const closed_tender = "/tenders/2512e97307a10935fcac2c20c944b21b"
 const open_tender = "/tenders/469881c3081702398a0712c70b8e47bf"
 
 test "an old result stays as it was, an open tender gets the new rule, and no firm is retired" {
-  with_data(old_data, () => {
+  with_data(data_before_retiring, () => {
     expect result_of(closed_tender).text_at("bids.0.verdict") == "won"
     register = anonymous().get("/firms")
     expect register.int_at("firms.size") == 3
@@ -38,7 +38,7 @@ test "an old result stays as it was, an open tender gets the new rule, and no fi
     expect [0, 1].map(i => result_of(open_tender).text_at("bids.{i}.verdict"))
       == ["lacks_experience", "won"]
     expect result_of(closed_tender).bytes()
-      == old_result.replace(`"capacity":2000`, `"capacity":2000,"committed":0`)
+      == result_before_retiring.replace(`"capacity":2000`, `"capacity":2000,"committed":0`)
   })
 }
 
