@@ -2,8 +2,8 @@ import json
 import tasks
 import server/scenarios { Reply, TestClient, anonymous, as_user, kill, power_loss, start }
 import ./scene {
-  bid_alone, deadline_of, enroll, is_refused, publish_roof, put_off_to, restart_with_admin,
-  retire_account, sign_up, with_server,
+  SentFirm, bid_alone, deadline_of, enroll, is_refused, publish_roof, put_off_to,
+  restart_with_admin, retire_account, sign_up, with_server,
 }
 
 with scenarios
@@ -205,5 +205,17 @@ test "whatever fails while an administrator is added, there's just one afterward
     restart_with_admin("")
     names = ["chair", "deputy"]
     expect names.count(name => enter("/login", name, "{name} password").status() == 200) == 1
+  })
+}
+
+test "an administrator who was shut out keeps their name, and can't become a firm" {
+  with_server(() => {
+    id = enter("/login", "chair", "chair password").text_at("id")
+    restart_with_admin("chair2")
+    body = json.encode(SentFirm { name: "A firm", registration: "R1001" })
+    expect is_refused(scene.log_in("chair2").put("/firms/{id}", body), 409, "is_administrator")
+    expect enter("/join", "chair", "a fresh secret").status() == 409
+    expect enter("/login", "chair", "a wrong password").status() == 401
+    expect is_refused(enter("/login", "chair", "chair password"), 403, "shut_out")
   })
 }

@@ -139,3 +139,22 @@ test "a forfeit examines a retired account's bid on its replacement's capacity, 
     expect record_of(firms[1]).int_at("capacity") == own
   })
 }
+
+test "a retired account's bid shows its replacement's capacity even if it isn't examined" {
+  with_server(() => {
+    admin = log_in("chair")
+    (ann, bob, roof) = (enroll(admin, "ann"), enroll(admin, "bob"), publish_roof(admin))
+    _ = bid_alone(ann, roof, 920_000)
+    _ = bid_alone(bob, roof, 930_000)
+    _ = retire_account(admin, bob)
+    _ = enroll(admin, "second", "R77", capacity: 100)
+    expect record_as(admin, bob, "R77").status() == 200
+
+    wait(day)
+    result = result_of(roof)
+    expect verdicts(roof) == ["won", "not_examined"]
+    expect result.int_at("bids.1.parties.0.capacity") == 100
+    expect not result.contains("registration") and not result.contains("R77")
+    expect record_of(bob).int_at("capacity") == 1_000
+  })
+}

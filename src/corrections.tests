@@ -1,10 +1,11 @@
 // Tests of correcting a registration.
+import json
 import tasks
 import server/scenarios { anonymous, day, kill, start, wait }
 import ./scene {
-  SentFirm, agree_to, bid_alone, committed, enroll, is_refused, jobs_of, log_in, propose,
-  publish_roof, record_as, record_of, result_of, retire_account, run_tender, send_record, sign_up,
-  verdicts, with_server,
+  SentFirm, agree_to, bid_alone, bid_ids, committed, enroll, forfeit_bid, is_refused, jobs_of,
+  log_in, propose, publish_roof, record_as, record_of, result_of, retire_account, run_tender,
+  send_record, sign_up, verdicts, with_server,
 }
 
 with scenarios
@@ -170,5 +171,55 @@ test "an account's jobs go with it when just its registration is corrected, and 
     expect jobs_of(ann) == [(gate, 200)] and jobs_of(old_ann) == [(roof, 500)]
     expect record_as(admin, ann, "ANN").int_at("committed") == 700
     expect committed(old_ann) == 700
+  })
+}
+
+test "a correction after closing excludes no bid, so a forfeit can stay within one registration" {
+  with_server(() => {
+    admin = log_in("chair")
+    (ann, bob, cy) = (enroll(admin, "ann"), enroll(admin, "bob"), enroll(admin, "cy"))
+    roof = run_tender(admin, [ann, bob, cy])
+    (result, bids) = (result_of(roof), bid_ids(roof))
+    expect verdicts(roof) == ["won", "not_examined", "not_examined"]
+    _ = retire_account(admin, ann)
+    expect record_as(admin, ann, "BOB").status() == 200 and committed(bob) == 800
+
+    passed = forfeit_bid(admin, roof, bids[0])
+    expect passed.text_at("status") == "held" and passed.text_at("bid") == bids[1]
+    expect passed.int_at("history.1.parties.0.committed") == 0
+    expect result_of(roof).body == result.body
+  })
+}
+
+test "a correction is told the first of its faults: retired, then shared, then taken" {
+  with_server(() => {
+    admin = log_in("chair")
+    (ann, _) = (enroll(admin, "ann"), enroll(admin, "bob"))
+    _ = retire_account(admin, ann)
+    _ = enroll(admin, "second", "ANN")
+    (register, as_bob) = (anonymous().get("/firms"), SentFirm { ..ann.record, registration: "BOB" })
+
+    expect is_refused(send_record(admin, ann, SentFirm { ..as_bob, capacity: 999 }), 409, "retired")
+    expect is_refused(send_record(admin, ann, as_bob), 409, "shared_registration")
+    with_null = json.encode(as_bob).replace("}", `,"all_accounts":null}`)
+    expect is_refused(admin.put("/firms/{ann.id}", with_null), 409, "shared_registration")
+    expect is_refused(record_as(admin, ann, "BOB", true), 409, "registration_taken")
+    expect anonymous().get("/firms").body == register.body
+  })
+}
+
+test "a correction can edit its own account too, and only the registration spreads to another" {
+  with_server(() => {
+    admin = log_in("chair")
+    old_ann = enroll(admin, "ann", "R1010")
+    _ = retire_account(admin, old_ann)
+    (ann, before) = (enroll(admin, "second", "R1010"), record_of(old_ann).body)
+
+    sent = SentFirm { name: "Ann's", registration: "R1001", experience: 1, capacity: 2 }
+    edited = send_record(admin, ann, SentFirm { ..sent, all_accounts: true })
+    expect edited.text_at("name") == "Ann's" and edited.text_at("registration") == "R1001"
+    expect edited.int_at("experience") == 1 and edited.int_at("capacity") == 2
+    expect record_of(ann).body == edited.body
+    expect record_of(old_ann).body == before.replace("R1010", "R1001")
   })
 }

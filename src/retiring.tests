@@ -162,3 +162,24 @@ test "a bid or an agreement that races a retirement counts just if it was taken"
     ]
   })
 }
+
+test "a bid's refusals come in order: not found, closed, the sender, and then its partners" {
+  with_server(() => {
+    admin = log_in("chair")
+    (ann, bob, cy) = (enroll(admin, "ann"), enroll(admin, "bob"), enroll(admin, "cy"))
+    (stranger, roof) = (sign_up("stranger"), publish_roof(admin))
+    proposal = propose(ann, roof, 920_000, [(bob, 50)])
+    _ = retire_account(admin, bob)
+    expect is_refused(bid_alone(stranger, roof, 930_000), 403, "not_a_firm")
+    expect is_refused(propose(bob, roof, 930_000, [(stranger, 50)]), 403, "retired")
+    expect is_refused(agree_to(bob, roof, proposal), 403, "retired")
+    expect agree_to(cy, roof, proposal).status() == 404
+
+    wait(day)
+    _ = result_of(roof)
+    expect is_refused(bid_alone(stranger, roof, 930_000), 409, "closed")
+    expect is_refused(propose(bob, roof, 930_000, [(stranger, 50)]), 409, "closed")
+    expect is_refused(agree_to(bob, roof, proposal), 409, "closed")
+    expect agree_to(cy, roof, proposal).status() == 404
+  })
+}

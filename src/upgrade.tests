@@ -155,3 +155,30 @@ test "an earlier deadline in 2072 stands, and can be sent again but not moved" {
     expect is_refused(put_off_to(admin, roof, deadline + day), 400, "too_far")
   })
 }
+
+// An earlier release wrote this in a scene too. One job has passed from Ann to Bob by a forfeit. Cy
+// bid on a second tender and was retired, and then that was put off by an hour.
+const data_with_forfeit = embed "../test/data_with_forfeit/"
+
+// Each line has a path, and what that release sent Cy for it.
+const replies_with_forfeit: [u8] = embed "../test/replies_with_forfeit.txt"
+
+test "a forfeit, a sealed bid, a session and a reservation from an earlier release all stand" {
+  gate = "/tenders/a813da075fd6d73145832943d749921c"
+  with_data(data_with_forfeit, "chair", () => {
+    cy = anonymous().with_header("authorization", "Bearer [REDACTED]")
+    replies = replies_with_forfeit.utf8_lossy()
+    expect replies.lines().size == 6
+    for line in replies.lines() {
+      (path, body) = line.cut(' ')
+      expect body == some(cy.get(path).body[..])
+    }
+
+    (admin, second) = (log_in("chair"), sign_up("second"))
+    wait_until(time_at(cy.get(gate), "original_closes_at") + 1s)
+    expect is_refused(record_as(admin, second, "CY"), 409, "registration_reserved")
+    wait_until(deadline_of(gate))
+    expect verdicts(gate) == ["won"] and result_of(gate).text_at("bids.0.parties.0.name") == "cy"
+    expect record_as(admin, second, "CY").status() == 200
+  })
+}
