@@ -8,7 +8,7 @@ from pathlib import Path
 
 sys.path.insert(0, str(Path(__file__).parent.parent / "test"))
 from client import (
-    BIDS, OFFER, enroll, publish, request, running_server, seconds_per_tender, terms,
+    BIDS, OFFER, Server, enroll, log_in, publish, request, seconds_per_tender, sleep_until, terms,
     wait_for_results,
 )
 
@@ -22,7 +22,8 @@ def add_large_tender_and_bid():
     return request("POST", f"/tenders/{json.loads(text)['id']}/bids", OFFER, firms[0]["token"])[0]
 
 
-with running_server(STET_MEMORY="128M") as admin:
+with Server(STET_MEMORY="128M"):
+    admin = log_in("chair")
     firms = [enroll(admin, i) for i in range(BIDS)]
 
     # Filling the memory takes about as long as 1,500 tenders with their bids.
@@ -31,5 +32,5 @@ with running_server(STET_MEMORY="128M") as admin:
     while (status := add_large_tender_and_bid()) != 507:
         assert status == 201
 
-    time.sleep(max(0, closes_at - time.time()))
+    sleep_until(closes_at)
     print(f"{len(tenders)} closed in {wait_for_results(tenders, closes_at):.2f} s")

@@ -6,8 +6,8 @@ import time
 from concurrent.futures import ThreadPoolExecutor
 
 from client import (
-    BIDS, LIMIT, OFFER, at_once, call, enroll, join, publish, running_server, seconds_per_tender,
-    wait_for_results,
+    BIDS, LIMIT, OFFER, Server, at_once, call, enroll, join, log_in, publish, seconds_per_tender,
+    sleep_until, wait_for_results,
 )
 
 SENDERS = 2
@@ -35,7 +35,7 @@ def close_while(send, tenders, closes_at):
             slowest = max(slowest, time.time() - began)
         return slowest
 
-    time.sleep(max(0, closes_at - 0.5 - time.time()))
+    sleep_until(closes_at - 0.5)
     with ThreadPoolExecutor(SENDERS) as pool:
         senders = [pool.submit(keep_sending, sender) for sender in range(SENDERS)]
         try:
@@ -45,7 +45,8 @@ def close_while(send, tenders, closes_at):
     return took, max(sender.result() for sender in senders)
 
 
-with running_server() as admin:
+with Server():
+    admin = log_in("chair")
     stranger, firms = join("stranger"), [enroll(admin, i) for i in range(BIDS)]
     [still_open] = publish(admin, [], time.time() + 36_000, 1)
     pace, jobs = seconds_per_tender(admin, firms), 0

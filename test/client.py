@@ -1,4 +1,4 @@
-"""What the scripts about closing use to start the built server and call it."""
+"""What the scripts in test/ and slow/ use to start the built server and call it."""
 import http.client
 import json
 import os
@@ -6,7 +6,6 @@ import subprocess
 import threading
 import time
 from concurrent.futures import ThreadPoolExecutor
-from contextlib import contextmanager
 from datetime import datetime, timezone
 
 BIDS = 10
@@ -17,28 +16,50 @@ OFFER = {"amount": 950_000, "picks": [1, 2]}
 local = threading.local()
 
 
-@contextmanager
-def running_server(**settings):
-    """Gives the administrator's token."""
-    env = dict(os.environ, ADMIN_NAME="chair", ADMIN_PASSWORD=PASSWORD, **settings)
-    with open("server.log", "w") as log:
-        server = subprocess.Popen([env["PROGRAM"]], env=env, stdout=subprocess.PIPE, stderr=log)
-    try:
-        assert server.stdout.readline(), open("server.log").read()
-        yield call(200, "POST", "/login", {"name": "chair", "password": PASSWORD})["token"]
-        server.terminate()
-        assert server.wait(30) == 0
-    finally:
-        server.kill()
+class Server:
+    """The built server, for a `with` block. It has to stop cleanly at the end."""
+
+    def __init__(self, **settings):
+        self.env = dict(os.environ, ADMIN_NAME="chair", ADMIN_PASSWORD=PASSWORD, **settings)
+
+    def __enter__(self):
+        self.start()
+        return self
+
+    def __exit__(self, failure, *_):
+        try:
+            if not failure:
+                self.process.terminate()
+                assert self.process.wait(30) == 0
+        finally:
+            self.process.kill()
+
+    def start(self):
+        with open("server.log", "a") as log:
+            self.process = subprocess.Popen(
+                [self.env["PROGRAM"]], env=self.env, stdout=subprocess.PIPE, stderr=log
+            )
+        assert self.process.stdout.readline(), open("server.log").read()
+        connect()
+
+    def kill(self):
+        self.process.kill()
+        self.process.wait()
 
 
-def connect():
-    local.connection = http.client.HTTPConnection("127.0.0.1", os.environ["PORT"], timeout=30)
+def connect(source="127.0.0.1"):
+    """Gives this thread a new connection, from that address."""
+    local.connection = http.client.HTTPConnection(
+        "127.0.0.1", os.environ["PORT"], timeout=30, source_address=(source, 0)
+    )
+    local.used_at = time.monotonic()
 
 
 def request(method, path, body=None, token=None):
-    if not hasattr(local, "connection"):
+    # The server may have closed an idle connection.
+    if not hasattr(local, "connection") or time.monotonic() - local.used_at > 2:
         connect()
+    local.used_at = time.monotonic()
     headers = {"content-type": "application/json"} if body else {}
     if token:
         headers["authorization"] = f"Bearer {token}"
@@ -58,7 +79,20 @@ def at_once(action, items):
         return list(pool.map(action, items))
 
 
-def join(name):
+def sleep_until(moment):
+    time.sleep(max(0, moment - time.time()))
+
+
+def rfc3339(moment):
+    return datetime.fromtimestamp(moment, timezone.utc).isoformat()
+
+
+def log_in(name, password=PASSWORD):
+    return call(200, "POST", "/login", {"name": name, "password": password})["token"]
+
+
+def join(name, source="127.0.0.1"):
+    connect(source)
     return call(200, "POST", "/join", {"name": name, "password": PASSWORD})
 
 
@@ -72,7 +106,7 @@ def enroll(admin, i):
 def terms(closes_at):
     return {
         "title": "A roof", "estimate": 1_000_000, "min_experience": 500, "min_capacity": 800,
-        "closes_at": datetime.fromtimestamp(closes_at, timezone.utc).isoformat(),
+        "closes_at": rfc3339(closes_at),
     }
 
 
@@ -95,7 +129,6 @@ def seconds_per_tender(admin, firms):
 
 def wait_for_results(tenders, closes_at):
     """Returns how long after the deadline the last one closed."""
-    connect()  # The server may have closed an idle connection.
     while call(200, "GET", tenders[-1])["status"] != "closed":
         assert time.time() < closes_at + LIMIT, f"{len(tenders)} tenders didn't close in time"
         time.sleep(0.02)

@@ -2,63 +2,24 @@
 """Runs the built server with a full register, retires every firm, puts the tenders off and kills it
 while the bids are sealed, and then works each result out again as an outsider would.
 Then it forfeits jobs and checks their histories. FORFEITS=1000 takes one to its very last bid."""
-import http.client
-import json
 import os
 import random
-import subprocess
-import threading
 import time
 from collections import Counter
-from concurrent.futures import ThreadPoolExecutor
-from datetime import datetime, timezone
+from datetime import datetime
+
+from client import PASSWORD, Server, at_once, call, join, log_in, rfc3339, sleep_until
 
 MAX_FIRMS = 1000
 MAX_PARTIES = 10
 ESTIMATE = 10**13
 FORFEITS = int(os.environ.get("FORFEITS", 100))
-ADMIN = {"name": "chair", "password": "a long password"}
 
-local = threading.local()
 rng = random.Random(1)
 
 
-def start():
-    env = dict(os.environ, ADMIN_NAME=ADMIN["name"], ADMIN_PASSWORD=ADMIN["password"])
-    with open("server.log", "a") as log:
-        server = subprocess.Popen([env["PROGRAM"]], env=env, stdout=subprocess.PIPE, stderr=log)
-    assert server.stdout.readline(), open("server.log").read()
-    return server
-
-
-def connect(source="127.0.0.1"):
-    return http.client.HTTPConnection("127.0.0.1", os.environ["PORT"], source_address=(source, 0))
-
-
-def call(status, method, path, body=None, token=None, connection=None):
-    connection = connection or getattr(local, "connection", None) or connect()
-    headers = {"content-type": "application/json"} if body else {}
-    if token:
-        headers["authorization"] = f"Bearer {token}"
-    connection.request(method, path, body and json.dumps(body), headers)
-    response = connection.getresponse()
-    text = response.read()
-    assert response.status == status, (method, path, response.status, text[:300])
-    return json.loads(text)
-
-
 def for_each_firm(action):
-    def keep_a_connection():
-        local.connection = connect()
-
-    with ThreadPoolExecutor(8, initializer=keep_a_connection) as pool:
-        return list(pool.map(action, range(MAX_FIRMS)))
-
-
-def join(i):
-    # One address may only sign up 600 times an hour.
-    login = {"name": f"firm{i}", "password": "a long password"}
-    return call(200, "POST", "/join", login, connection=connect(f"127.0.0.{2 + i % 4}"))
+    return at_once(action, range(MAX_FIRMS))
 
 
 def examine(parties, terms):
@@ -122,10 +83,11 @@ def check_award(award, result):
     assert (award["bid"], award["status"]) == (holder, status if holder else "unawarded")
 
 
-server = start()
-try:
-    admin = call(200, "POST", "/login", ADMIN)["token"]
-    firms = for_each_firm(join)
+with Server() as server:
+    admin = log_in("chair")
+
+    # One address may only sign up 600 times an hour.
+    firms = for_each_firm(lambda i: join(f"firm{i}", source=f"127.0.0.{2 + i % 4}"))
 
     # Each byte of this name takes six in JSON.
     records = [
@@ -136,7 +98,7 @@ try:
     began = time.time()
     for_each_firm(lambda i: call(200, "PUT", f"/firms/{firms[i]['id']}", records[i], admin))
     seconds_per_write = (time.time() - began) / MAX_FIRMS
-    newcomer = f"/firms/{join(MAX_FIRMS)['id']}"
+    newcomer = f"/firms/{join('newcomer')['id']}"
     refusal = call(409, "PUT", newcomer, records[MAX_FIRMS], admin)
     assert refusal["error"] == "too_many_firms"
     call(200, "PUT", f"/firms/{firms[0]['id']}", records[0], admin)
@@ -147,7 +109,7 @@ try:
     terms = {
         "title": "t" * 200, "description": "d" * 20_000, "estimate": ESTIMATE,
         "min_experience": 8 * 10**13, "min_capacity": 8 * 10**13,
-        "closes_at": datetime.fromtimestamp(closes_at, timezone.utc).isoformat(),
+        "closes_at": rfc3339(closes_at),
     }
 
     def publish(**changes):
@@ -191,18 +153,17 @@ try:
     assert all(firm["retired"] for firm in retired)
 
     original, closes_at = closes_at, closes_at + 5
-    later = {"closes_at": datetime.fromtimestamp(closes_at, timezone.utc).isoformat()}
+    later = {"closes_at": rfc3339(closes_at)}
     moved = {tender: call(200, "PUT", f"{tender}/deadline", later, admin) for tender in sent}
     server.kill()
-    server.wait()
-    server = start()
+    server.start()
 
-    time.sleep(max(0, original + 0.1 - time.time()))
+    sleep_until(original + 0.1)
     call(409, "GET", f"{crowded}/result", token=admin)
     assert all(call(200, "GET", tender) == moved[tender] for tender in sent)
     assert call(409, "PUT", newcomer, records[0], admin)["error"] == "registration_reserved"
 
-    time.sleep(max(0, closes_at - time.time()))
+    sleep_until(closes_at)
     counts = {}
     for tender, bids in sent.items():
         while call(200, "GET", tender)["status"] != "closed":
@@ -254,12 +215,7 @@ try:
 
     # A retired account can still change its password. This is the longest that's allowed.
     longest = "\x01" * 4096
-    change = {"password": "a long password", "new_password": longest}
+    change = {"password": PASSWORD, "new_password": longest}
     call(200, "POST", "/password", change, firms[0]["token"])
     call(401, "GET", f"{mixed}/bids", token=firms[0]["token"])
-    call(200, "POST", "/login", {"name": "firm0", "password": longest})
-
-    server.terminate()
-    assert server.wait(30) == 0
-finally:
-    server.kill()
+    log_in("firm0", longest)
