@@ -115,7 +115,7 @@ that tender's closing time, no account that's retired can be replaced.
 ## Closing
 
 Tenders close by themselves, in order of `closes_at` and then of id. Anyone can repeat steps 2 to 5 from
-a result, as `check_result` in test/largest.py does.
+a result, as check_result.py does.
 
 1. Each slot gets a random price within `spread_percent` of the estimate. Slot 1's is listed first.
 2. If a firm is in more than one bid, all of those are `excluded`, and their picks don't count. Accounts
@@ -148,7 +148,7 @@ is examined twice, and if none is left the award is `unawarded`. The result stil
 
 Each entry in the `history` has `at`, `bid` and an `event`. That's `completed`, `forfeited` with its
 `reason`, or a verdict with the `parties` that were examined. Anyone can check it against the result, as
-`check_award` in test/largest.py does. But **the service can't tell whether the administrator's reason, or
+check_result.py does. But **the service can't tell whether the administrator's reason, or
 a completion, is true.**
 
 A tender that closed before awards were kept counts as `completed` if it had a winner, and otherwise as

@@ -1,10 +1,14 @@
 #!/usr/bin/env python3
 """Has the built server close 300 and then 1,000 tenders at one deadline, while a stranger or a firm
 keeps sending bids on another."""
+import sys
 import threading
 import time
 from concurrent.futures import ThreadPoolExecutor
+from pathlib import Path
 
+sys.path.insert(0, str(Path(__file__).parent.parent))
+from check_result import check_result
 from client import (
     BIDS, LIMIT, OFFER, Server, at_once, call, enroll, join, log_in, publish, seconds_per_tender,
     sleep_until, wait_for_results,
@@ -63,4 +67,5 @@ with Server():
             for result in at_once(lambda tender: call(200, "GET", f"{tender}/result"), tenders):
                 assert len(result["bids"]) == BIDS and result["winner"] == result["bids"][0]["id"]
                 assert result["bids"][0]["parties"][0]["committed"] == 800 * jobs
+                check_result(result)
                 jobs += 1

@@ -4,10 +4,12 @@ while the bids are sealed, and then works each result out again as an outsider w
 Then it forfeits jobs and checks their histories. FORFEITS=1000 takes one to its very last bid."""
 import os
 import random
+import sys
 import time
-from collections import Counter
-from datetime import datetime
+from pathlib import Path
 
+sys.path.insert(0, str(Path(__file__).parent.parent))
+from check_result import check_award, check_result
 from client import PASSWORD, Server, at_once, call, join, log_in, rfc3339, sleep_until
 
 MAX_FIRMS = 1000
@@ -20,67 +22,6 @@ rng = random.Random(1)
 
 def for_each_firm(action):
     return at_once(action, range(MAX_FIRMS))
-
-
-def examine(parties, terms):
-    if any(100 * p["experience"] < p["share"] * terms["min_experience"] for p in parties):
-        return "lacks_experience"
-    if any(100 * (p["capacity"] - p["committed"]) < p["share"] * terms["min_capacity"]
-           for p in parties):
-        return "lacks_capacity"
-    return "won"
-
-
-def check_result(result):
-    """Follows README.md's account of closing, and returns how many bids got each verdict."""
-    terms, prices, bids = result["terms"], result["prices"], result["bids"]
-    assert len(prices) == 15
-    assert all(100 * abs(p - ESTIMATE) <= ESTIMATE * terms["spread_percent"] for p in prices)
-
-    times_in = Counter(party["firm"] for bid in bids for party in bid["parties"])
-    counted = [bid for bid in bids if all(times_in[p["firm"]] == 1 for p in bid["parties"])]
-    votes = Counter(slot for bid in counted for slot in bid["picks"])
-    chosen = sorted(range(1, 16), key=lambda slot: (-votes[slot], slot))[:4]
-    target = sum(prices[slot - 1] for slot in chosen) // 4
-    floor = (target * terms["floor_percent"] + 99) // 100
-    assert result["chosen_slots"] == chosen
-    assert (result["target"], result["ceiling"], result["floor"]) == (target, target, floor)
-
-    winner, verdicts = None, {}
-    counted.sort(key=lambda b: (b["amount"], datetime.fromisoformat(b["sealed_at"]), b["id"]))
-    for bid in counted:
-        if bid["amount"] < floor:
-            verdicts[bid["id"]] = "below_floor"
-        elif bid["amount"] > target:
-            verdicts[bid["id"]] = "above_ceiling"
-        elif winner:
-            verdicts[bid["id"]] = "not_examined"
-        else:
-            verdicts[bid["id"]] = examine(bid["parties"], terms)
-            winner = bid["id"] if verdicts[bid["id"]] == "won" else None
-    assert result["winner"] == winner
-    assert all(bid["verdict"] == verdicts.get(bid["id"], "excluded") for bid in bids)
-    return Counter(bid["verdict"] for bid in bids)
-
-
-def check_award(award, result):
-    """Follows README.md's account of forfeits, from the result's winner to today's holder."""
-    waiting = [bid["id"] for bid in result["bids"] if bid["verdict"] == "not_examined"]
-    holder, status = result["winner"], "held"
-    for entry in award["history"]:
-        assert status == "held"
-        if entry["event"] in ("completed", "forfeited"):
-            assert entry["bid"] == holder
-            if entry["event"] == "completed":
-                status = "completed"
-            else:
-                holder = None
-        else:
-            assert holder is None and entry["bid"] == waiting.pop(0)
-            assert entry["event"] == examine(entry["parties"], result["terms"])
-            holder = entry["bid"] if entry["event"] == "won" else None
-    assert holder or not waiting
-    assert (award["bid"], award["status"]) == (holder, status if holder else "unawarded")
 
 
 with Server() as server:
@@ -172,6 +113,7 @@ with Server() as server:
         result = call(200, "GET", f"{tender}/result")
         assert sorted((b["id"], b["amount"], b["picks"]) for b in result["bids"]) == sorted(bids)
         assert result["terms"]["closes_at"] == moved[tender]["closes_at"]
+        assert result["terms"]["estimate"] == ESTIMATE
         counts[tender] = check_result(result)
         print(f"{time.time() - closes_at:.2f} s after closing: {dict(counts[tender])}")
     assert counts[crowded] == {"excluded": 2 * MAX_FIRMS}
