@@ -4,8 +4,8 @@ import json { Json }
 import server/http { Anyone, Request, Response, Staff }
 import server/saved_state { Tx }
 import server/verbs { Verbs }
-import ./award { OpenedBid, Party }
 import ./job { Award, Entry, Reason, Standing }
+import ./outcome { OpenedBid, Party }
 import ./state { database, State }
 
 pub fn add_routes(edit router: http.Router<Text>) {

@@ -10,9 +10,9 @@ import server/saved_state { Tx }
 import server/store
 import server/verbs { Verbs }
 import ./access
-import ./award { JudgedBid, OpenedBid, Outcome, Verdict }
 import ./bid { Bid }
 import ./job { Award }
+import ./outcome { JudgedBid, OpenedBid, Outcome, Verdict, decide, is_fair }
 import ./state { database, State, Tender }
 import ./target { Band, Price, Prices, Slot }
 import ./terms { Terms }
@@ -124,7 +124,7 @@ pub inline fn close(edit state: State, edit tx: Tx, id: Str) {
   }
 
   bids = agreed.map(((bid_id, bid)) => opened(state, bid_id, bid))
-  decided = award.decide(tender.terms, target.draw_prices(tender.terms), bids)
+  decided = decide(tender.terms, target.draw_prices(tender.terms), bids)
 
   // The outcome has the same bids in another order. Without these steps, the proof only just
   // passes.
@@ -164,7 +164,7 @@ pub fn due_tender_closes(edit state: State, edit tx: Tx, id: Str, came_up: Str) 
 fn first_award(state: State, outcome: Outcome, terms: Terms) -> Award {
   proved require every row in outcome.bids {
     if row.verdict == :won {
-      award.is_fair(:won, row.bid.parties, terms)
+      is_fair(:won, row.bid.parties, terms)
         and every party in row.bid.parties { state.is_current(party) }
     }
   }

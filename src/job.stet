@@ -1,5 +1,5 @@
 // What becomes of a job once its tender has closed.
-import ./award { JudgedBid, OpenedBid, Outcome, Party, Verdict, examine_firms, is_fair }
+import ./outcome { JudgedBid, OpenedBid, Outcome, Party, Verdict, examine_firms, is_fair }
 import ./terms { Cents, Terms }
 
 // What one account has tied up in a job. It counts under the registration that the account shows

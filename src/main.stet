@@ -12,11 +12,11 @@ import server/private_rows
 import server/saved_state
 import ./access
 import ./accounts
-import ./award
 import ./awards
 import ./bids
 import ./closing
 import ./firms
+import ./outcome
 import ./privacy
 import ./state { admin_role, database }
 import ./target
@@ -32,7 +32,7 @@ claim never uses private_rows.read_as except [
 
 // Prices and outcomes come from nowhere else.
 claim never uses target.draw_prices except [closing.close]
-claim never uses award.decide except [closing.close]
+claim never uses outcome.decide except [closing.close]
 
 fn add_routes(edit router: http.Router<Text>) {
   accounts.add_routes(edit router)

@@ -1,8 +1,8 @@
 // These tests break each rule in `State.rules` on purpose. The routes never do, so nothing else
 // would notice if a rule were weakened or removed.
-import ./award
 import ./bid { Amount, Stake }
 import ./job { Commitment, Entry, Job }
+import ./outcome { decide }
 import ./scene { roof_terms }
 import ./target
 import ./terms { Percent }
@@ -269,7 +269,7 @@ test "no edit changes a bid's firms or shares" {
 fn close_roof(edit state: State, price: target.Price = 1_000_000) {
   terms = roof_terms(closes_at)
   state.tenders.put("roof", Tender { terms, is_closed: true })
-  state.outcomes.put("roof", award.decide(terms, List.filled(15, price), []))
+  state.outcomes.put("roof", decide(terms, List.filled(15, price), []))
   state.awards.put("roof", Award { standing: :unawarded })
 }
 
@@ -315,7 +315,7 @@ test "tenders close in order of closing time, and then of id" {
 }
 
 test "prices aren't saved for a tender that stays open, or that isn't there" {
-  outcome = award.decide(roof_terms(closes_at), List.filled(15, target.Price(1_000_000)), [])
+  outcome = decide(roof_terms(closes_at), List.filled(15, target.Price(1_000_000)), [])
   id = each("roof", "nothing")
   expect broken_rule(with_open_tender(), "", closes_at, s => s.outcomes.put(id, outcome))
     == "an outcome is saved once, when its tender closes"

@@ -1,4 +1,4 @@
-// Who wins a tender, given its prices and its opened bids.
+// The outcome of a tender: who wins it, given its prices and its opened bids.
 import json { Json }
 import server/store
 import ./target { Band, Picks, Prices }
