@@ -4,7 +4,7 @@ import json { Json }
 import server/http { Anyone, Request, Response, Staff }
 import server/saved_state { Tx }
 import server/verbs { Verbs }
-import ./job { Award, Entry, Reason, Standing }
+import ./award { Award, Entry, Reason, Standing }
 import ./outcome { OpenedBid, Party }
 import ./state { database, State }
 

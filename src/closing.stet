@@ -10,8 +10,8 @@ import server/saved_state { Tx }
 import server/store
 import server/verbs { Verbs }
 import ./access
+import ./award { Award }
 import ./bid { Bid }
-import ./job { Award }
 import ./outcome { JudgedBid, OpenedBid, Outcome, Verdict, decide, is_fair }
 import ./state { database, State, Tender }
 import ./target { Band, Price, Prices, Slot }

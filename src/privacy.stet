@@ -1,10 +1,10 @@
 // Proves that asking for someone else's bid by its id gives nothing away. Nothing calls this code.
 import error
 import server/saved_state { Tx }
+import ./award { Award, Reason }
 import ./awards
 import ./bid { Bid }
 import ./bids
-import ./job { Award, Reason }
 import ./state { InTender, State }
 
 // Each route that takes a bid's id. Add a case for each new one.

@@ -4,8 +4,8 @@ import json { Json }
 import server/private_rows { Private }
 import server/saved_state { Tx }
 import server/store
+import ./award { Award, Job }
 import ./bid { Bid, max_parties }
-import ./job { Award, Job }
 import ./outcome { OpenedBid, Outcome, Party }
 import ./target
 import ./terms { Cents, Deadline, Name, Percent, Terms }

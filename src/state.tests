@@ -1,7 +1,7 @@
 // These tests break each rule in `State.rules` on purpose. The routes never do, so nothing else
 // would notice if a rule were weakened or removed.
+import ./award { Commitment, Entry, Job }
 import ./bid { Amount, Stake }
-import ./job { Commitment, Entry, Job }
 import ./outcome { decide }
 import ./scene { roof_terms }
 import ./target

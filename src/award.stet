@@ -1,4 +1,4 @@
-// What becomes of a job once its tender has closed.
+// The award: what becomes of a job once its tender has closed. awards.stet has its routes.
 import ./outcome { JudgedBid, OpenedBid, Outcome, Party, Verdict, examine_firms, is_fair }
 import ./terms { Cents, Terms }
 
