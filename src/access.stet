@@ -7,29 +7,29 @@ import ./bid { Bid }
 import ./state { State }
 
 // Who is asking. Only this module can make one, so a handler can't ask as someone else.
-pub check Viewer { firm: Text }
+pub check Viewer { account: Text }
 
 pub fn viewer_for(caller: http.SignedIn<Text>) -> Viewer {
-  claim result.firm == caller.id
+  claim result.account == caller.id
 
-  Viewer { firm: caller.id }
+  Viewer { account: caller.id }
 }
 
 // Who a change is for, which a handler can't set.
 pub fn writer_for(tx: Tx) -> Viewer {
-  claim result.firm == tx.user_id
+  claim result.account == tx.user_id
 
-  Viewer { firm: tx.user_id }
+  Viewer { account: tx.user_id }
 }
 
-// Returns none unless the viewer is one of the bid's firms.
+// Returns none unless the viewer is one of the bid's accounts.
 pub fn read_bid(viewer: Viewer, stored: Private<Bid>) -> Bid? {
   claim if result is some(bid) {
-    any stake in bid.stakes { stake.firm == viewer.firm }
+    any stake in bid.stakes { stake.firm == viewer.account }
   }
 
   bid = try stored.read(private_rows.read_as(stored.owner))
-  if bid.names(viewer.firm) { bid } else { none }
+  if bid.names(viewer.account) { bid } else { none }
 }
 
 // Someone else's bid gets 404, as if it didn't exist.

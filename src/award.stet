@@ -1,14 +1,14 @@
 // The award: what becomes of a job once its tender has closed. awards.stet has its routes.
-import ./outcome { JudgedBid, OpenedBid, Outcome, Party, Verdict, examine_firms, is_fair }
+import ./outcome { JudgedBid, OpenedBid, Outcome, Party, Verdict, examine_parties, is_fair }
 import ./terms { Cents, Terms }
 
 // What one account has tied up in a job. It counts under the registration that the account shows
-// now, so that all of a firm's accounts have one total.
+// now, so that each registration has one total.
 pub data Commitment { firm: Text, registration: Text, cents: Cents }
 
 pub data Job { bid: Text, commitments: List<Commitment> }
 
-// Says that each of these firms, and no other, has committed its share, rounded up to a cent.
+// Says that each of these parties, and no other, has committed its share, rounded up to a cent.
 pub spec fn Job.is_for(self, bid: Str, parties: [Party], terms: Terms) -> Bool {
   @bid == bid and @commitments.size == parties.size and every at, party in parties {
     (@commitments[at].firm, @commitments[at].registration) == (party.firm, party.registration)
@@ -81,7 +81,7 @@ pub fn Award.waiting(self, outcome: Outcome) -> List<OpenedBid> {
     .map(row => row.bid)
 }
 
-// Says that the entry shows this bid's firms, and the verdict that they deserve.
+// Says that the entry shows this bid's parties, and the verdict that they deserve.
 spec fn Entry.examines(self, bid: OpenedBid, terms: Terms, now: Moment) -> Bool {
   (@at, @bid) == (now, bid.id)
     and @event is :examined(verdict, parties)
@@ -119,7 +119,7 @@ pub fn Award.pass_on(edit self, bids: [OpenedBid], terms: Terms, now: Moment) {
   claim @is_passed_on(old self, bids, terms, now)
 
   for bid in bids {
-    verdict = examine_firms(bid.parties, terms)
+    verdict = examine_parties(bid.parties, terms)
     @history.push(Entry { at: now, bid: bid.id, event: :examined(verdict, bid.parties) })
     if verdict is :won {
       @standing = :held(job_for(bid, terms))
@@ -128,10 +128,10 @@ pub fn Award.pass_on(edit self, bids: [OpenedBid], terms: Terms, now: Moment) {
   }
 }
 
-pub fn Award.correct_registration(edit self, firms: Set<Text>, registration: Str) {
+pub fn Award.correct_registration(edit self, accounts: Set<Text>, registration: Str) {
   if edit @standing is :held(job) {
     for edit commitment in job.commitments {
-      if firms.has(commitment.firm) { commitment.registration = registration }
+      if accounts.has(commitment.firm) { commitment.registration = registration }
     }
   }
 }

@@ -169,7 +169,7 @@ pub fn forfeit_job(edit state: State, tx: Tx, tender: Str, bid: Str, reason: Rea
   award
 }
 
-// Says that it's the same bid with the same firms and shares, and their records as they are now.
+// Says that it's the same bid with the same accounts and shares, and their records as they are now.
 spec fn is_up_to_date(state: State, bid: OpenedBid, opened: OpenedBid) -> Bool {
   bid.id == opened.id
     and bid.parties.size == opened.parties.size

@@ -1,4 +1,4 @@
-// A bid while it's sealed, and the firms in it.
+// A bid while it's sealed, and the accounts in it.
 import json { Json }
 import ./target { Picks }
 import ./terms { Cents, Percent }
@@ -7,13 +7,14 @@ pub const max_parties = 10
 
 pub type Amount = Cents where it > 0
 
+// `firm` is the account's id.
 pub data Stake is Json { firm: Text, share: Percent, has_agreed: Bool }
 
-// A firm that bids alone has the only stake. Nothing in a bid is ever edited except `has_agreed`,
-// so a partner knows exactly what it's agreeing to.
+// An account that bids alone has the only stake. Nothing in a bid is ever edited except
+// `has_agreed`, so a partner knows exactly what it's agreeing to.
 pub data Bid { amount: Amount, picks: Picks, sealed_at: Moment, stakes: List<Stake> }
 
-pub fn Bid.names(self, firm: Str) -> Bool { @stakes.any(stake => stake.firm == firm) }
+pub fn Bid.names(self, account: Str) -> Bool { @stakes.any(stake => stake.firm == account) }
 
 // Until then it's only a proposal, which can't win, pick or get another bid excluded.
 pub fn Bid.is_agreed(self) -> Bool { @stakes.all(stake => stake.has_agreed) }
@@ -26,15 +27,15 @@ pub fn Bid.is_shared_out(self) -> Bool {
     and @stakes.sum(stake => stake.share) == 100
 }
 
-pub fn Bid.agreed_by(self, firm: Str) -> Bid {
+pub fn Bid.agreed_by(self, account: Str) -> Bid {
   claim result == Bid { ..self, stakes: result.stakes } and result.stakes.size == @stakes.size
   claim every at, stake in @stakes {
     result.stakes[at]
-      == if stake.firm == firm { Stake { ..stake, has_agreed: true } } else { stake }
+      == if stake.firm == account { Stake { ..stake, has_agreed: true } } else { stake }
   }
 
   stakes =
-    @stakes.map(stake => Stake { ..stake, has_agreed: stake.has_agreed or stake.firm == firm })
+    @stakes.map(stake => Stake { ..stake, has_agreed: stake.has_agreed or stake.firm == account })
   Bid { ..self, stakes }
 }
 
@@ -66,8 +67,8 @@ pub fn stakes_for(lead: Str, partners: Partners) -> List<Stake> {
 
   share =
     Percent.of(100 - partners.sum(partner => partner.share)) else fail BadPartners.no_share_left
-  firms = Set.of(partners.map(partner => partner.firm))
-  if firms.size < partners.size or firms.has(lead) { fail BadPartners.firm_repeated }
+  accounts = Set.of(partners.map(partner => partner.firm))
+  if accounts.size < partners.size or accounts.has(lead) { fail BadPartners.firm_repeated }
 
   invited =
     partners.map(partner => Stake { firm: partner.firm, share: partner.share, has_agreed: false })

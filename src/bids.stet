@@ -44,8 +44,8 @@ fn check_open(state: State, tender: Str, now: Moment) {
   }
 }
 
-fn check_not_retired(state: State, firm: Str) {
-  if state.is_retired(firm) {
+fn check_not_retired(state: State, account: Str) {
+  if state.is_retired(account) {
     fail error.forbidden("your account is retired", code: "retired")
   }
 }

@@ -87,17 +87,20 @@ fn World.new() -> World {
 
 fn World.path_of(self, bid: ModelBid) -> Text { "{@paths[Int(bid.sent.site)]}/bids/{bid.id}" }
 
-fn World.firm_of(self, member: Member) -> Member { @registrations[Int(member)] }
+fn World.registration_of(self, member: Member) -> Member { @registrations[Int(member)] }
 
 fn World.capacity(self, member: Member) -> Int {
-  active =
-    Member.all.first_where(each => not @retired.has(each) and @firm_of(each) == @firm_of(member))
+  active = Member.all.first_where(
+    each => not @retired.has(each) and @registration_of(each) == @registration_of(member)
+  )
   @standings[Int(active else member)].capacity
 }
 
 // The share of the bid that's held by the accounts which show this member's registration.
 fn World.share_in(self, sent: NewBid, member: Member) -> Int {
-  sent.shares().filter(held => @firm_of(held.0) == @firm_of(member)).sum(held => held.1)
+  sent.shares()
+    .filter(held => @registration_of(held.0) == @registration_of(member))
+    .sum(held => held.1)
 }
 
 // Returns whether the bid was taken.
@@ -159,7 +162,7 @@ fn World.perform(edit self, action: Action) {
       if status == 204 { @bids.remove(at) }
     }
     :record(member, standing) => {
-      status = @send(member, @firm_of(member), standing)
+      status = @send(member, @registration_of(member), standing)
       is_frozen = @retired.has(member) and standing != @standings[Int(member)]
       expect status == if is_frozen { 409 } else { 200 }
       if status == 200 { @standings[Int(member)] = standing }
@@ -207,7 +210,7 @@ fn World.check_shown(self, result: Reply, at: Int, bid: ModelBid) {
     expect result.text_at("{party}.name") == member.name
     expect ["share", "experience", "capacity"].map(field => result.int_at("{party}.{field}"))
       == [share, standing.experience, @capacity(member)]
-    expect result.int_at("{party}.committed") == @committed[Int(@firm_of(member))]
+    expect result.int_at("{party}.committed") == @committed[Int(@registration_of(member))]
   }
 }
 
@@ -225,7 +228,7 @@ fn World.examine(self, sent: NewBid) -> Str {
   }
 
   for (member, _) in sent.shares() {
-    free = @capacity(member) - @committed[Int(@firm_of(member))]
+    free = @capacity(member) - @committed[Int(@registration_of(member))]
     if free < 8 * @share_in(sent, member) { return "lacks_capacity" }
   }
 
@@ -273,7 +276,9 @@ fn World.check_result(edit self, site: Site) {
 
   expect result.json_at("winner") == json.encode(winner?.id)
   if winner is some(bid) {
-    for (member, share) in bid.sent.shares() { @committed[Int(@firm_of(member))] += 8 * share }
+    for (member, share) in bid.sent.shares() {
+      @committed[Int(@registration_of(member))] += 8 * share
+    }
   }
 }
 

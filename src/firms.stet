@@ -48,7 +48,7 @@ fn record(admin: Staff<Text>, request: Request, id: Str, sent: SentRecord) -> Re
   })
 }
 
-spec fn are_one_firm(state: State, first: Str, second: Str) -> Bool {
+spec fn show_one_registration(state: State, first: Str, second: Str) -> Bool {
   state.firms.row(first) is some(firm)
     and state.firms.row(second)?.registration == some(firm.registration)
 }
@@ -70,7 +70,7 @@ fn record_firm(edit state: State, now: Moment, id: Str, sent: SentRecord) -> Fir
     every other: Text {
       if other != id {
         state.firms.row(other) == match (old state).firms.row(other) {
-          some(was) if sent.all_accounts == true and are_one_firm(old state, id, other) =>
+          some(was) if sent.all_accounts == true and show_one_registration(old state, id, other) =>
             some(Firm { ..was, registration: sent.registration })
           was => was
         }
@@ -82,7 +82,9 @@ fn record_firm(edit state: State, now: Moment, id: Str, sent: SentRecord) -> Fir
   claim if succeeds and sent.all_accounts != false {
     every first: Text {
       every second: Text {
-        if are_one_firm(old state, first, second) { are_one_firm(state, first, second) }
+        if show_one_registration(old state, first, second) {
+          show_one_registration(state, first, second)
+        }
       }
     }
   }
@@ -118,7 +120,7 @@ fn accounts_to_correct(
   registration: Str,
   all_accounts: Bool?,
 ) -> List<Text> {
-  showing = state.firms.all_with_key(it => it.shown, registration).keys()
+  showing = state.firms.all_with_key(it => it.all_by_registration, registration).keys()
   if all_accounts is none and showing.size > 1 {
     fail error.conflict(
       "other accounts show that registration, so send all_accounts as true or false",
@@ -158,7 +160,7 @@ fn correct_all(edit state: State, now: Moment, ids: [Text], registration: Regist
 
 // The account mustn't hold this registration already.
 fn check_available(state: State, now: Moment, id: Str, registration: Str) {
-  if state.firms.find(it => it.registration, registration) is not none {
+  if state.firms.find(it => it.unretired_by_registration, registration) is not none {
     fail error.conflict("another account has that registration", code: "registration_taken")
   }
 

@@ -4,14 +4,14 @@ import server/store
 import ./target { Band, Picks, Prices }
 import ./terms { Cents, Name, Percent, Terms }
 
-// A firm in a bid, with its record as it stood when the bid was opened or examined. A firm that
+// An account in a bid, with its record as it stood when the bid was opened or examined. One that
 // bids alone has a share of 100.
 pub data Party {
-  firm: Text,
+  firm: Text,  // the account's id
   name: Name,
   share: Percent,
   experience: Cents,
-  capacity: Cents,
+  capacity: Cents,  // its replacement's, if it's retired and has one
 
   // Results from before jobs used capacity have neither of these.
   committed: Size = 0,
@@ -37,7 +37,7 @@ pub data OpenedBid is Json {
 }
 
 pub type Verdict =
-  | excluded  // one of its firms is in another bid too
+  | excluded  // one of its registrations is in another bid too
   | below_floor
   | above_ceiling
   | lacks_experience
@@ -62,7 +62,7 @@ spec fn includes(bid: OpenedBid, registration: Str) -> Bool {
   any party in bid.parties { party.registration == registration }
 }
 
-spec fn shares_a_firm(bid: OpenedBid, bids: [OpenedBid]) -> Bool {
+spec fn shares_a_registration(bid: OpenedBid, bids: [OpenedBid]) -> Bool {
   any party in bid.parties { bids.count(each => includes(each, party.registration)) > 1 }
 }
 
@@ -102,7 +102,9 @@ pub spec fn is_fair(verdict: Verdict, parties: [Party], terms: Terms) -> Bool {
 }
 
 spec fn could_win(bid: OpenedBid, bids: [OpenedBid], band: Band, terms: Terms) -> Bool {
-  not shares_a_firm(bid, bids) and band.floor <= bid.amount <= band.target and qualifies(bid, terms)
+  not shares_a_registration(bid, bids)
+    and band.floor <= bid.amount <= band.target
+    and qualifies(bid, terms)
 }
 
 // Equal amounts go by when they were sealed, and then by id.
@@ -143,7 +145,13 @@ pub spec fn Outcome.follows_from(self, terms: Terms) -> Bool {
   picks = @bids.filter(row => row.verdict != :excluded).map(row => row.bid.picks)
   @band.follows_from(@prices, picks, terms.floor_percent) and every at, row in @bids {
     (every earlier in 0..at { is_in_order(@bids[earlier].bid, row.bid) })
-      and is_right(row, shares_a_firm(row.bid, bids), has_winner_before(@bids, at), @band, terms)
+      and is_right(
+        row,
+        shares_a_registration(row.bid, bids),
+        has_winner_before(@bids, at),
+        @band,
+        terms,
+      )
   }
 }
 
@@ -155,7 +163,9 @@ pub fn decide(terms: Terms, prices: Prices, bids: [OpenedBid]) -> Outcome {
   claim result.follows_from(terms)
 
   // The rest say what must never happen, and don't rest on `is_right`.
-  claim every row in result.bids { (row.verdict == :excluded) == shares_a_firm(row.bid, bids) }
+  claim every row in result.bids {
+    (row.verdict == :excluded) == shares_a_registration(row.bid, bids)
+  }
 
   // No registration has two bids that count.
   claim every registration: Text {
@@ -193,19 +203,19 @@ pub fn decide(terms: Terms, prices: Prices, bids: [OpenedBid]) -> Outcome {
     }
   }
 
-  repeated = firms_in_several_bids(bids)
+  repeated = registrations_in_several_bids(bids)
   cheapest_first = bids.sorted_by(bid => (bid.amount, bid.sealed_at, bid.id[..]))
   counted = cheapest_first.filter(bid => not bid.has_any(repeated))
   band = target.band(prices, counted.map(bid => bid.picks), terms.floor_percent)
   judged = examine(cheapest_first, repeated, band, terms)
 
-  prove every bid in bids { bid.has_any(repeated) == shares_a_firm(bid, bids) }
+  prove every bid in bids { bid.has_any(repeated) == shares_a_registration(bid, bids) }
   prove every bid in bids {
     passes(bid, repeated, band, terms) == could_win(bid, bids, band, terms)
   }
 
   prove every row in judged {
-    row.bid.has_any(repeated) == shares_a_firm(row.bid, judged.map(each => each.bid))
+    row.bid.has_any(repeated) == shares_a_registration(row.bid, judged.map(each => each.bid))
   }
 
   Outcome { prices, band, bids: judged }
@@ -215,25 +225,24 @@ fn OpenedBid.has_any(self, registrations: Set<Text>) -> Bool {
   @parties.any(party => registrations.has(party.registration))
 }
 
-// Returns their registrations, since accounts that show the same one are one firm.
-fn firms_in_several_bids(bids: [OpenedBid]) -> Set<Text> {
-  claim every firm: Text {
-    result.has(firm) == (bids.count(bid => includes(bid, firm)) > 1)
+fn registrations_in_several_bids(bids: [OpenedBid]) -> Set<Text> {
+  claim every registration: Text {
+    result.has(registration) == (bids.count(bid => includes(bid, registration)) > 1)
   }
 
   var seen = Set<Text>(), repeated = Set<Text>()
   for at, bid in bids {
-    invariant every firm: Text {
-      seen.has(firm) == (bids[..at].count(each => includes(each, firm)) > 0)
+    invariant every registration: Text {
+      seen.has(registration) == (bids[..at].count(each => includes(each, registration)) > 0)
     }
 
-    invariant every firm: Text {
-      repeated.has(firm) == (bids[..at].count(each => includes(each, firm)) > 1)
+    invariant every registration: Text {
+      repeated.has(registration) == (bids[..at].count(each => includes(each, registration)) > 1)
     }
 
-    firms = Set.of(bid.parties.map(party => party.registration))
-    repeated.add_all(firms.intersection(seen))
-    seen.add_all(firms)
+    registrations = Set.of(bid.parties.map(party => party.registration))
+    repeated.add_all(registrations.intersection(seen))
+    seen.add_all(registrations)
   }
 
   repeated
@@ -291,11 +300,11 @@ fn judge(
   if bid.amount < band.floor { return :below_floor }
   if bid.amount > band.target { return :above_ceiling }
   if has_winner { return :not_examined }
-  examine_firms(bid.parties, terms)
+  examine_parties(bid.parties, terms)
 }
 
-// Each firm has to be fit for its own share of the work. A partner's surplus covers nobody else.
-pub fn examine_firms(parties: [Party], terms: Terms) -> Verdict {
+// Each party has to be fit for its own share of the work. A partner's surplus covers nobody else.
+pub fn examine_parties(parties: [Party], terms: Terms) -> Verdict {
   claim is_fair(result, parties, terms)
 
   if parties.any(party => 100 * party.experience < party.share * terms.min_experience) {
@@ -310,7 +319,7 @@ pub fn examine_firms(parties: [Party], terms: Terms) -> Verdict {
 }
 
 // This is just the party's own commitment, unless a correction has left a partner with the same
-// registration. They're then one firm, which needs room for both shares.
+// registration. That then needs room for both shares.
 fn load_on(party: Party, parties: [Party], terms: Terms) -> i128 {
   claim result == needed_from(parties, party.registration, terms)
 

@@ -18,7 +18,11 @@ pub type Registration = Text
   where 1 <= it.size <= 40 and it.bytes.all(c => c is 'A'..='Z' | '0'..='9'),
     "must be 1 to 40 capital letters and digits"
 
-// What the administrator has verified about a firm. All of it is public.
+// One account's record in the register, which the administrator has verified. All of it is public.
+//
+// A business can have several accounts, since it replaces one that it loses, and they all show its
+// registration. So the code names the two apart. A `Firm` or a field called `firm` always stands
+// for one account, as it does in the API, and what goes by the whole business says `registration`.
 pub data Firm {
   name: Name,
   registration: Registration,
@@ -29,13 +33,16 @@ pub data Firm {
 
 pub Firm is Json { is_retired as "retired" }
 
-pub data FirmIndexes { registration: store.Index<Text>, shown: store.Index<Text> }
+// A retired account goes on showing its registration, but no longer holds it.
+pub data FirmIndexes {
+  unretired_by_registration: store.Index<Text>,  // the one account that holds it, if any
+  all_by_registration: store.Index<Text>,        // every account that shows it
+}
 
 pub FirmIndexes is store.Indexes<Text, Firm> {
-  // A retired firm goes on showing its registration, but no longer holds it.
   fn add_keys(edit self, _id: Text, firm: Firm) {
-    if not firm.is_retired { @registration.add_unique(firm.registration) }
-    @shown.add(firm.registration)
+    if not firm.is_retired { @unretired_by_registration.add_unique(firm.registration) }
+    @all_by_registration.add(firm.registration)
   }
 }
 
@@ -83,10 +90,10 @@ pub TenderIndexes is store.Indexes<Text, Tender> {
   }
 }
 
-// The tender's id, and then the bid's or the firm's.
+// The tender's id, and then the bid's or the account's.
 pub type InTender = (Text, Text)
 
-// A firm may lead one bid alone and one in a partnership, and be named in any number of others.
+// An account may lead one bid alone and one in a partnership, and be named in any number of others.
 pub data BidIndexes {
   alone: store.Index<InTender>,
   leading: store.Index<InTender>,
@@ -123,7 +130,7 @@ pub type State {
   // By the tender's id. A tender that closed before awards were kept has none.
   pub awards: store.Table<Text, Award, store.InMemory, AwardIndexes> = store.Table(),
 
-  // A bid's owner is the firm that sealed it. access.stet says who may look inside.
+  // A bid's owner is the account that sealed it. access.stet says who may look inside.
   pub bids: store.Table<InTender, Private<Bid>, store.InMemory, BidIndexes> = store.Table(),
   pub firms: store.Table<Text, Firm, store.InMemory, FirmIndexes> = store.Table(),
   pub outcomes: store.Table<Text, Outcome> = store.Table(),          // by the tender's id
@@ -138,7 +145,7 @@ pub const database = saved_state.Database<State>.new()
 // `tx.new_id()` begins with a counter, which would show how busy the bidders have been.
 pub fn new_id() -> Text { codec.hex(Random.bytes(16)) }
 
-pub fn State.is_retired(self, firm: Str) -> Bool { @firms.get(firm)?.is_retired == true }
+pub fn State.is_retired(self, account: Str) -> Bool { @firms.get(account)?.is_retired == true }
 
 pub fn State.committed(self, registration: Str) -> Size {
   @awards.sum_by(it => it.held, registration)
@@ -166,22 +173,23 @@ fn State.capacity_of(self, firm: Firm) -> Cents {
   claim @is_capacity_of(firm, result)
 
   if not firm.is_retired { return firm.capacity }
-  holders = @firms.all_with_key(it => it.registration, firm.registration).values()
+  holders = @firms.all_with_key(it => it.unretired_by_registration, firm.registration).values()
   holders.first()?.capacity else firm.capacity
 }
 
-spec fn State.has_own_record(self, party: Party) -> Bool {
+// Says that the party has its own account's name, registration and experience, and the capacity
+// that counts for it, which may be its replacement's.
+spec fn State.matches_register(self, party: Party) -> Bool {
   @firms.row(party.firm) is some(firm)
     and (party.name, party.registration, party.experience)
       == (firm.name, firm.registration, firm.experience)
     and @is_capacity_of(firm, party.capacity)
 }
 
-// Says that the party has its own account's record, and its firm's capacity and commitments, as
-// they are now. The rules can't use this, since a proof there doesn't know that the index has been
-// built.
+// Says that the party matches the register, and has what's committed under its registration now.
+// The rules can't use this, since a proof there doesn't know that the index has been built.
 pub spec fn State.is_current(self, party: Party) -> Bool {
-  @has_own_record(party) and party.committed == @committed(party.registration)
+  @matches_register(party) and party.committed == @committed(party.registration)
 }
 
 pub fn State.party(self, id: Str, share: Percent) -> Party {
@@ -199,7 +207,7 @@ pub fn State.party(self, id: Str, share: Percent) -> Party {
   }
 }
 
-// Says that the job, with those that they already hold, takes none of its firms past its capacity.
+// Says that the job, with those that are held already, takes no registration past its capacity.
 pub spec fn State.has_room_for(self, job: Job) -> Bool {
   opaque
 
@@ -268,13 +276,13 @@ pub spec fn State.agreed_bid(self, tender: Str, id: Str) -> Bid? {
   if every stake in bid.stakes { stake.has_agreed } { bid } else { none }
 }
 
-// Says that `opened` is this bid just as it was sealed, with each firm's own record.
+// Says that `opened` is this bid just as it was sealed, and that its parties match the register.
 pub spec fn State.is_true_copy(self, opened: OpenedBid, bid: Bid) -> Bool {
   (opened.amount, opened.picks, opened.sealed_at) == (bid.amount, bid.picks, bid.sealed_at)
     and opened.parties.size == bid.stakes.size
     and every at, party in opened.parties {
       (party.firm, party.share) == (bid.stakes[at].firm, bid.stakes[at].share)
-        and @has_own_record(party)
+        and @matches_register(party)
     }
 }
 
@@ -305,13 +313,13 @@ fn State.has_current_registrations(self, award: Award) -> Bool {
   job.commitments.all(each => @firms.get(each.firm)?.registration == some(each.registration))
 }
 
-// A firm may propose a bid, add its own agreement to one, or withdraw one that names it.
-fn is_own_doing(was: Bid?, now: Bid?, firm: Str) -> Bool {
-  is_named = (was else now)?.stakes.any(stake => stake.firm == firm) == true
+// An account may propose a bid, add its own agreement to one, or withdraw one that names it.
+fn is_own_doing(was: Bid?, now: Bid?, account: Str) -> Bool {
+  is_named = (was else now)?.stakes.any(stake => stake.firm == account) == true
   match (was, now) {
     (none, some(bid)) =>
-      bid.stakes.all(stake => stake.has_agreed == (stake.firm == firm)) and is_named
-    (some(bid), some(agreed)) => agreed == bid.agreed_by(firm)
+      bid.stakes.all(stake => stake.has_agreed == (stake.firm == account)) and is_named
+    (some(bid), some(agreed)) => agreed == bid.agreed_by(account)
     (some(_), none) => is_named
     (none, none) => true
   }
@@ -467,7 +475,7 @@ pub State is saved_state.Stored {
       job = now?.job() else return true
       was?.job()?.bid == some(job.bid) or job.commitments.all(each => {
         firm = firms.get(each.firm) else return false
-        holder = firms.find(it => it.registration, firm.registration)?.1 else firm
+        holder = firms.find(it => it.unretired_by_registration, firm.registration)?.1 else firm
         after.committed(firm.registration) <= holder.capacity
       })
     })
