@@ -40,6 +40,15 @@ fn broken_rule(before: State, user: Str, now: Moment, make_edit: fn(edit State))
   if tx.broken_rule is some(e) { "{e.text()}" } else { "" }
 }
 
+fn close_roof(edit state: State, price: target.Price = 1_000_000) {
+  terms = roof_terms(closes_at)
+  state.tenders.put("roof", Tender { terms, is_closed: true })
+  state.outcomes.put("roof", decide(terms, List.filled(15, price), []))
+  state.awards.put("roof", Award { standing: :unawarded })
+}
+
+// These test `register_rules`.
+
 test "only the administrator records a firm" {
   firm = Firm { name: "Ann's", registration: "A1", experience: 1, capacity: 1 }
   expect broken_rule(State {}, "chair", just_before, s => s.firms.put("ann", firm)) == ""
@@ -80,6 +89,8 @@ test "only the administrator retires a firm, and then just its registration can 
   expect broken_rule(state, "chair", just_before, s => s.firms.put("ann", edited))
     == "a retired record changes only in its registration"
 }
+
+// These test `tender_rules`.
 
 test "only the administrator publishes a tender" {
   tender = Tender { terms: roof_terms(closes_at) }
@@ -151,6 +162,155 @@ test "a tender keeps its original closing time" {
   backdated = Tender { terms: roof_terms(second), put_off_from: closes_at }
   expect broken_rule(state, "chair", just_before, s => s.tenders.insert("gate", backdated)) == rule
 }
+
+test "a tender closes with an outcome, and for good" {
+  rule = "a tender closes with an outcome, and for good"
+  (open, terms) = (with_open_tender(), roof_terms(closes_at))
+  expect broken_rule(open, "", closes_at, s => s.tenders.put("roof", Tender {
+    terms,
+    is_closed: true,
+  })) == rule
+
+  var closed = copy open
+  close_roof(edit closed)
+  expect broken_rule(closed, "", closes_at, s => s.tenders.put("roof", Tender { terms })) == rule
+}
+
+// These test `outcome_rules`.
+
+test "prices are saved only at closing, and only once" {
+  rule = "an outcome is saved once, when its tender closes"
+  expect broken_rule(with_open_tender(), "", closes_at, s => close_roof(edit s)) == ""
+  expect broken_rule(with_open_tender(), "chair", just_before, s => close_roof(edit s)) == rule
+
+  var closed = with_open_tender()
+  close_roof(edit closed)
+  expect broken_rule(closed, "chair", closes_at, s => close_roof(edit s, 999_999)) == rule
+  expect broken_rule(closed, "chair", closes_at, s => s.outcomes.remove("roof")) == rule
+}
+
+test "prices aren't saved for a tender that stays open, or that isn't there" {
+  outcome = decide(roof_terms(closes_at), List.filled(15, target.Price(1_000_000)), [])
+  id = each("roof", "nothing")
+  expect broken_rule(with_open_tender(), "", closes_at, s => s.outcomes.put(id, outcome))
+    == "an outcome is saved once, when its tender closes"
+}
+
+test "tenders close in order of closing time, and then of id" {
+  for (other, deadline, is_first) in [
+    ("wall", just_before, true),
+    ("gate", closes_at, true),
+    ("wall", closes_at, false),
+    ("gate", closes_at + 1ms, false),
+  ] {
+    var state = with_open_tender()
+    state.tenders.insert(other, Tender { terms: roof_terms(deadline) })
+    expect broken_rule(state, "", closes_at + 1h, s => close_roof(edit s))
+      == if is_first { "tenders close in order" } else { "" }
+
+    state.tenders.put(other, Tender { terms: roof_terms(deadline), is_closed: true })
+    expect broken_rule(state, "", closes_at + 1h, s => close_roof(edit s)) == ""
+  }
+}
+
+// These test `award_rules`.
+
+fn held_by_ann(cents: Cents = 800, registration: Str = "A1") -> Award {
+  Award {
+    standing: :held(Job {
+      bid: "1",
+      commitments: [Commitment { firm: "ann", registration, cents }],
+    }),
+  }
+}
+
+fn with_award(take given: Award) -> State {
+  var state = with_open_tender()
+  close_roof(edit state)
+  state.awards.put("roof", given)
+  state
+}
+
+test "an award begins when its tender closes, and stays" {
+  (open, rule) = (with_open_tender(), "an award begins when its tender closes, and stays")
+  expect broken_rule(open, "chair", closes_at, s => s.awards.put("roof", held_by_ann())) == rule
+  expect broken_rule(open, "", closes_at, s => {
+    close_roof(edit s)
+    s.awards.remove("roof")
+  }) == rule
+
+  var closed = with_award(held_by_ann())
+  expect broken_rule(closed, "chair", closes_at, s => s.awards.remove("roof")) == rule
+
+  // Nor does a tender that closed before awards were kept get one later.
+  closed.awards.remove("roof")
+  expect broken_rule(closed, "chair", closes_at, s => s.awards.put("roof", held_by_ann())) == rule
+}
+
+test "only the administrator changes an award" {
+  (state, freed) = (with_award(held_by_ann()), Award { standing: :unawarded })
+  expect broken_rule(state, "chair", closes_at, s => s.awards.put("roof", freed)) == ""
+  expect broken_rule(state, each("ann", ""), closes_at, s => s.awards.put("roof", freed))
+    == "only the administrator changes an award"
+}
+
+test "an award's history only grows" {
+  first = Entry { at: closes_at, bid: "1", event: :completed }
+  second = Entry { ..first, bid: "2" }
+  state = with_award(Award { ..held_by_ann(), history: [first] })
+  history: List<Entry> = each([first, second], [], [second], [second, first])
+  expect broken_rule(state, "chair", closes_at, s => {
+    s.awards.put("roof", Award { ..held_by_ann(), history })
+  }) == if history == [first, second] { "" } else { "an award's history only grows" }
+}
+
+test "an award that's completed or unawarded never changes" {
+  state = with_award(Award { standing: each(:completed("1"), :unawarded) })
+  expect broken_rule(state, "chair", closes_at, s => s.awards.put("roof", held_by_ann()))
+    == "an award that's completed or unawarded never changes"
+}
+
+// These test `commitment_rules`.
+
+test "a job counts under the registrations that its firms show now" {
+  (moves_firm, moves_job) = (each(true, false), each(true, false))
+  expect broken_rule(with_award(held_by_ann()), "chair", closes_at, s => {
+    if moves_firm {
+      _ = s.firms.update("ann", firm => { firm.registration = "A2" })
+    }
+
+    if moves_job { s.awards.put("roof", held_by_ann(registration: "A2")) }
+  }) == if moves_firm == moves_job { "" } else { "a job counts under its firms' registrations" }
+}
+
+test "no firm is given a job that, with those it holds, takes it past its capacity" {
+  var state = with_open_tender()
+  state.awards.put("gate", held_by_ann(500))
+  cents = each(300, 301)
+  expect broken_rule(state, "", closes_at, s => {
+    close_roof(edit s)
+    s.awards.put("roof", held_by_ann(Cents(cents)))
+  }) == if cents == 300 { "" } else { "no firm is given a job past its capacity" }
+}
+
+test "a retired account's job has to fit the capacity of the account that replaced it" {
+  var state = with_open_tender()
+  retire(edit state, "ann")
+  (capacity, cents) = (each(700, 900), each(700, 701, 900, 901))
+  state.firms.insert("new", Firm {
+    name: "Ann's",
+    registration: "A1",
+    experience: 500,
+    capacity: Cents(capacity),
+  })
+
+  expect broken_rule(state, "", closes_at, s => {
+    close_roof(edit s)
+    s.awards.put("roof", held_by_ann(Cents(cents)))
+  }) == if cents <= capacity { "" } else { "no firm is given a job past its capacity" }
+}
+
+// These test `bid_rules`.
 
 const key: InTender = ("roof", "1")
 
@@ -266,61 +426,6 @@ test "no edit changes a bid's firms or shares" {
     == "a firm acts only for itself"
 }
 
-fn close_roof(edit state: State, price: target.Price = 1_000_000) {
-  terms = roof_terms(closes_at)
-  state.tenders.put("roof", Tender { terms, is_closed: true })
-  state.outcomes.put("roof", decide(terms, List.filled(15, price), []))
-  state.awards.put("roof", Award { standing: :unawarded })
-}
-
-test "prices are saved only at closing, and only once" {
-  rule = "an outcome is saved once, when its tender closes"
-  expect broken_rule(with_open_tender(), "", closes_at, s => close_roof(edit s)) == ""
-  expect broken_rule(with_open_tender(), "chair", just_before, s => close_roof(edit s)) == rule
-
-  var closed = with_open_tender()
-  close_roof(edit closed)
-  expect broken_rule(closed, "chair", closes_at, s => close_roof(edit s, 999_999)) == rule
-  expect broken_rule(closed, "chair", closes_at, s => s.outcomes.remove("roof")) == rule
-}
-
-test "a tender closes with an outcome, and for good" {
-  rule = "a tender closes with an outcome, and for good"
-  (open, terms) = (with_open_tender(), roof_terms(closes_at))
-  expect broken_rule(open, "", closes_at, s => s.tenders.put("roof", Tender {
-    terms,
-    is_closed: true,
-  })) == rule
-
-  var closed = copy open
-  close_roof(edit closed)
-  expect broken_rule(closed, "", closes_at, s => s.tenders.put("roof", Tender { terms })) == rule
-}
-
-test "tenders close in order of closing time, and then of id" {
-  for (other, deadline, is_first) in [
-    ("wall", just_before, true),
-    ("gate", closes_at, true),
-    ("wall", closes_at, false),
-    ("gate", closes_at + 1ms, false),
-  ] {
-    var state = with_open_tender()
-    state.tenders.insert(other, Tender { terms: roof_terms(deadline) })
-    expect broken_rule(state, "", closes_at + 1h, s => close_roof(edit s))
-      == if is_first { "tenders close in order" } else { "" }
-
-    state.tenders.put(other, Tender { terms: roof_terms(deadline), is_closed: true })
-    expect broken_rule(state, "", closes_at + 1h, s => close_roof(edit s)) == ""
-  }
-}
-
-test "prices aren't saved for a tender that stays open, or that isn't there" {
-  outcome = decide(roof_terms(closes_at), List.filled(15, target.Price(1_000_000)), [])
-  id = each("roof", "nothing")
-  expect broken_rule(with_open_tender(), "", closes_at, s => s.outcomes.put(id, outcome))
-    == "an outcome is saved once, when its tender closes"
-}
-
 test "a closed tender's bids don't change, even if the clock is set back" {
   rule = "bids change only while their tender is open"
   var closed = with_bid(joint_bid(false))
@@ -336,97 +441,4 @@ test "a firm can't propose a bid that it isn't in, or under another firm's name"
   disguised = joint_bid(false, owner: "bo")
   expect broken_rule(with_open_tender(), "ann", just_before, s => s.bids.put(key, disguised))
     == rule
-}
-
-fn held_by_ann(cents: Cents = 800, registration: Str = "A1") -> Award {
-  Award {
-    standing: :held(Job {
-      bid: "1",
-      commitments: [Commitment { firm: "ann", registration, cents }],
-    }),
-  }
-}
-
-fn with_award(take given: Award) -> State {
-  var state = with_open_tender()
-  close_roof(edit state)
-  state.awards.put("roof", given)
-  state
-}
-
-test "an award begins when its tender closes, and stays" {
-  (open, rule) = (with_open_tender(), "an award begins when its tender closes, and stays")
-  expect broken_rule(open, "chair", closes_at, s => s.awards.put("roof", held_by_ann())) == rule
-  expect broken_rule(open, "", closes_at, s => {
-    close_roof(edit s)
-    s.awards.remove("roof")
-  }) == rule
-
-  var closed = with_award(held_by_ann())
-  expect broken_rule(closed, "chair", closes_at, s => s.awards.remove("roof")) == rule
-
-  // Nor does a tender that closed before awards were kept get one later.
-  closed.awards.remove("roof")
-  expect broken_rule(closed, "chair", closes_at, s => s.awards.put("roof", held_by_ann())) == rule
-}
-
-test "only the administrator changes an award" {
-  (state, freed) = (with_award(held_by_ann()), Award { standing: :unawarded })
-  expect broken_rule(state, "chair", closes_at, s => s.awards.put("roof", freed)) == ""
-  expect broken_rule(state, each("ann", ""), closes_at, s => s.awards.put("roof", freed))
-    == "only the administrator changes an award"
-}
-
-test "a job counts under the registrations that its firms show now" {
-  (moves_firm, moves_job) = (each(true, false), each(true, false))
-  expect broken_rule(with_award(held_by_ann()), "chair", closes_at, s => {
-    if moves_firm {
-      _ = s.firms.update("ann", firm => { firm.registration = "A2" })
-    }
-
-    if moves_job { s.awards.put("roof", held_by_ann(registration: "A2")) }
-  }) == if moves_firm == moves_job { "" } else { "a job counts under its firms' registrations" }
-}
-
-test "no firm is given a job that, with those it holds, takes it past its capacity" {
-  var state = with_open_tender()
-  state.awards.put("gate", held_by_ann(500))
-  cents = each(300, 301)
-  expect broken_rule(state, "", closes_at, s => {
-    close_roof(edit s)
-    s.awards.put("roof", held_by_ann(Cents(cents)))
-  }) == if cents == 300 { "" } else { "no firm is given a job past its capacity" }
-}
-
-test "a retired account's job has to fit the capacity of the account that replaced it" {
-  var state = with_open_tender()
-  retire(edit state, "ann")
-  (capacity, cents) = (each(700, 900), each(700, 701, 900, 901))
-  state.firms.insert("new", Firm {
-    name: "Ann's",
-    registration: "A1",
-    experience: 500,
-    capacity: Cents(capacity),
-  })
-
-  expect broken_rule(state, "", closes_at, s => {
-    close_roof(edit s)
-    s.awards.put("roof", held_by_ann(Cents(cents)))
-  }) == if cents <= capacity { "" } else { "no firm is given a job past its capacity" }
-}
-
-test "an award's history only grows" {
-  first = Entry { at: closes_at, bid: "1", event: :completed }
-  second = Entry { ..first, bid: "2" }
-  state = with_award(Award { ..held_by_ann(), history: [first] })
-  history: List<Entry> = each([first, second], [], [second], [second, first])
-  expect broken_rule(state, "chair", closes_at, s => {
-    s.awards.put("roof", Award { ..held_by_ann(), history })
-  }) == if history == [first, second] { "" } else { "an award's history only grows" }
-}
-
-test "an award that's completed or unawarded never changes" {
-  state = with_award(Award { standing: each(:completed("1"), :unawarded) })
-  expect broken_rule(state, "chair", closes_at, s => s.awards.put("roof", held_by_ann()))
-    == "an award that's completed or unawarded never changes"
 }
