@@ -6,7 +6,8 @@ import json { Json }
 import server/http { Anyone, Request, Response, Staff }
 import server/verbs { Verbs }
 import ./paging { WantedPage }
-import ./state { admin_role, database, Firm, Registration, Reservation, State }
+import ./reservations { check_available, reserve }
+import ./state { admin_role, database, Firm, Registration, State }
 import ./terms { Cents, Name }
 
 // This bounds the bids on a tender too, all of which are examined in one change. Retired firms
@@ -158,22 +159,6 @@ fn correct_all(edit state: State, now: Moment, ids: [Text], registration: Regist
   }
 }
 
-// The account mustn't hold this registration already.
-fn check_available(state: State, now: Moment, id: Str, registration: Str) {
-  if state.firms.find(it => it.unretired_by_registration, registration) is not none {
-    fail error.conflict("another account has that registration", code: "registration_taken")
-  }
-
-  if state.reservations.get(registration) is some(reserved)
-      and reserved.firm != id
-      and is_in_force(state, reserved, now) {
-    fail error.conflict(
-      "another account has had that registration during a tender that's still open",
-      code: "registration_reserved",
-    )
-  }
-}
-
 fn retire(admin: Staff<Text>, request: Request, id: Str) -> Response {
   database.write(request, admin, (state, _) => {
     retired = retire_firm(edit state, id)
@@ -200,35 +185,6 @@ fn retire_firm(edit state: State, id: Str) -> Firm {
   reserve(edit state, id, firm.registration)
   state.firms.put(id, retired)
   retired
-}
-
-// A registration can't pass to another account until bidding has ended on each tender so far, or
-// its firm could bid from both. If the first had been corrected, closing wouldn't even notice.
-// This mustn't depend on whether the firm has bid, since the refusal would give that away.
-fn reserve(edit state: State, id: Str, registration: Str) {
-  last_to_close = state.tenders.all_by(it => it.closes_at).reversed().limit(1).values()
-  if last_to_close.first() is some(tender) {
-    state.reservations.put(registration, Reservation {
-      firm: id,
-      until: tender.terms.closes_at,
-      last_tender: state.tenders.size(),
-    })
-  }
-}
-
-fn is_in_force(state: State, reserved: Reservation, now: Moment) -> Bool {
-  // It lasts as long as any tender that it waits for takes bids, however often that's put off.
-  claim result or every id: Text {
-    if state.tenders.row(id) is some(tender) and reserved.waits_for(tender) {
-      not tender.takes_bids(now)
-    }
-  }
-
-  now < reserved.until
-    or state.tenders
-      .all_by(it => it.put_off_to)
-      .after(now)
-      .any(row => reserved.waits_for(row.value()))
 }
 
 // An account's jobs go with it, or correcting its registration would free its capacity.

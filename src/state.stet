@@ -10,6 +10,7 @@ import server/store
 import ./award { Award, Job }
 import ./bid { Bid, max_parties }
 import ./outcome { OpenedBid, Outcome, Party }
+import ./reservations { Reservation }
 import ./target
 import ./terms { Cents, Deadline, Name, Percent, Terms }
 
@@ -49,24 +50,11 @@ pub FirmIndexes is store.Indexes<Text, Firm> {
   }
 }
 
-// A registration that an account has given up, and that no other may have yet.
-pub data Reservation {
-  firm: Text,
-  until: Moment,         // the latest closing time at that point, which may have been put off since
-  last_tender: Int = 0,  // the number of the last tender that had been published
-}
-
-// Says whether the tender had been published when the registration was given up. If both are from
-// before tenders were numbered, then only the times can rule that out.
-pub fn Reservation.waits_for(self, tender: Tender) -> Bool {
-  tender.number <= @last_tender and tender.original_closes_at() <= @until
-}
-
 pub data Tender {
   terms: Terms,
   is_closed: Bool = false,
   put_off_from: Deadline? = none,  // the closing time that it was published with, if that has moved
-  number: Int = 0,  // from 1, in order of publishing, or 0 if it's from before they were numbered
+  number: Int = 0,  // from 1, in order of publishing, or 0 in old data (see reservations.stet)
   next_turn: Moment? = none,  // when it comes up for closing again, if it came up out of turn
 }
 
@@ -79,7 +67,7 @@ pub data TenderIndexes {
   closes_at: store.Index<Moment>,
   due: store.Due,
   in_line: store.Index<(Moment, Text)>,  // the order in which they have to close
-  put_off_to: store.Index<Moment>,
+  put_off_to: store.Index<Moment>,       // the closing times that have moved, for reservations.stet
 }
 
 pub TenderIndexes is store.Indexes<Text, Tender> {
