@@ -19,7 +19,6 @@ pub fn add_routes(edit router: http.Router<Text>) {
   router.write("PUT /firms/:id/retirement", retire)
   router.read("GET /firms", list)
   router.read("GET /firms/:id", show)
-  router.read("GET /firms/:id/jobs", list_jobs)
 }
 
 // A firm's id is that of its account.
@@ -206,22 +205,4 @@ fn list(_: Anyone, request: Request, wanted: WantedPage) -> FirmPage {
 
 fn show(_: Anyone, request: Request, id: Str) -> FirmView {
   database.read(request, state => view(state, id, error.found(state.firms.get(id))))
-}
-
-data JobView is Json { tender: Text, bid: Text, committed: Int }
-
-data JobPage { jobs: List<JobView>, next: Text? }
-JobPage is Json { writes_null = true }
-
-fn list_jobs(_: Anyone, request: Request, id: Str, wanted: WantedPage) -> JobPage {
-  database.read(request, state => {
-    registration = error.found(state.firms.get(id)).registration
-    held = state.awards.all_with_key(it => it.held, registration)
-    page = held.page(wanted.from, wanted.limit, (tender, award) => {
-      job = award.job() else panic("only a job that's held is in the index")
-      JobView { tender, bid: job.bid, committed: job.committed_by(registration) }
-    })
-
-    JobPage { jobs: page.items, next: page.next }
-  })
 }

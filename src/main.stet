@@ -16,6 +16,7 @@ import ./awards
 import ./bids
 import ./closing
 import ./firms
+import ./held_jobs
 import ./outcome
 import ./privacy
 import ./state { admin_role, database }
@@ -40,6 +41,7 @@ fn add_routes(edit router: http.Router<Text>) {
   bids.add_routes(edit router)
   closing.add_routes(edit router)
   firms.add_routes(edit router)
+  held_jobs.add_routes(edit router)
   tenders.add_routes(edit router)
   router.health("/healthz", () => true)
 }
