@@ -5,8 +5,9 @@ import format
 import json { Json }
 import server/http { Anyone, Request, Response, Staff }
 import server/verbs { Verbs }
+import ./corrections
 import ./paging { WantedPage }
-import ./reservations { check_available, reserve }
+import ./reservations
 import ./state { admin_role, database, Firm, Registration, State }
 import ./terms { Cents, Name }
 
@@ -53,6 +54,7 @@ spec fn show_one_registration(state: State, first: Str, second: Str) -> Bool {
     and state.firms.row(second)?.registration == some(firm.registration)
 }
 
+// Takes a new record, an edit that keeps the registration, or a correction that changes it.
 fn record_firm(edit state: State, now: Moment, id: Str, sent: SentRecord) -> Firm {
   claim if succeeds {
     state.firms.row(id) == some(result)
@@ -91,71 +93,28 @@ fn record_firm(edit state: State, now: Moment, id: Str, sent: SentRecord) -> Fir
 
   SentRecord { name, registration, experience, capacity, all_accounts } = sent
   firm = Firm { name, registration, experience, capacity, is_retired: state.is_retired(id) }
-  if state.firms.get(id) is some(was) {
-    corrected = Firm { ..was, registration }
-    if was.is_retired and firm != corrected {
+  match state.firms.get(id) {
+    none => add_firm(edit state, now, id, firm)
+    some(was) if was.is_retired and not differs_only_in_registration(was, firm) =>
       fail error.conflict("only a retired record's registration can be edited", code: "retired")
-    }
-
-    if was.registration != registration {
-      accounts = accounts_to_correct(state, id, was.registration, all_accounts)
-      correct_all(edit state, now, accounts, registration)
-      move_jobs(edit state, Set.of(accounts), was.registration, registration)
-    }
-  } else {
-    check_available(state, now, id, registration)
-    if state.firms.size() >= max_firms {
-      fail error.conflict("the register is full", code: "too_many_firms")
-    }
+    some(was) if was.registration == registration => state.firms.put(id, firm)
+    some(was) => corrections.correct(edit state, now, id, was, firm, all_accounts)
   }
 
-  state.firms.put(id, firm)
   firm
 }
 
-// Only the administrator knows whether accounts that show the same registration are one firm.
-fn accounts_to_correct(
-  state: State,
-  id: Str,
-  registration: Str,
-  all_accounts: Bool?,
-) -> List<Text> {
-  showing = state.firms.all_with_key(it => it.all_by_registration, registration).keys()
-  if all_accounts is none and showing.size > 1 {
-    fail error.conflict(
-      "other accounts show that registration, so send all_accounts as true or false",
-      code: "shared_registration",
-    )
-  }
-
-  if all_accounts == false { [id] } else { showing }
+fn differs_only_in_registration(was: Firm, firm: Firm) -> Bool {
+  firm == Firm { ..was, registration: firm.registration }
 }
 
-spec fn is_corrected(before: State, after: State, ids: [Text], registration: Registration) -> Bool {
-  identical(after, State { ..before, firms: after.firms, reservations: after.reservations })
-    and every id: Text {
-      after.firms.row(id) == match before.firms.row(id) {
-        some(was) if ids.has(id) => some(Firm { ..was, registration })
-        was => was
-      }
-    }
-}
-
-fn correct_all(edit state: State, now: Moment, ids: [Text], registration: Registration) {
-  claim if succeeds { is_corrected(old state, state, ids, registration) }
-
-  for done, id in ids {
-    invariant is_corrected(old state, state, ids[..done], registration)
-
-    // A retired account holds no registration, so it neither takes one nor gives one up.
-    was = state.firms.get(id) else panic("only a recorded account is corrected")
-    if not was.is_retired {
-      check_available(state, now, id, registration)
-      reserve(edit state, id, was.registration)
-    }
-
-    state.firms.put(id, Firm { ..was, registration })
+fn add_firm(edit state: State, now: Moment, id: Str, firm: Firm) {
+  reservations.check_available(state, now, id, firm.registration)
+  if state.firms.size() >= max_firms {
+    fail error.conflict("the register is full", code: "too_many_firms")
   }
+
+  state.firms.put(id, firm)
 }
 
 fn retire(admin: Staff<Text>, request: Request, id: Str) -> Response {
@@ -181,16 +140,9 @@ fn retire_firm(edit state: State, id: Str) -> Firm {
   if firm.is_retired { return firm }
 
   retired = Firm { ..firm, is_retired: true }
-  reserve(edit state, id, firm.registration)
+  reservations.reserve(edit state, id, firm.registration)
   state.firms.put(id, retired)
   retired
-}
-
-// An account's jobs go with it, or correcting its registration would free its capacity.
-fn move_jobs(edit state: State, accounts: Set<Text>, from: Str, to: Str) {
-  for tender in state.awards.all_with_key(it => it.held, from).keys() {
-    _ = state.awards.update(tender, award => award.correct_registration(accounts, to))
-  }
 }
 
 data FirmPage { firms: List<FirmView>, next: Text? }
