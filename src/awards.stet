@@ -6,6 +6,7 @@ import server/saved_state { Tx }
 import server/verbs { Verbs }
 import ./award { Award, Entry, Reason, Standing }
 import ./outcome { OpenedBid, Party }
+import ./results
 import ./state { database, State }
 
 pub fn add_routes(edit router: http.Router<Text>) {
@@ -62,9 +63,7 @@ fn award_of(state: State, tender: Str) -> Award {
   }
 
   if state.awards.get(tender) is some(award) { return award }
-  if not state.tenders.has(tender) { fail error.not_found() }
-  outcome = state.outcomes.get(tender)
-    else fail error.conflict("the tender hasn't closed yet", code: "not_closed")
+  outcome = results.outcome_of(state, tender)
 
   // It closed before awards were kept.
   Award { standing: if outcome.winner() is some(won) { :completed(won.id) } else { :unawarded } }

@@ -1,20 +1,17 @@
-// Closing a tender when its time comes, and publishing the result. No route can close one.
+// Closing a tender when its time comes. No route can close one.
 import error
-import format
-import json { Json }
 import tasks
-import server/http { Anyone, Request }
+import server/http
 import server/jobs
 import server/rules
 import server/saved_state { Tx }
 import server/store
-import server/verbs { Verbs }
 import ./access
 import ./award { Award }
 import ./bid { Bid }
-import ./outcome { JudgedBid, OpenedBid, Outcome, Verdict, decide, is_fair }
+import ./outcome { OpenedBid, Outcome, decide, is_fair }
 import ./state { database, State, Tender }
-import ./target { Band, Price, Prices, Slot }
+import ./target
 import ./terms { Terms }
 
 pub fn add_routes(edit router: http.Router<Text>) {
@@ -22,7 +19,6 @@ pub fn add_routes(edit router: http.Router<Text>) {
     () => jobs.when_due(database, state => state.tenders.times(it => it.due), take_turn)
   )
   router.background(help_with_backlogs)
-  router.read("GET /tenders/:tender/result", show_result)
 }
 
 // `when_due` may come to a tender out of turn. Refusing it would make it wait for its next try,
@@ -183,62 +179,4 @@ fn opened(state: State, id: Str, bid: Bid) -> OpenedBid {
 
   parties = bid.stakes.map(stake => state.party(stake.firm, stake.share))
   OpenedBid { id, amount: bid.amount, picks: bid.picks, sealed_at: bid.sealed_at, parties }
-}
-
-data BidResult is Json { bid: format.Flat<OpenedBid>, verdict: Verdict }
-
-// This has all that's needed to work the result out again.
-data TenderResult {
-  terms: Terms,
-  prices: Prices,
-  chosen_slots: List<Slot>,
-  target: Price,
-  ceiling: Price,
-  floor: Price,
-  winner: Text?,  // the winning bid's id
-  bids: List<BidResult>,
-}
-
-TenderResult is Json { writes_null = true }
-
-fn show_result(_: Anyone, request: Request, tender: Str) -> TenderResult {
-  database.read(request, state => published(state, tender))
-}
-
-fn published(state: State, tender: Str) -> TenderResult {
-  claim succeeds
-    == (state.tenders.row(tender) is not none and state.outcomes.row(tender) is not none)
-  claim if succeeds {
-    state.tenders.row(tender)?.terms == result.terms
-      and state.outcomes.row(tender) is some(saved)
-      and result.shows(saved)
-  }
-
-  terms = error.found(state.tenders.get(tender)).terms
-  outcome = state.outcomes.get(tender)
-    else fail error.conflict("the tender hasn't closed yet", code: "not_closed")
-  TenderResult {
-    terms,
-    prices: outcome.prices,
-    chosen_slots: outcome.band.chosen_slots,
-    target: outcome.band.target,
-    ceiling: outcome.band.target,
-    floor: outcome.band.floor,
-    winner: outcome.winner()?.id,
-    bids: outcome.bids.map(row => BidResult { bid: format.Flat(row.bid), verdict: row.verdict }),
-  }
-}
-
-// Says that the result has all of the outcome, unchanged, and names the bid that won.
-spec fn TenderResult.shows(self, outcome: Outcome) -> Bool {
-  names_winner = match @winner {
-    some(id) => any row in @bids { row.verdict == :won and row.bid.value.id == id }
-    none => every row in @bids { row.verdict != :won }
-  }
-
-  @prices == outcome.prices
-    and Band { chosen_slots: @chosen_slots, target: @target, floor: @floor } == outcome.band
-    and @ceiling == @target
-    and @bids.map(row => JudgedBid { bid: row.bid.value, verdict: row.verdict }) == outcome.bids
-    and names_winner
 }

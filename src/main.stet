@@ -19,6 +19,7 @@ import ./firms
 import ./held_jobs
 import ./outcome
 import ./privacy
+import ./results
 import ./state { admin_role, database }
 import ./target
 import ./tenders
@@ -42,6 +43,7 @@ fn add_routes(edit router: http.Router<Text>) {
   closing.add_routes(edit router)
   firms.add_routes(edit router)
   held_jobs.add_routes(edit router)
+  results.add_routes(edit router)
   tenders.add_routes(edit router)
   router.health("/healthz", () => true)
 }
