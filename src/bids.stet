@@ -10,6 +10,7 @@ import ./bid { Amount, Bid, Partners, Stake, stakes_for }
 import ./paging { WantedPage }
 import ./state { database, new_id, State }
 import ./target { Picks }
+import ./tenders
 
 pub fn add_routes(edit router: http.Router<Text>) {
   router.write("POST /tenders/:tender/bids", seal)
@@ -35,12 +36,6 @@ fn view(id: Str, bid: Bid) -> BidView {
     sealed_at: bid.sealed_at,
     stakes: bid.stakes,
     is_agreed: bid.is_agreed(),
-  }
-}
-
-fn check_open(state: State, tender: Str, now: Moment) {
-  if not error.found(state.tenders.get(tender)).takes_bids(now) {
-    fail error.conflict("bidding has ended", code: "closed")
   }
 }
 
@@ -79,7 +74,7 @@ fn add_bid(edit state: State, tx: Tx, tender: Str, id: Str, new: NewBid) -> Bid 
 
   claim if succeeds { state.bids.differs_only_at(old state.bids, (tender, id)) }
 
-  check_open(state, tender, tx.now)
+  _ = tenders.find_open(state, tender, tx.now)
   if not state.firms.has(tx.user_id) {
     fail error.forbidden("the administrator hasn't recorded your firm", code: "not_a_firm")
   }
@@ -155,7 +150,7 @@ pub fn add_agreement(edit state: State, tx: Tx, tender: Str, id: Str) -> Bid {
   claim if succeeds { state.bids.differs_only_at(old state.bids, (tender, id)) }
 
   agreed = access.own_bid(state, access.writer_for(tx), tender, id).agreed_by(tx.user_id)
-  check_open(state, tender, tx.now)
+  _ = tenders.find_open(state, tender, tx.now)
   check_not_retired(state, tx.user_id)
   _ = state.bids.update((tender, id), stored => { stored = Private(stored.owner, agreed) })
   agreed
@@ -175,6 +170,6 @@ pub fn remove_bid(edit state: State, tx: Tx, tender: Str, id: Str) {
   claim if succeeds { state.bids.differs_only_at(old state.bids, (tender, id)) }
 
   _ = access.own_bid(state, access.writer_for(tx), tender, id)
-  check_open(state, tender, tx.now)
+  _ = tenders.find_open(state, tender, tx.now)
   state.bids.remove((tender, id))
 }

@@ -42,6 +42,13 @@ fn view(id: Str, tender: Tender, now: Moment) -> TenderView {
   }
 }
 
+// Fails unless the tender still takes bids.
+pub fn find_open(state: State, id: Str, now: Moment) -> Tender {
+  tender = error.found(state.tenders.get(id))
+  if not tender.takes_bids(now) { fail error.conflict("bidding has ended", code: "closed") }
+  tender
+}
+
 // A change's time is in whole milliseconds, so a finer deadline couldn't be kept exactly.
 fn cut_to_ms(asked: Deadline) -> Deadline { Moment.from_ms(asked.ms()) }
 
@@ -96,8 +103,7 @@ fn move_deadline(edit state: State, now: Moment, id: Str, closes_at: Deadline) -
   claim state.tenders.differs_only_at(old state.tenders, id)
   claim identical(state, State { ..old state, tenders: state.tenders })
 
-  var tender = error.found(state.tenders.get(id))
-  if not tender.takes_bids(now) { fail error.conflict("bidding has ended", code: "closed") }
+  var tender = find_open(state, id, now)
   if closes_at < tender.terms.closes_at {
     fail error.bad_request("closes_at can only be moved later", code: "not_later")
   }
