@@ -1,59 +1,18 @@
-// Closing a tender when its time comes. No route can close one.
+// Closing one tender: drawing its prices, deciding it and giving out its job. schedule.stet says
+// when, and results.stet publishes the outcome.
 import error
-import tasks
-import server/http
-import server/jobs
-import server/rules
 import server/saved_state { Tx }
-import server/store
 import ./access
 import ./award { Award }
 import ./bid { Bid }
 import ./outcome { OpenedBid, Outcome, decide, is_fair }
-import ./state { database, State, Tender }
+import ./state { State, Tender }
 import ./target
 import ./terms { Terms }
 
-pub fn add_routes(edit router: http.Router<Text>) {
-  router.background(
-    () => jobs.when_due(database, state => state.tenders.times(it => it.due), take_turn)
-  )
-  router.background(help_with_backlogs)
-}
-
-// `when_due` may come to a tender out of turn. Refusing it would make it wait for its next try,
-// along with all those behind it. So each turn closes whichever is first in line, and if that was
-// another, this one comes up again at once.
-inline fn take_turn(edit state: State, edit tx: Tx, id: Str) {
-  close_next(edit state, edit tx)
-  tender = state.tenders.get(id) else panic("a tender that's due is there")
-  if not tender.is_closed {
-    state.tenders.put(id, Tender { ..tender, next_turn: tx.now + 1ms })
-  }
-}
-
-// `when_due` makes only a few changes at a time, which is too slow if the disk is, or if hundreds
-// of callers are writing. But this can't replace it, since only a job's changes are taken once
-// memory is nearly full.
-fn help_with_backlogs() {
-  while tasks.sleep(1s) is :woke {
-    waiting = database.state().tenders.all_by(it => it.in_line).through(Clock.now()).count()
-    tasks.each_index(waiting, max_tasks: 100, _ => {
-      database.change(rules.no_caller(), (state, tx) => close_next(edit state, edit tx))
-    })
-  }
-}
-
-// Closes the tender that's first in line, if it's due.
-inline fn close_next(edit state: State, edit tx: Tx) {
-  id = state.next_to_close() else return
-  first = state.tenders.get(id) else panic("a tender that's in line is there")
-  if tx.now >= first.terms.closes_at { close(edit state, edit tx, id) }
-}
-
 // The prices are drawn here, in the change that ends the bidding and publishes them. So until then,
 // they aren't in memory, on the disk or in a backup for anyone to read. It's `inline` for the proof
-// of `due_tender_closes`.
+// of `schedule.due_tender_closes`.
 pub inline fn close(edit state: State, edit tx: Tx, id: Str) {
   claim before target.draw_prices(terms) { (old tx).now >= terms.closes_at }
 
@@ -131,29 +90,6 @@ pub inline fn close(edit state: State, edit tx: Tx, id: Str) {
   state.awards.insert(id, first_award(state, decided, tender.terms))
   state.outcomes.insert(id, decided)
   state.tenders.put(id, Tender { ..tender, is_closed: true })
-}
-
-// This is only here to be proved. Whatever has been bid, and whichever tender comes up, its turn
-// closes the one that's first in line, if that's due.
-pub fn due_tender_closes(edit state: State, edit tx: Tx, id: Str, came_up: Str) {
-  proved require state.tenders.row(came_up) is not none
-  proved require state.is_valid() and state.is_first_in_line(id)
-  proved require state.tenders.row(id) is some(due)
-    and not due.is_closed
-    and tx.now >= due.terms.closes_at
-
-  // These are the store's checks on its own tables.
-  claim never panics except [
-    store.panic_too_many_rows,
-    store.panic_missing_row,
-    store.panic_key_has_wrong_type,
-    store.panic_index_is_not_built,
-    store.panic_row_is_left_out,
-    store.RawIndexes.check_has_all_entries,
-  ]
-  claim succeeds and state.tenders.row(id)?.is_closed == true
-
-  take_turn(edit state, edit tx, came_up)
 }
 
 // This is apart from `close`, whose proof is too large to follow the winner's shares as well.

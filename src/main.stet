@@ -20,6 +20,7 @@ import ./held_jobs
 import ./outcome
 import ./privacy
 import ./results
+import ./schedule
 import ./state { admin_role, database }
 import ./target
 import ./tenders
@@ -40,11 +41,11 @@ fn add_routes(edit router: http.Router<Text>) {
   accounts.add_routes(edit router)
   awards.add_routes(edit router)
   bids.add_routes(edit router)
-  closing.add_routes(edit router)
   firms.add_routes(edit router)
   held_jobs.add_routes(edit router)
   results.add_routes(edit router)
   tenders.add_routes(edit router)
+  schedule.add_tasks(edit router)
   router.health("/healthz", () => true)
 }
 

@@ -63,9 +63,13 @@ pub fn Tender.original_closes_at(self) -> Deadline { @put_off_from else @terms.c
 // The time alone isn't enough, since the clock could be set back after the prices are published.
 pub fn Tender.takes_bids(self, now: Moment) -> Bool { not @is_closed and now < @terms.closes_at }
 
+// When schedule.stet next gives it a turn. An old `next_turn` can be before the closing time, if
+// the clock was set back and the tender was then put off.
+fn Tender.comes_up_at(self) -> Moment { max(@terms.closes_at, @next_turn else @terms.closes_at) }
+
 pub data TenderIndexes {
   closes_at: store.Index<Moment>,
-  due: store.Due,
+  due: store.Due,                        // when each comes up, until it has closed
   in_line: store.Index<(Moment, Text)>,  // the order in which they have to close
   put_off_to: store.Index<Moment>,       // the closing times that have moved, for reservations.stet
 }
@@ -75,7 +79,7 @@ pub TenderIndexes is store.Indexes<Text, Tender> {
     @closes_at.add(tender.terms.closes_at)
     if tender.put_off_from is not none { @put_off_to.add(tender.terms.closes_at) }
     if not tender.is_closed {
-      @due.add(max(tender.terms.closes_at, tender.next_turn else tender.terms.closes_at))
+      @due.add(tender.comes_up_at())
       @in_line.add((tender.terms.closes_at, id))
     }
   }
