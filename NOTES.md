@@ -37,11 +37,13 @@
 
 ### Accounts and the register
 - No account can be deleted, and there's no quota on accounts or tenders.
-- An administrator's account can't be a firm, even once it's replaced (409 `is_administrator`).
+- An administrator's account can't be a firm, even once it's replaced (409 `is_administrator`). Replacing it ends
+  its sessions, and logging in with the right password then gets 403 `shut_out`.
 - A wrong `password` at `POST /password` gets 403 `bad_password`. A new one gets 400 `bad_password` if
   it's under 8 characters, over 4,096 bytes, well known, or the account's name, just as at joining.
-- Whoever knows a firm's password can change it, and shut the firm out. Retiring the account stops them
-  from bidding, but not from seeing or withdrawing its earlier bids.
+- A retired account that seals or agrees to a bid gets 403 `retired`, and naming it as a partner gets 400
+  `unknown_partner`. It can still log in, and see or withdraw its earlier bids. So can a thief who has changed its
+  password and shut the firm out.
 - The register holds 1,000 records, retired ones included. So in a full register an account can be retired,
   but its replacement gets 409 `too_many_firms`.
 - A registration is up to 40 capital letters and digits, and belongs to one unretired account at a time. That
@@ -55,8 +57,12 @@
   even on a tender whose `min_capacity` is 0.
 
 ### Corrections
-- Of a correction's refusals, `retired` comes first, then `shared_registration`, and then `registration_taken`
-  and `registration_reserved`. An `all_accounts` of null counts as left out.
+- A correction's refusals all have status 409, change no account, and come in this order. Editing another field of a
+  retired record gets `retired`. Leaving out `all_accounts`, or sending null, gets `shared_registration` if other
+  accounts show the old registration. Then come `registration_taken` and `registration_reserved`.
+- `all_accounts` has no effect unless the registration changes, and it changes nothing else in the other records.
+- A retired record can be corrected even to a registration that's taken or reserved, and no wait starts or ends.
+  An unretired one can't, and gives its old one up, even if it's only corrected along with another.
 - A job belongs to the accounts in its bid, and counts under the registration that each shows now. So an
   account that's corrected with `all_accounts` false takes its own jobs away from the others, and a correction
   can leave a firm with more committed than its capacity.
@@ -70,10 +76,11 @@
 - An estimate is from 10,000 to 10^13 cents, and no other amount may be over 10^14. A spread is from 1%
   to 99%, and a floor from 1% to 100%.
 - A closing time is cut to whole milliseconds, and must be in the future. A bid at that very moment is too
-  late, and so is putting the tender off. One from the year 10000 on is refused as unreadable, and not as
-  `too_far`.
+  late. One that's over 366 days away gets 400 `too_far`, but from the year 10000 on it's refused as unreadable.
+- Putting a tender off to its present closing time changes nothing, and an earlier one gets 400 `not_later`. Once
+  the closing time has come, any valid time gets 409 `closed`, even if there's no result yet.
 - A tender that's put off in steps can go more than 366 days past its publishing. Firms aren't told, and only
-  the first and the present closing times are kept.
+  the first and the present closing times are kept. Its result shows the one that finally applied.
 - Tenders are listed by their present closing times, latest first. So someone who's paging through the
   list can miss one that's put off meanwhile.
 - A tender can't be cancelled, and no tender, bid or result is removed after closing.
@@ -100,8 +107,8 @@
   after its firm has bid. But the administrator can then also knock a bid out, or have it win under another
   name. The result and the history show the records that were used, but not their registrations. So if a retired
   bidder is given another bidder's registration, both are excluded, and the result doesn't show why.
-- A result shows a retired account with its replacement's capacity, even in a bid that wasn't examined. The
-  register shows its own.
+- A result shows a retired account with its replacement's capacity, higher or lower, even in a bid that wasn't
+  examined. The register shows its own.
 - Nobody can be shown beforehand that a tender's prices are fixed. An operator who restores a backup from
   before closing gets a new draw.
 - A forfeit is the only way to overrule a winner, and doesn't count against the firm on any other tender. Its
