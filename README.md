@@ -22,7 +22,7 @@ from anyone who shouldn't know.
 Then run this in another shell, from the same folder. It needs curl 7.82, Python 3.11 and GNU date.
 
 ```sh
-api() { curl -s -X "$1" "127.0.0.1:8080$2" ${3:+--json "$3"} ${4:+-H "Authorization: Bearer $4"}; }
+api() { curl -sw '\n' -X "$1" "127.0.0.1:8080$2" ${3:+--json "$3"} ${4:+-H "Authorization: Bearer $4"}; }
 field() { python3 -c "import json, sys; print(json.load(sys.stdin)['$1'])"; }
 
 # Ann opens an account, and the administrator records her firm, which lets her bid.
